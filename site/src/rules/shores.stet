@@ -1,0 +1,24 @@
+// Decides which cells are under a lake or the sea. Puddles and running streams count as land, or
+// else every lake that overflowed would be part of the sea.
+import ./grid { Cell, cell_count, meter }
+import ./land { Land }
+import ./water { Water }
+
+// A cell floods at one depth and dries at a lesser one, so that a shore doesn't flicker.
+pub const flooding_depth = meter * 12 / 100
+pub const drying_depth = meter * 6 / 100
+
+pub fn wet_cells(land: Land, water: Water, were_wet: [Bool]) -> List<Bool> {
+  List.filled_by(cell_count, cell => {
+    needed = if were_wet[cell] { drying_depth } else { flooding_depth }
+    grid.is_on_edge(cell)
+      or (water.depths[cell] >= needed and standing_depth(land, water, cell) >= needed)
+  })
+}
+
+// The depth of the water that isn't about to run off to a neighbor.
+fn standing_depth(land: Land, water: Water, cell: Cell) -> Int {
+  var level = water.surface(land, cell)
+  for side in grid.sides_of(cell) { level = min(level, water.surface(land, side)) }
+  level - land.heights[cell]
+}

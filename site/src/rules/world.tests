@@ -1,0 +1,34 @@
+import ./grid { cell_at, meter }
+import ./landscape { basin, hill }
+
+// An island with a wide, shallow lake in the middle.
+fn pond(cloud_count: Size) -> World {
+  ovals = [hill(60, 40, 36, 28, 9), basin(60, 40, 20, 14, 6, 7.2)]
+  World(Landscape { seed: 1, ovals }, cloud_count)
+}
+
+const middle = cell_at(60, 40)
+
+fn run_until(edit world: World, time: Size) {
+  while world.time < time { world.step() }
+}
+
+test "a landscape begins with its sea, its islands and its lakes" {
+  world = pond(0)
+  expect world.survey.regions.map(region => region.depth) == [0, 1, 2]
+  expect world.water.surface(world.land, middle) == meter * 72 / 10
+  expect world.water.surface(world.land, 0) == grid.sea_level
+}
+
+test "a lake rises in the wet season and falls in the dry, while the sea stays put" {
+  var world = pond(0)
+  start = world.water.depths[middle]
+  run_until(edit world, seasons.season_steps)
+  flooded = world.water.depths[middle]
+  expect flooded > start + meter / 5
+
+  run_until(edit world, seasons.year_steps)
+  expect world.water.depths[middle] < flooded - meter / 2
+  expect (world.water.surface(world.land, cell_at(8, 40)) - grid.sea_level).abs() < meter / 50
+  expect world.water.evaporated > 0 and world.water.drained > 0
+}
