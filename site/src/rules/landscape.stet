@@ -1,5 +1,5 @@
 // Makes land and water from a few ovals, which noise then roughens into something like a map.
-import shading { Vec2, mix, noise, smoothstep, vec2 }
+import shading { Vec2, abs, direction, mix, noise, smoothstep, vec2 }
 import ./grid { Cell, cell_count, columns, rows }
 import ./land { Height, Land }
 import ./water { Water }
@@ -19,7 +19,7 @@ pub fn basin(x: F32, y: F32, across: F32, down: F32, floor: F32, level: F32) -> 
 // `seed` chooses the noise, and `barrow` is how many cubic meters of loose earth there are.
 pub data Landscape { seed: F32, ovals: List<Oval>, barrow: Size = 300 }
 
-const sea_floor: F32 = 1.4
+const sea_floor: F32 = 1.6
 
 pub fn Landscape.build(self) -> (Land, Water) {
   var heights = List<Height>(), water = Water()
@@ -34,25 +34,32 @@ pub fn Landscape.build(self) -> (Land, Water) {
 }
 
 fn Landscape.ground_and_level(self, place: Vec2) -> (F32, F32) {
-  bent = place + vec2(@bumps(place / 13), @bumps(place / 13 + 40)) * 5.5
+  bent = place + vec2(@bumps(place / 12), @bumps(place / 12 + 40)) * 6
   var ground = sea_floor, level = grid.in_meters(grid.sea_level)
   for oval in @ovals {
     outside = oval.distance_to(bent)
-    slope = min(oval.narrowest() * 0.55, 5)
+    slope = min(oval.narrowest() * 0.6, 6.5)
     ground = mix(ground, oval.height, smoothstep(slope, -slope, outside))
-    if outside < slope * 0.6 { level = oval.level else level }
+    if outside < slope * 0.5 { level = oval.level else level }
   }
 
-  // High ground is the most rugged, and everything sinks into the sea before the edge of the map.
-  rugged = ground + @bumps(place / 8 + 80) * (0.45 + 0.55 * smoothstep(6, 10, ground))
+  // High ground has ridges, and everything sinks into the sea before the edge of the map.
+  ridges = (0.35 - abs(@bumps(place / 11 + 120))) * smoothstep(6.5, 9, ground) * 1.7
+  rugged = ground + @bumps(place / 7 + 80) * 0.75 + ridges
   to_edge = min(min(place.x, columns - place.x), min(place.y, rows - place.y))
   (mix(sea_floor, rugged, smoothstep(0.5, 6, to_edge)), level)
 }
 
-// Noise at three sizes, from about -1.0 to 1.0.
+// Noise at three sizes, from about -1.0 to 1.0. Each is turned so that their grids don't line up.
 fn Landscape.bumps(self, place: Vec2) -> F32 {
-  at = place + vec2(@seed * 17.3, @seed * 5.7)
-  (noise(at) + noise(at * 2.1 + 7) * 0.45 + noise(at * 4.3 + 13) * 0.16) * 1.25 - 1
+  var at = place + vec2(17.3, 5.7) * @seed, sum: F32 = 0, strength: F32 = 1.1
+  for _ in 0..3 {
+    at = at.rotate(direction(0.6))
+    sum += (noise(at) - 0.5) * strength
+    (at, strength) = (at * 2.1, strength * 0.52)
+  }
+
+  sum
 }
 
 fn Oval.narrowest(self) -> F32 { min(@radii.x, @radii.y) }

@@ -25,10 +25,10 @@ pub fn wetness(time: Size) -> F32 { smoothstep(-0.6, 0.6, sin(part_of_year(time)
 
 // The depth of water that falls on every cell in a step. Over a year it's less than the sun takes,
 // so a lake needs a cloud, or plenty of land that slopes toward it.
-pub fn drizzle(time: Size) -> Size { seasonal(time, 0, 5) }
+pub fn drizzle(time: Size) -> Size { seasonal(time, 0, 7) }
 
 // The depth of water that the sun takes from every cell in a step.
-pub fn evaporation(time: Size) -> Size { seasonal(time, 10, 1) }
+pub fn evaporation(time: Size) -> Size { seasonal(time, 13, 1) }
 
 // The depth of water that falls in a step under the middle of a cloud.
 pub fn downpour(time: Size) -> Size { seasonal(time, 70, 170) }

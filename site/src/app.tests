@@ -1,0 +1,77 @@
+import test_tabs { BrowserTab, TestColor, css, open_blank_tab, open_tab, wait }
+import ./rules/grid { columns, rows }
+
+with test_tabs
+
+const canvas = css("canvas")
+
+// The GPU is drawn in software, so it only draws when a test is about to look.
+fn open_with_gpu() -> BrowserTab {
+  tab = open_blank_tab()
+  tab.add_gpu()
+  tab.resize(960, 640)
+  tab.set_frame_rate(5)
+  tab.set_gpu_drawing(false)
+  tab.visit("/")
+  wait(400ms)
+  tab
+}
+
+fn draw(tab: BrowserTab) {
+  tab.set_gpu_drawing(true)
+  wait(400ms)
+  tab.set_gpu_drawing(false)
+}
+
+// The pixel of the canvas at which a place on the map is shown.
+fn pixel_of(tab: BrowserTab, x: F64, y: F64) -> (F64, F64) {
+  box = tab.bounding_box(canvas)
+  scale = min(box.width / F64(columns), box.height / F64(rows))
+  (
+    box.width / 2.0 + (x - F64(columns) / 2.0) * scale,
+    box.height / 2.0 + (y - F64(rows) / 2.0) * scale,
+  )
+}
+
+fn color_of(tab: BrowserTab, x: F64, y: F64) -> TestColor {
+  (across, down) = pixel_of(tab, x, y)
+  tab.color_at(canvas, across, down)
+}
+
+type Hue = gray | coral | gold | green | turquoise | blue | violet | pink
+
+fn hue_at(tab: BrowserTab, x: F64, y: F64) -> Hue {
+  TestColor { r, g, b, .. } = color_of(tab, x, y)
+  if max(r, max(g, b)) - min(r, min(g, b)) < 30 { return :gray }
+  degrees = (1.732 * F64(g - b)).atan2(F64(2 * r - g - b)) * 57.3
+  match degrees.to_int_clamped().floor_mod(360) {
+    0..=27 => :coral
+    28..=60 => :gold
+    61..=150 => :green
+    151..=195 => :turquoise
+    196..=225 => :blue
+    226..=285 => :violet
+    else => :pink
+  }
+}
+
+test "the sea, an island, its lake and the island in that each have their own color" {
+  set_time_limit(2m)
+  tab = open_with_gpu()
+  draw(tab)
+  hues = [3.0, 16.0, 87.0, 77.0].map(x => hue_at(tab, x, 41.0))
+  expect hues == [:blue, :green, :turquoise, :gold]
+  expect tab.browser_messages() == []
+}
+
+test "the map comes back after the GPU is lost" {
+  set_time_limit(2m)
+  tab = open_with_gpu()
+  tab.lose_gpu(3s)
+  wait(2.5s)
+  expect tab.is_visible("This map needs a browser with WebGPU.")
+  wait(3s)
+  draw(tab)
+  expect hue_at(tab, 87.0, 41.0) == :turquoise
+  expect not tab.is_visible("This map needs a browser with WebGPU.")
+}

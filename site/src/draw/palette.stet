@@ -1,0 +1,23 @@
+// A color for each depth of nesting. Water is cool and land is warm, and both get more exotic the
+// deeper they're nested. The map and the panels beside it share these.
+import shading { Rgb, srgb }
+
+const colors: [u32; 10] = [
+  0x2f7fb5,  // The sea
+  0x86bb5c,  // An island
+  0x2fd0c8,  // A lake on an island
+  0xf0c24b,  // An island in a lake
+  0x8577f5,
+  0xf5805e,
+  0xf06cc4,
+  0xfaf0d8,
+  0x4fa0ff,
+  0xc8e84a,
+]
+
+// Past the last color they repeat, leaving out those of the sea and its islands.
+pub fn hex(depth: Size) -> u32 {
+  colors[if depth < 2 { depth } else { 2 + (depth - 2) % 8 }]
+}
+
+pub fn tint(depth: Size) -> Rgb { srgb(hex(depth)) }
