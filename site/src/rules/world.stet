@@ -1,5 +1,5 @@
 // The whole world, and what happens to it in one step.
-import shading { vec2 }
+import shading { Vec2, vec2 }
 import ./clouds { Cloud }
 import ./grid { cell_count }
 import ./land { Land }
@@ -7,6 +7,7 @@ import ./landscape { Landscape }
 import ./seasons
 import ./shores
 import ./survey { Survey }
+import ./tools { Stroke }
 import ./water { Water }
 
 pub type World {
@@ -46,6 +47,32 @@ pub fn World.step(edit self) {
   @water.run(@land)
   @water.drain(@land)
   @resurvey()
+}
+
+pub fn World.sculpt(edit self, stroke: Stroke) {
+  // Water rides on the ground that's moved, so none is made or lost.
+  claim identical(@water, old @water)
+  claim @land.heights.sum() + @land.barrow == (old @land).heights.sum() + (old @land).barrow
+
+  stroke.apply(edit @land)
+  @resurvey()
+}
+
+// The position in `clouds` of the one that's nearest to a place.
+pub fn World.nearest_cloud(self, place: Vec2) -> Size? {
+  nearest = try @clouds.min_by(cloud => (cloud.at - place).length())
+  @clouds.find(nearest)
+}
+
+pub fn World.moor_cloud(edit self, cloud: Size, place: Vec2) { @clouds[cloud].moor(place) }
+
+pub fn World.free_clouds(edit self) {
+  for edit cloud in @clouds { cloud.mooring = none }
+}
+
+// Clouds follow the hand even while time is stopped, so this isn't part of a step.
+pub fn World.glide_clouds(edit self) {
+  for edit cloud in @clouds { cloud.glide() }
 }
 
 fn World.resurvey(edit self) {

@@ -32,3 +32,24 @@ test "a lake rises in the wet season and falls in the dry, while the sea stays p
   expect (world.water.surface(world.land, cell_at(8, 40)) - grid.sea_level).abs() < meter / 50
   expect world.water.evaporated > 0 and world.water.drained > 0
 }
+
+test "earth that's heaped in a lake becomes an island" {
+  var world = pond(0)
+  at = grid.center_of(middle)
+  for _ in 0..30 {
+    world.sculpt(Stroke { spade: :heap, from: at, to: at, radius: 4 })
+    world.step()
+  }
+
+  expect world.survey.region_at(middle).depth == 3
+}
+
+test "the nearest cloud is the one that's sent, and it fills the lake" {
+  var world = pond(2), unwatered = pond(0)
+  expect world.nearest_cloud(vec2(60, 79)) == 1 and unwatered.nearest_cloud(vec2(60, 79)) is none
+  world.moor_cloud(1, grid.center_of(middle))
+  for _ in 0..30 { world.glide_clouds() }
+  run_until(edit world, 600)
+  run_until(edit unwatered, 600)
+  expect world.water.depths[middle] > unwatered.water.depths[middle] + meter / 5
+}

@@ -1,0 +1,57 @@
+import shading { vec2 }
+import ./grid { cell_at, cell_count }
+
+const level = 8 * meter
+
+fn plain(barrow: Size) -> Land { Land(List.filled(cell_count, level), barrow) }
+
+fn hold(edit land: Land, spade: Spade, x: F32, steps: Int) {
+  at = vec2(x, 20.5)
+  for _ in 0..steps {
+    Stroke { spade, from: at, to: at, radius: 4 }.apply(edit land)
+  }
+}
+
+fn height(land: Land, column: Int) -> Int { land.heights[cell_at(column, 20)] }
+
+test "what's dug from a pit can be heaped into a round hill, and no more" {
+  var land = plain(0)
+  hold(edit land, :dig, 20.5, 10)
+  expect height(land, 20) == level - 10 * bite and height(land, 24) == level
+
+  hold(edit land, :heap, 40.5, 30)
+  expect (height(land, 40), land.barrow) == (level + 10 * bite, 0)
+}
+
+test "the last of the barrow is spread evenly" {
+  var land = plain(meter)
+  hold(edit land, :heap, 40.5, 1)
+  expect land.heights[cell_at(40, 18)] == land.heights[cell_at(40, 22)] > level
+}
+
+test "a quick sweep digs an unbroken trench" {
+  var land = plain(0)
+  Stroke { spade: :dig, from: vec2(10, 20.5), to: vec2(70, 20.5), radius: 2 }.apply(edit land)
+  for column in 11..70 { expect height(land, column) < level - bite }
+}
+
+test "pushing leaves a hollow behind and a bank ahead, and doesn't use the barrow" {
+  var land = plain(77)
+  Stroke { spade: :push, from: vec2(20, 20.5), to: vec2(26, 20.5), radius: 4 }.apply(edit land)
+  expect height(land, 21) < level - meter and height(land, 27) > level + meter
+  expect land.barrow == 77
+}
+
+test "smoothing wears a spike down" {
+  var land = plain(5 * meter)
+  land.heap(cell_at(20, 20), 5 * meter)
+  hold(edit land, :smooth, 20.5, 30)
+  expect level < height(land, 20) < level + meter / 4
+}
+
+test "no stroke changes the edge of the map" (spade: Spade, from: (i8, i8), to: (i8, i8)) {
+  var land = plain(900 * meter)
+  (start, end) = (vec2(F32(from.0), F32(from.1)), vec2(F32(to.0), F32(to.1)))
+  Stroke { spade, from: start, to: end, radius: 6 }.apply(edit land)
+  for cell, height in land.heights { expect height == level or not grid.is_on_edge(cell) }
+}
