@@ -75,3 +75,58 @@ test "the map comes back after the GPU is lost" {
   expect hue_at(tab, 87.0, 41.0) == :turquoise
   expect not tab.is_visible("This map needs a browser with WebGPU.")
 }
+
+fn point_at(tab: BrowserTab, x: F64, y: F64) {
+  (across, down) = pixel_of(tab, x, y)
+  tab.point_at(canvas, across, down)
+}
+
+fn hold(tab: BrowserTab, tool: Str, x: F64, y: F64, time: Duration) {
+  tab.click(tool)
+  point_at(tab, x, y)
+  tab.pointer_down()
+  wait(time)
+  tab.pointer_up()
+}
+
+fn is_white(color: TestColor) -> Bool { min(color.r, min(color.g, color.b)) > 200 }
+
+test "heaping earth in the lake makes a golden island, and Undo takes it back" {
+  set_time_limit(2m)
+  tab = open_with_gpu()
+  hold(tab, "Heap", 85.0, 41.0, 1.2s)
+  wait(1s)
+  draw(tab)
+  expect hue_at(tab, 85.0, 41.0) == :gold
+  expect is_white(color_of(tab, 89.0, 41.0))  // The brush's ring
+  expect tab.texts(css(".barrow")) != ["Barrow: 300 m³"]
+
+  tab.click("Undo")
+  draw(tab)
+  expect hue_at(tab, 85.0, 41.0) == :turquoise
+  expect not is_white(color_of(tab, 89.0, 41.0))
+  expect tab.texts(css(".barrow")) == ["Barrow: 300 m³"]
+}
+
+test "the barrow empties, and digging fills it again, even while time is stopped" {
+  tab = open_with_gpu()
+  tab.press("p")
+  tab.press("]")
+  hold(tab, "Heap", 3.0, 41.0, 4s)
+  expect tab.value("Brush size") == "5"
+  expect tab.is_visible("Barrow empty: dig first")
+  hold(tab, "Dig", 20.0, 41.0, 1s)
+  expect not tab.is_visible("Barrow empty: dig first")
+}
+
+test "the seasons pass at the speed that's chosen" {
+  set_time_limit(2m)
+  tab = open_tab("/")
+  tab.set_frame_rate(5)
+  tab.click("Pause")
+  wait(40s)
+  expect tab.texts(css(".date > *")) == ["Wet season", "Year 1"]
+  tab.click("Fast forward")
+  wait(7s)
+  expect tab.texts(css(".date > *")) == ["Dry season", "Year 1"]
+}

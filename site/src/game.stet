@@ -1,24 +1,107 @@
 // The game that's being played. It runs whether or not there's a GPU to draw it, so losing the GPU
 // loses nothing else.
+import shading { Vec2 }
+import extra/undo
 import ./rules/maps
 import ./rules/seasons
+import ./rules/tools { Spade, Stroke }
 import ./rules/world { World }
 
-const step_seconds = 1.0 / F64(seasons.steps_per_second)
+const tick_seconds = 1.0 / F64(seasons.steps_per_second)
+
+pub table Tool | title: Str | spade: Spade? {
+  rain         | "Rain"     | none
+  dig          | "Dig"      | :dig
+  heap         | "Heap"     | :heap
+  push         | "Push"     | :push
+  smooth       | "Smooth"   | :smooth
+}
+
+pub table Speed | steps_per_tick: Int {
+  paused        | 0
+  normal        | 1
+  fast          | 4
+}
+
+pub type BrushRadius = Int where 2 <= it <= 9
+
+// What a pressed pointer has hold of. A spade was last applied at `from`.
+type Grip = cloud(Size) | spade(spade: Spade, from: Vec2)
 
 pub var world = World(maps.crater(), 2)
+pub var tool = Tool.rain
+pub var speed = Speed.normal
+pub var brush_radius: BrushRadius = 4
+
+// Where the pointer is on the map, if it's over it.
+pub var pointer: Vec2? = none
+var grip: Grip? = none
+var history = undo.History<World>.new(20)
+
+pub live can_undo = @history.can_undo()
+pub live is_pressed = @grip is not none
 
 task play {
-  var last_frame = await Window.next_frame(), unspent = step_seconds / 4.0
+  var last_frame = await Window.next_frame(), unspent = tick_seconds / 4.0
   loop {
     now = await Window.next_frame()
 
-    // Steps are all the same length. A hidden tab gets no frames, so the gap is limited.
+    // Ticks are all the same length. A hidden tab gets no frames, so the gap is limited.
     unspent += min((now - last_frame) / 1000.0, 0.25)
     last_frame = now
-    while unspent >= step_seconds {
-      @world.step()
-      unspent -= step_seconds
+    while unspent >= tick_seconds {
+      tick()
+      unspent -= tick_seconds
     }
   }
 }
+
+fn tick() {
+  use_tool()
+  @world.glide_clouds()
+  for _ in 0..@speed.steps_per_tick { @world.step() }
+}
+
+fn use_tool() {
+  to = @pointer else return
+  match @grip else return {
+    :cloud(cloud) => @world.moor_cloud(cloud, to)
+    :spade(spade, from) => {
+      @world.sculpt(Stroke { spade, from, to, radius: F32(@brush_radius) })
+      @grip = :spade(spade, to)
+    }
+  }
+}
+
+// ## What a person can do
+
+pub fn point(place: Vec2?) { @pointer = place }
+
+pub fn press(place: Vec2) {
+  @pointer = place
+  if @tool.spade is some(spade) {
+    @history.record(@world)
+    @grip = :spade(spade, place)
+  } else if @world.nearest_cloud(place) is some(cloud) {
+    @grip = :cloud(cloud)
+  }
+}
+
+// The tool is used once more, so that a tap or a flick between two ticks still counts.
+pub fn release() {
+  use_tool()
+  @grip = none
+}
+
+// Takes the world back to the moment before the last stroke, weather and all.
+pub fn take_back() {
+  @grip = none
+  @history.undo(edit @world)
+}
+
+pub fn free_clouds() { @world.free_clouds() }
+pub fn choose_tool(chosen: Tool) { @tool = chosen }
+pub fn set_speed(chosen: Speed) { @speed = chosen }
+
+// A radius that's out of range is ignored.
+pub fn set_brush_radius(radius: Int) { @brush_radius = BrushRadius.of(radius) else return }
