@@ -130,3 +130,42 @@ test "the seasons pass at the speed that's chosen" {
   wait(7s)
   expect tab.texts(css(".date > *")) == ["Dry season", "Year 1"]
 }
+
+// How many of 40 places, in a line across the map from (x, y), have a color that passes a test.
+fn count_along(tab: BrowserTab, x: F64, y: F64, is_wanted: fn(TestColor) -> Bool) -> Int {
+  (across, down) = pixel_of(tab, x, y)
+  List
+    .filled_by(40, k => tab.color_at(canvas, across + F64(k), down))
+    .count(color => is_wanted(color))
+}
+
+test "a cloud comes when it's called, and rains and casts a shadow there" {
+  set_time_limit(2m)
+  tab = open_with_gpu()
+  draw(tab)
+  expect count_along(tab, 109.5, 48.0, color => color.b < 130) == 0
+  expect hue_at(tab, 112.0, 38.0) == :blue
+  expect count_along(tab, 109.5, 44.0, color => color.r > 110) == 0
+
+  hold(tab, "Rain", 112.0, 48.0, 1s)
+  draw(tab)
+  expect is_white(color_of(tab, 112.0, 37.0))
+  expect count_along(tab, 109.5, 48.0, color => color.b < 130) > 10
+  expect count_along(tab, 109.5, 44.0, color => color.r > 110) > 0
+
+  tab.click("Free the clouds")
+  expect tab.is_disabled("Free the clouds")
+}
+
+test "there are dark woods on the island, and its grass turns to straw in the dry season" {
+  set_time_limit(2m)
+  tab = open_with_gpu()
+  draw(tab)
+  expect count_along(tab, 13.0, 34.0, color => color.g < 110) > 5
+  lush = color_of(tab, 94.0, 14.0)
+
+  tab.click("Fast forward")
+  wait(9s)
+  draw(tab)
+  expect color_of(tab, 94.0, 14.0).r > lush.r + 15
+}

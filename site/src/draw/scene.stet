@@ -1,20 +1,29 @@
 // Draws the world, from the ground up.
 import browser
 import graphics { Frame }
-import shading { Camera2d, black }
+import shading { Camera2d, black, mix }
 import ../rules/seasons
 import ../rules/world { World }
 import ./chart { Chart }
 import ./marks { Brush }
+import ./sky
 import ./surface { Mood }
+import ./trees { Woods }
 
 // `time` is how many seconds the page has been drawing, and `elapsed` is how long the last frame
 // took.
 pub data Shot { camera: Camera2d, time: F32, elapsed: F32, brush: Brush? }
 
-pub fn draw(canvas: HTMLCanvasElement, world: World, shot: Shot) {
+// What's kept on the GPU from one frame to the next.
+pub type Scene { woods: Woods, cloud_opacity: F32 = 1 }
+
+pub fn Scene.new() -> Scene { Scene { woods: Woods() } }
+
+pub fn Scene.draw(edit self, canvas: HTMLCanvasElement, world: World, shot: Shot) {
   var frame = Frame.new(canvas)
-  chart = Chart(edit frame, world, min(shot.elapsed * 6, 1))
+  easing = min(shot.elapsed * 6, 1)
+  chart = Chart(edit frame, world, easing)
+  @cloud_opacity = mix(@cloud_opacity, if shot.brush is none { 0.96 } else { 0.3 }, easing)
   mood = Mood {
     time: shot.time,
     wetness: seasons.wetness(world.time),
@@ -24,6 +33,8 @@ pub fn draw(canvas: HTMLCanvasElement, world: World, shot: Shot) {
   frame.render_to_screen(black, (edit pass) => {
     pass.camera = shot.camera
     pass.fill(pixel => surface.color_at(pixel, chart, mood))
+    @woods.draw(edit pass, chart, mood)
+    sky.draw(edit pass, world.clouds, @cloud_opacity, mood)
     if shot.brush is some(brush) { brush.draw(edit pass, mood) }
   })
 }

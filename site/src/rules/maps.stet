@@ -1,7 +1,7 @@
 // The landscapes that a person can start from.
 import ./landscape { Landscape, basin, hill }
 
-// An island in a lake on an island, with a dry crater that has a knoll in it.
+// An island in a lake on an island, with a crater whose lake is too low to surround its knoll.
 pub fn crater() -> Landscape {
   ovals = [
     hill(58, 41, 47, 31, 8.6),
@@ -16,8 +16,8 @@ pub fn crater() -> Landscape {
     hill(60, 40, 21, 15, 10.8),
     hill(31, 37, 3.4, 4.4, 7.8),
     hill(37, 52, 3, 2.6, 7),
-    basin(60, 40, 13, 9.5, 8.4, 0),
-    basin(54, 40, 6.5, 6.5, 7, 0),
+    basin(60, 40, 13, 9.5, 8.4, 8.5),
+    basin(53, 40, 6, 6.5, 7, 8.5),
     hill(61, 40, 4.6, 4, 11.4),
   ]
   Landscape { seed: 3, ovals }

@@ -25,7 +25,7 @@ pub fn World.new(landscape: Landscape, cloud_count: Size) -> World {
   (land, water) = landscape.build()
   survey = Survey(shores.wet_cells(land, water, List.filled(cell_count, false)))
   clouds = List.filled_by(cloud_count, k => {
-    Cloud { at: vec2(12 + F32(k) * 41, if k % 2 == 0 { 11 } else { 68 }), seed: F32(k) }
+    Cloud { at: vec2(12 + F32(k) * 41, if k % 2 == 0 { 19 } else { 70 }), seed: F32(k) }
   })
 
   World { land, water, survey, clouds, time: start_time }

@@ -5,7 +5,7 @@ import graphics
 import shading { Vec2, vec2 }
 import ../draw/camera
 import ../draw/marks { Brush }
-import ../draw/scene { Shot }
+import ../draw/scene { Scene, Shot }
 import ../game
 
 var screen: HTMLCanvasElement? = none
@@ -27,6 +27,7 @@ task find_gpu {
 task paint {
   run while @has_gpu == true and @screen is some(canvas)
 
+  var scenery = Scene()
   var last_frame = await Window.next_frame()
   loop {
     now = await Window.next_frame()
@@ -43,7 +44,7 @@ task paint {
       elapsed: F32((now - last_frame) / 1000.0),
     }
 
-    scene.draw(canvas, game.world, shot)
+    scenery.draw(canvas, game.world, shot)
     last_frame = now
   }
 }
