@@ -38,7 +38,7 @@ pub fn Chart.new(edit frame: Frame, world: World, easing: F32) -> Chart {
   cells = gpu.Buffer.of(List.filled_by(cell_count, cell => Sounding {
     ground: in_meters(world.land.heights[cell] - grid.sea_level),
     depth: in_meters(world.water.depths[cell]),
-    nesting: u32(world.survey.region_at(cell).depth),
+    nesting: u32(world.family.survey.region_at(cell).depth),
   }))
 
   levels = frame.render_to_texture(columns, rows, transparent, (edit pass) => {

@@ -1,6 +1,7 @@
 // The whole world, and what happens to it in one step.
 import shading { Vec2, vec2 }
 import ./clouds { Cloud }
+import ./family { Family }
 import ./grid { cell_count }
 import ./land { Land }
 import ./landscape { Landscape }
@@ -13,7 +14,7 @@ import ./water { Water }
 pub type World {
   pub readonly land: Land,
   pub readonly water: Water,
-  pub readonly survey: Survey,
+  pub readonly family: Family,
   pub readonly clouds: List<Cloud>,
   pub readonly time: Size,
 }
@@ -28,7 +29,7 @@ pub fn World.new(landscape: Landscape, cloud_count: Size) -> World {
     Cloud { at: vec2(12 + F32(k) * 41, if k % 2 == 0 { 19 } else { 70 }), seed: F32(k) }
   })
 
-  World { land, water, survey, clouds, time: start_time }
+  World { land, water, family: Family(survey), clouds, time: start_time }
 }
 
 pub fn World.step(edit self) {
@@ -76,6 +77,6 @@ pub fn World.glide_clouds(edit self) {
 }
 
 fn World.resurvey(edit self) {
-  wet = shores.wet_cells(@land, @water, @survey.wet)
-  if wet != @survey.wet { @survey = Survey(wet) }
+  wet = shores.wet_cells(@land, @water, @family.survey.wet)
+  if wet != @family.survey.wet { @family.follow(Survey(wet), @time) }
 }

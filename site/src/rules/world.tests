@@ -15,7 +15,7 @@ fn run_until(edit world: World, time: Size) {
 
 test "a landscape begins with its sea, its islands and its lakes" {
   world = pond(0)
-  expect world.survey.regions.map(region => region.depth) == [0, 1, 2]
+  expect world.family.survey.regions.map(region => region.depth) == [0, 1, 2]
   expect world.water.surface(world.land, middle) == meter * 72 / 10
   expect world.water.surface(world.land, 0) == grid.sea_level
 }
@@ -41,7 +41,7 @@ test "earth that's heaped in a lake becomes an island" {
     world.step()
   }
 
-  expect world.survey.region_at(middle).depth == 3
+  expect world.family.survey.region_at(middle).depth == 3
 }
 
 test "the nearest cloud is the one that's sent, and it fills the lake" {

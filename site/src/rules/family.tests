@@ -1,0 +1,92 @@
+import random
+import ./sketch { sketch }
+
+// What's recorded as one row of cells changes. It's set in an island, so its dots are lakes.
+fn story(rows: [Str]) -> List<Text> {
+  var family = Family(framed(rows[0]))
+  for time, row in rows[1..] { family.follow(framed(row), time) }
+  family.events.map(event => event.sentence())
+}
+
+fn framed(row: Str) -> Survey {
+  bank = "#".repeat(row.size + 2)
+  sketch("{bank}\n#{row}#\n{bank}")
+}
+
+test "a lake that creeps away from where it began is still the same lake" {
+  expect story(["..###", "#..##", "##..#", "###.."]) == []
+}
+
+test "a lake that fills again after drying up is a new one" {
+  expect story([".", "#", "."]) == ["Heron Tarn dried up", "Bramble Water filled a hollow"]
+}
+
+test "the larger part of a split keeps the name, and so does the larger in a merger" {
+  expect story(["......", ".#....", "....#."])[0] == "Bramble Water split from Heron Tarn"
+  expect story([".#....", "......"]) == ["Heron Tarn merged into Bramble Water"]
+
+  var family = Family(framed("......"))
+  family.follow(framed(".#...."), 0)
+  expect family.ids == [0, 1, 3, 2]
+}
+
+test "a part that changes hands in one step is recorded" {
+  expect story(["......#.....", "....#......."]) == ["Heron Tarn lost a part to Bramble Water"]
+}
+
+test "a lake that's larger than the sea still merges into it when its bank is cut" {
+  wet = List.filled_by(
+    grid.cell_count,
+    cell => grid.is_on_edge(cell) or not grid.sides_of(cell).any(side => grid.is_on_edge(side)),
+  )
+  var family = Family(Survey(wet))
+  family.follow(sketch(""), 0)
+  expect family.events.map(event => event.sentence())
+    == ["Heron Tarn merged into The Sea", "Alder Isle went under"]
+}
+
+test "an island keeps its name when the lake round it opens to the sea" {
+  var family = Family(sketch("#####\n#...#\n#.#.#\n#...#\n#####"))
+  expect family.member(3) == Member { id: 3, depth: 3 }
+  family.follow(sketch("#####\n#...#\n#.#..\n#...#\n#####"), 0)
+  expect family.member(2) == Member { id: 3, depth: 1 }
+}
+
+test "old events are dropped, but still counted" {
+  var family = Family(framed("#"))
+  for time in 0..700 {
+    family.follow(framed(if time % 2 == 0 { "." } else { "#" }), time)
+  }
+
+  expect family.event_count == 700 and family.events.size <= events_kept
+  expect family.events.last()?.number == 699
+}
+
+test "the events account for every arrival and departure" (seed: u32) {
+  var chance = random.new(seed), wet = List.filled(grid.cell_count, true)
+  var family = Family(Survey(wet)), living = Set.of([0]), seen = Set.of([0])
+  for time in 0..12 {
+    for _ in 0..20 {
+      wet[grid.cell_at(1 + chance.below(9), 1 + chance.below(7))] = chance.below(5) < 2
+    }
+
+    family.follow(Survey(wet), time)
+    for event in family.events.filter(event => event.time == time) {
+      match event.change {
+        :appeared | :split_from(_) => {
+          expect not seen.has(event.who.id)
+          seen.add(event.who.id)
+          living.add(event.who.id)
+        }
+        :vanished | :merged_into(_) => {
+          expect living.has(event.who.id)
+          living.swap_remove(event.who.id)
+        }
+        :gave_part_to(other) => expect other.is_water() == event.who.is_water()
+      }
+    }
+
+    expect family.ids[0] == 0 and living.size == family.ids.size
+    expect Set.of(family.ids).size == living.size and family.ids.all(id => living.has(id))
+  }
+}
