@@ -3,6 +3,8 @@
 import ./grid { Cell }
 import ./kinship { Overlap }
 import ./names
+import ./seasons
+import ./spills { Spill }
 import ./survey { Survey }
 
 // A lake, an island or the sea. Ids count up from the sea's, which is 0, and aren't used again.
@@ -17,9 +19,13 @@ pub type Change =
   | split_from(Member)
   | merged_into(Member)
   | gave_part_to(Member)
+  | spilled_into(Member)
 
 // Something that happened to `who`, at or near `cell`. `number` counts the events from 0.
 pub data Event { key number: Size, time: Size, who: Member, change: Change, cell: Cell }
+
+// A spill that's going on, or that was a moment ago.
+pub data Overflow { from: Member, into: Member, gap: Cell, last_seen: Size }
 
 // `ids` says who each of the survey's regions is. Only the latest events are kept.
 pub type Family {
@@ -27,10 +33,14 @@ pub type Family {
   pub readonly ids: List<Size>,
   pub readonly events: List<Event> = [],
   pub readonly event_count: Size = 0,
+  pub readonly overflows: List<Overflow> = [],
   next_id: Size,
 }
 
 const events_kept = 600
+
+// A spill that stutters for less than this long is still the same spill.
+const overflow_memory = 2 * seasons.steps_per_second
 
 pub fn Family.new(take survey: Survey) -> Family {
   count = survey.regions.size
@@ -84,6 +94,28 @@ fn Family.pass_on_ids(edit self, overlaps: [Overlap], bonds: [kinship.Bond]) -> 
   inherited.map(id => id else replace(edit @next_id, @next_id + 1))
 }
 
+// Records the spills that have just begun, and forgets those that have stopped.
+pub fn Family.note_spills(edit self, current: [Spill], time: Size) {
+  for spill in current {
+    (from, into) = (@member(spill.from), @member(spill.into))
+    overflow = Overflow { from, into, gap: spill.gap, last_seen: time }
+    if @overflows.find_where(known => known.from.id == from.id and known.into.id == into.id)
+        is some(at) {
+      @overflows[at] = overflow
+    } else {
+      @overflows.push(overflow)
+      @record(time, from, :spilled_into(into), spill.gap)
+    }
+  }
+
+  ids = @ids
+  @overflows.retain(
+    overflow => time - overflow.last_seen < overflow_memory
+      and ids.has(overflow.from.id)
+      and ids.has(overflow.into.id)
+  )
+}
+
 fn Family.record(edit self, time: Size, who: Member, change: Change, cell: Cell) {
   if @events.size == events_kept { @events.remove_range(0, events_kept / 6) }
   @events.push(Event { number: @event_count, time, who, change, cell })
@@ -97,6 +129,7 @@ pub fn Event.sentence(self) -> Text {
     :split_from(other) => "split from {other.name()}"
     :merged_into(other) => "merged into {other.name()}"
     :gave_part_to(other) => "lost a part to {other.name()}"
+    :spilled_into(other) => "spilled into {other.name()}"
   }
 
   "{@who.name()} {what}"

@@ -82,7 +82,8 @@ test "the events account for every arrival and departure" (seed: u32) {
           expect living.has(event.who.id)
           living.swap_remove(event.who.id)
         }
-        :gave_part_to(other) => expect other.is_water() == event.who.is_water()
+        :gave_part_to(other) | :spilled_into(other) =>
+          expect other.is_water() == event.who.is_water()
       }
     }
 

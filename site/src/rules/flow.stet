@@ -4,7 +4,7 @@ import ./grid { Cell, cell_count, columns, meter, rows }
 import ./land { Height }
 
 // Water that's much shallower than this is slowed by the ground.
-const drag_depth = meter / 5
+const drag_depth = meter / 30
 
 // How much water leaves a cell for its neighbor in one go.
 pub fn passing(ground: Height, depth: Int, next_ground: Height, next_depth: Int) -> Int {
@@ -21,7 +21,7 @@ pub fn passing(ground: Height, depth: Int, next_ground: Height, next_depth: Int)
 
   // Deep water passes on most of the drop, and not just the half that would level the pair. The
   // excess is carried along by the sweep, which levels a wide lake many times sooner.
-  min(min(drop, head), drop * head * 7 / (8 * (head + drop + drag_depth)))
+  min(min(drop, head), drop * head * 15 / (16 * (head + drop + drag_depth)))
 }
 
 // Lets the water run for a moment. It sweeps the map forward and then back, so that no direction

@@ -16,7 +16,9 @@ pub fn overlaps(before: Survey, after: Survey) -> List<Overlap> {
     // Most cells are in the same overlap as the last one, and need no looking up.
     if found.is_empty() or found[at].before != was or found[at].after != now {
       at = positions.get_or_insert((was, now), found.size)
-      if at == found.size { found.push(Overlap { before: was, after: now, area: 0, cell }) }
+      if at == found.size {
+        found.push(Overlap { before: was, after: now, area: 0, cell })
+      }
     }
 
     found[at].area += 1
@@ -41,6 +43,7 @@ pub type Bond =
 // Gives each overlap its bond, in order.
 pub fn bonds(overlaps: [Overlap]) -> List<Bond> {
   claim result.size == overlaps.size
+
   // No name is inherited twice, and no region inherits two.
   claim inherits_once(overlaps, result)
 
@@ -70,7 +73,8 @@ spec fn inherits_once(overlaps: [Overlap], bonds: [Bond]) -> Bool {
   bonds.size == overlaps.size and every later in 0..bonds.size {
     every earlier in 0..later {
       if bonds[earlier] == :same and bonds[later] == :same {
-        overlaps[earlier].before != overlaps[later].before and overlaps[earlier].after != overlaps[later].after
+        overlaps[earlier].before != overlaps[later].before
+          and overlaps[earlier].after != overlaps[later].after
       }
     }
   }

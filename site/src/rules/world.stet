@@ -7,6 +7,7 @@ import ./land { Land }
 import ./landscape { Landscape }
 import ./seasons
 import ./shores
+import ./spills
 import ./survey { Survey }
 import ./tools { Stroke }
 import ./water { Water }
@@ -48,6 +49,7 @@ pub fn World.step(edit self) {
   @water.run(@land)
   @water.drain(@land)
   @resurvey()
+  @family.note_spills(spills.find(@land, @water, @family.survey), @time)
 }
 
 pub fn World.sculpt(edit self, stroke: Stroke) {

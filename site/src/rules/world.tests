@@ -53,3 +53,36 @@ test "the nearest cloud is the one that's sent, and it fills the lake" {
   run_until(edit unwatered, 600)
   expect world.water.depths[middle] > unwatered.water.depths[middle] + meter / 5
 }
+
+// The pond's rim has a notch in the east, and a slightly higher one in the west.
+fn notched_pond() -> World {
+  ovals = [
+    hill(60, 40, 30, 24, 10),
+    hill(36, 40, 16, 4, 8.6),
+    hill(84, 40, 16, 4, 7.4),
+    basin(60, 40, 14, 11, 5.5, 7),
+  ]
+  World(Landscape { seed: 1, ovals }, 1)
+}
+
+test "a lake under a cloud spills at its lowest gap, stays a lake, and stops when the cloud goes" {
+  var world = notched_pond()
+  lake = world.family.member(world.family.survey.labels[middle])
+  world.moor_cloud(0, grid.center_of(middle))
+  for _ in 0..30 { world.glide_clouds() }
+  run_until(edit world, seasons.season_steps)
+
+  // The stream forks on its way down, so there can be more than one spill.
+  overflows = world.family.overflows.filter(overflow => overflow.from == lake)
+  expect overflows.all(overflow => grid.column_of(overflow.gap) > 70)
+  expect overflows.any(overflow => overflow.into.id == 0)
+  expect world.family.events.count(
+    event => event.sentence() == "{lake.name()} spilled into The Sea"
+  ) == 1
+  expect world.family.survey.region_at(middle).depth == 2
+
+  world.moor_cloud(0, vec2(0, 0))
+  for _ in 0..30 { world.glide_clouds() }
+  run_until(edit world, seasons.season_steps + 600)
+  expect world.family.overflows.is_empty()
+}
