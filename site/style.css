@@ -15,7 +15,7 @@ html, body { height: 100%; margin: 0; overflow: hidden; }
 main {
   height: 100%;
   display: grid;
-  grid-template: "map" 1fr "controls" auto / minmax(0, 1fr);
+  grid-template: "map side" minmax(0, 1fr) "controls side" auto / minmax(0, 1fr) 21.5rem;
   background: var(--panel);
 }
 
@@ -25,6 +25,26 @@ main {
 canvas { position: absolute; inset: 0; width: 100%; height: 100%; touch-action: none; cursor: crosshair; }
 .no-gpu { position: absolute; inset: 45% 0 auto; text-align: center; }
 
+.labels { position: absolute; inset: 0; pointer-events: none; }
+.labels span {
+  position: absolute;
+  translate: -50% -50%;
+  white-space: nowrap;
+  font: 600 0.74rem var(--font-heading);
+  letter-spacing: 0.06em;
+  text-transform: uppercase;
+  color: #22301c;
+  text-shadow: 0 0 3px #fffbe8, 0 0 6px #fffbe8a0;
+  animation: fade-in 0.6s;
+}
+.labels .water {
+  font: italic 0.95rem var(--font-heading);
+  text-transform: none;
+  color: white;
+  text-shadow: 0 0 4px #0b2a48, 0 1px 2px #0b2a48;
+}
+@keyframes fade-in { from { opacity: 0; } }
+
 /* The controls under it */
 
 .controls {
@@ -32,11 +52,11 @@ canvas { position: absolute; inset: 0; width: 100%; height: 100%; touch-action: 
   display: flex;
   flex-wrap: wrap;
   justify-content: space-between;
-  gap: 0.25rem 1rem;
+  gap: 0.25rem 0.5rem;
   padding: 0.4rem 0.9rem;
 }
 .controls [aria-pressed="true"] { background: #2fd0c82e; color: #8ff5ee; }
-.calendar, .toolbar { display: flex; align-items: center; gap: 0.2rem; }
+.calendar, .toolbar { display: flex; align-items: center; gap: 1px; }
 
 .dial {
   position: relative;
@@ -54,18 +74,54 @@ canvas { position: absolute; inset: 0; width: 100%; height: 100%; touch-action: 
   inset: -3px;
   background: radial-gradient(circle at 50% 5px, white 4px, transparent 5px);
 }
-.date { display: grid; width: 6.2rem; margin: 0 0 0 0.5rem; line-height: 1.25; }
+.date { display: grid; width: 5.3rem; margin: 0 0 0 0.5rem; line-height: 1.25; }
 
 .tool {
   display: grid;
   justify-items: center;
   gap: 2px;
-  width: 3.7rem;
+  width: 3.3rem;
   padding: 0.35rem 0;
   border-radius: 8px;
   font-size: 0.8rem;
 }
 .tool svg { width: 20px; height: 20px; }
 .tool:disabled { opacity: 0.4; }
-.tool-options { display: grid; justify-items: center; width: 9.5rem; }
+.tool-options { display: grid; justify-items: center; width: 9rem; }
 .tool-options input { width: 8rem; }
+
+/* The panel beside the map */
+
+aside {
+  grid-area: side;
+  display: flex;
+  flex-direction: column;
+  min-height: 0;
+  overflow-y: auto;
+  border-left: 1px solid var(--rule);
+}
+aside > * { margin: 0; padding: 0.7rem 1rem; }
+aside > section { border-top: 1px solid var(--rule); }
+h1 { font-size: 1.45rem; font-weight: 500; }
+aside h2 {
+  margin: 0 0 0.35rem;
+  font: 600 0.72rem var(--font-sans);
+  letter-spacing: 0.1em;
+  text-transform: uppercase;
+  color: var(--muted-foreground);
+}
+
+.swatch { flex: none; display: inline-block; width: 12px; height: 11px; clip-path: polygon(50% 0, 100% 100%, 0 100%); }
+.swatch.water { width: 10px; height: 10px; margin: 1px; clip-path: none; border-radius: 0 50% 50%; rotate: 45deg; }
+
+.family { flex: 1; display: flex; flex-direction: column; min-height: 10rem; }
+.family [role="tree"] { flex: 1 1 0; min-height: 0; border: none; background: none; }
+.family [role="treeitem"] { animation: fade-in 0.5s; }
+.family .name { margin-left: 0.4rem; }
+.family .area { margin-left: auto; color: var(--muted-foreground); font-variant-numeric: tabular-nums; }
+.chosen { margin: 0.3rem 0 0; font: italic 0.95rem/1.3 var(--font-heading); }
+
+.news { flex: none; height: 9rem; overflow: hidden; font-size: 0.86rem; }
+.news ol { margin: 0; padding: 0; list-style: none; }
+.news li { display: flex; align-items: center; gap: 0.5rem; margin: 0; white-space: nowrap; animation: fade-in 0.6s; }
+.news li + li { color: var(--muted-foreground); }

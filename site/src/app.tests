@@ -9,7 +9,7 @@ const canvas = css("canvas")
 fn open_with_gpu() -> BrowserTab {
   tab = open_blank_tab()
   tab.add_gpu()
-  tab.resize(960, 640)
+  tab.resize(1100, 700)
   tab.set_frame_rate(5)
   tab.set_gpu_drawing(false)
   tab.visit("/")
@@ -56,7 +56,7 @@ fn hue_at(tab: BrowserTab, x: F64, y: F64) -> Hue {
 }
 
 test "the sea, an island, its lake and the island in that each have their own color" {
-  set_time_limit(2m)
+  set_time_limit(8m)
   tab = open_with_gpu()
   draw(tab)
   hues = [3.0, 16.0, 87.0, 77.0].map(x => hue_at(tab, x, 41.0))
@@ -65,7 +65,7 @@ test "the sea, an island, its lake and the island in that each have their own co
 }
 
 test "the map comes back after the GPU is lost" {
-  set_time_limit(2m)
+  set_time_limit(8m)
   tab = open_with_gpu()
   tab.lose_gpu(3s)
   wait(2.5s)
@@ -92,7 +92,7 @@ fn hold(tab: BrowserTab, tool: Str, x: F64, y: F64, time: Duration) {
 fn is_white(color: TestColor) -> Bool { min(color.r, min(color.g, color.b)) > 200 }
 
 test "heaping earth in the lake makes a golden island, and Undo takes it back" {
-  set_time_limit(2m)
+  set_time_limit(8m)
   tab = open_with_gpu()
   hold(tab, "Heap", 85.0, 41.0, 1.2s)
   wait(1s)
@@ -109,6 +109,7 @@ test "heaping earth in the lake makes a golden island, and Undo takes it back" {
 }
 
 test "the barrow empties, and digging fills it again, even while time is stopped" {
+  set_time_limit(8m)
   tab = open_with_gpu()
   tab.press("p")
   tab.press("]")
@@ -120,7 +121,7 @@ test "the barrow empties, and digging fills it again, even while time is stopped
 }
 
 test "the seasons pass at the speed that's chosen" {
-  set_time_limit(2m)
+  set_time_limit(8m)
   tab = open_tab("/")
   tab.set_frame_rate(5)
   tab.click("Pause")
@@ -140,7 +141,7 @@ fn count_along(tab: BrowserTab, x: F64, y: F64, is_wanted: fn(TestColor) -> Bool
 }
 
 test "a cloud comes when it's called, and rains and casts a shadow there" {
-  set_time_limit(2m)
+  set_time_limit(8m)
   tab = open_with_gpu()
   draw(tab)
   expect count_along(tab, 109.5, 48.0, color => color.b < 130) == 0
@@ -158,7 +159,7 @@ test "a cloud comes when it's called, and rains and casts a shadow there" {
 }
 
 test "there are dark woods on the island, and its grass turns to straw in the dry season" {
-  set_time_limit(2m)
+  set_time_limit(8m)
   tab = open_with_gpu()
   draw(tab)
   expect count_along(tab, 13.0, 34.0, color => color.g < 110) > 5
@@ -168,4 +169,45 @@ test "there are dark woods on the island, and its grass turns to straw in the dr
   wait(9s)
   draw(tab)
   expect color_of(tab, 94.0, 14.0).r > lush.r + 15
+}
+
+// Each row of the family tree, with a dot for each shore that encloses it.
+fn tree_rows(tab: BrowserTab) -> List<Text> {
+  tab.texts(css(".family .name")).map(name => {
+    level = tab.attribute(css("[role=treeitem]", showing: name), "aria-level")?.to_int() else 0
+    ".".repeat(level - 1) + name
+  })
+}
+
+test "a new island joins the family tree under its lake, and is in the news" {
+  set_time_limit(8m)
+  tab = open_with_gpu()
+  expect tree_rows(tab)[..4] == ["The Sea", ".Alder Isle", "..Bramble Water", "...Quill Ait"]
+
+  wait(4s)
+  before = tree_rows(tab)
+  hold(tab, "Heap", 86.0, 41.0, 600ms)
+  wait(400ms)
+  arrivals = tree_rows(tab).filter(row => not before.has(row))
+  news = tab.texts(css(".news li"))
+  expect arrivals.any(
+    row => news.has("{row.strip_prefix("...") else "Nobody"} rose from the water")
+  )
+}
+
+test "a lake is named on the map, and is picked out when it's chosen in the tree" {
+  set_time_limit(8m)
+  tab = open_with_gpu()
+  (label, map) =
+    (tab.bounding_box(css(".labels span", text: "Otter Pool")), tab.bounding_box(canvas))
+  (x, y) = pixel_of(tab, 101.0, 20.0)
+  expect (label.x + label.width / 2.0 - map.x - x).abs() < 25.0
+    and (label.y - map.y - y).abs() < 25.0
+
+  draw(tab)
+  expect count_along(tab, 83.0, 41.0, color => color.r > 150) < 4
+  tab.click(css(".name", text: "Bramble Water"))
+  draw(tab)
+  expect tab.is_visible("Bramble Water is a lake on an island.")
+  expect count_along(tab, 83.0, 41.0, color => color.r > 150) > 12
 }

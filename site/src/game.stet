@@ -2,6 +2,7 @@
 // loses nothing else.
 import shading { Vec2 }
 import extra/undo
+import ./rules/census { Entry }
 import ./rules/maps
 import ./rules/seasons
 import ./rules/tools { Spade, Stroke }
@@ -33,6 +34,12 @@ pub var tool = Tool.rain
 pub var speed = Speed.normal
 pub var brush_radius: BrushRadius = 4
 
+// The panels show a census that's taken a few times a second, which is as fast as anyone can read.
+pub var entries = List<Entry>()
+
+// The id of the lake or island that's picked out on the map.
+pub var selected: Size? = none
+
 // Where the pointer is on the map, if it's over it.
 pub var pointer: Vec2? = none
 var grip: Grip? = none
@@ -53,6 +60,13 @@ task play {
       tick()
       unspent -= tick_seconds
     }
+  }
+}
+
+task keep_census {
+  loop {
+    @entries = census.take_census(@world.family, @entries)
+    await sleep(200ms)
   }
 }
 
@@ -97,6 +111,11 @@ pub fn release() {
 pub fn take_back() {
   @grip = none
   @history.undo(edit @world)
+}
+
+// Choosing the same one again lets it go.
+pub fn select(id: Size) {
+  @selected = if @selected == id { none } else { id }
 }
 
 pub fn free_clouds() { @world.free_clouds() }

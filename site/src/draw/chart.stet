@@ -9,7 +9,7 @@ import ../rules/world { World }
 import ./palette
 
 // What the GPU is told of a cell. Heights are in meters above sea level.
-data Sounding { ground: F32, depth: F32, nesting: u32 }
+data Sounding { ground: F32, depth: F32, nesting: u32, is_selected: Bool }
 
 fn Sounding.is_wet(self) -> Bool { @nesting % 2 == 0 }
 fn Sounding.surface(self) -> F32 { @ground + @depth }
@@ -26,6 +26,7 @@ pub data Spot {
   stream: F32,
   slope: Vec2,
   shadow: F32,
+  selection: F32,
   land_tint: Rgb,
   water_tint: Rgb,
 }
@@ -34,11 +35,13 @@ pub data Spot {
 const shore_depth: F32 = 0.09
 
 // `easing` is how far each color moves toward that of its cell's depth of nesting in this frame.
-pub fn Chart.new(edit frame: Frame, world: World, easing: F32) -> Chart {
+pub fn Chart.new(edit frame: Frame, world: World, selected: Size?, easing: F32) -> Chart {
+  selected_region = selected.map(id => world.family.ids.find(id) else -1) else -1
   cells = gpu.Buffer.of(List.filled_by(cell_count, cell => Sounding {
     ground: in_meters(world.land.heights[cell] - grid.sea_level),
     depth: in_meters(world.water.depths[cell]),
     nesting: u32(world.family.survey.region_at(cell).depth),
+    is_selected: world.family.survey.labels[cell] == selected_region,
   }))
 
   levels = frame.render_to_texture(columns, rows, transparent, (edit pass) => {
@@ -90,7 +93,7 @@ fn relief_at(cells: [Sounding], column: Size, row: Size) -> Rgba {
     shadow = max(shadow, smoothstep(0.25, 0.85, rise / F32(k)))
   }
 
-  rgba(east / 2, south / 2, shadow, 0)
+  rgba(east / 2, south / 2, shadow, if sounding(cells, column, row).is_selected { 1 } else { 0 })
 }
 
 // The colors of land if `parity` is 1, or of water if it's 0. They spread a cell past each shore,
@@ -129,6 +132,7 @@ pub fn Chart.spot(self, place: Vec2) -> Spot {
     stream: levels.a,
     slope: relief.rg(),
     shadow: relief.b,
+    selection: relief.a,
     land_tint: @land_tints.sample(uv).rgb(),
     water_tint: @water_tints.sample(uv).rgb(),
   }

@@ -11,8 +11,8 @@ import ./surface { Mood }
 import ./trees { Woods }
 
 // `time` is how many seconds the page has been drawing, and `elapsed` is how long the last frame
-// took.
-pub data Shot { camera: Camera2d, time: F32, elapsed: F32, brush: Brush? }
+// took. `selected` is the id of a lake or an island to pick out.
+pub data Shot { camera: Camera2d, time: F32, elapsed: F32, brush: Brush?, selected: Size? }
 
 // What's kept on the GPU from one frame to the next.
 pub type Scene { woods: Woods, cloud_opacity: F32 = 1 }
@@ -22,7 +22,7 @@ pub fn Scene.new() -> Scene { Scene { woods: Woods() } }
 pub fn Scene.draw(edit self, canvas: HTMLCanvasElement, world: World, shot: Shot) {
   var frame = Frame.new(canvas)
   easing = min(shot.elapsed * 6, 1)
-  chart = Chart(edit frame, world, easing)
+  chart = Chart(edit frame, world, shot.selected, easing)
   @cloud_opacity = mix(@cloud_opacity, if shot.brush is none { 0.96 } else { 0.3 }, easing)
   mood = Mood {
     time: shot.time,

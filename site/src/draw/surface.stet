@@ -22,7 +22,11 @@ pub fn color_at(pixel: Fragment, chart: Chart, mood: Mood) -> Rgb {
   // This is how far the place is from the shore in pixels, and is positive on the water.
   offshore = spot.shore / max(pixel.derivative(_ => spot.shore).length(), 0.0001)
   color = land(spot, place, mood).mix(water(spot, place, offshore, mood), saturate(offshore + 0.5))
-  color.mix(ink, 0.55 * smoothstep(1.3, 0.2, abs(offshore + 0.6)))
+  inked = color.mix(ink, 0.55 * smoothstep(1.3, 0.2, abs(offshore + 0.6)))
+
+  // Whatever is selected is paler, and is hatched with moving stripes.
+  stripes = smoothstep(0.3, 0.7, sin((flat.x + flat.y) / mood.pixel * 0.35 - mood.time * 3))
+  inked.mix(foam, smoothstep(0.3, 0.7, spot.selection) * (0.16 + stripes * 0.26))
 }
 
 fn land(spot: Spot, place: Vec2, mood: Mood) -> Rgb {

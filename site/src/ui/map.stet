@@ -7,9 +7,14 @@ import ../draw/camera
 import ../draw/marks { Brush }
 import ../draw/scene { Scene, Shot }
 import ../game
+import ./labels { Labels }
 
 var screen: HTMLCanvasElement? = none
 var has_gpu: Bool? = none
+
+// The canvas's size in CSS pixels.
+var size = vec2(1, 1)
+live shown = camera.fitted(@size)
 
 // A browser may take its GPU away, as after a long sleep, and then have none for a while.
 task find_gpu {
@@ -32,8 +37,10 @@ task paint {
   loop {
     now = await Window.next_frame()
     graphics.resize_to_display(canvas)
+    @size = vec2(F32(canvas.client_width), F32(canvas.client_height))
     shot = Shot {
-      camera: camera.fitted(vec2(F32(canvas.width), F32(canvas.height))),
+      camera: @shown,
+      selected: game.selected,
       // An F32 is too coarse for smooth waves after some hours, so their clock starts over.
       time: F32(now / 1000.0 % 3600.0),
       brush: if game.tool == :rain {
@@ -50,9 +57,8 @@ task paint {
 }
 
 fn place_of(event: PointerEvent) -> Vec2 {
-  size = vec2(F32(max(event.width, 1.0)), F32(max(event.height, 1.0)))
-  shown = camera.fitted(size)
-  shown.top_left + vec2(F32(event.x), F32(event.y)) / size * shown.size
+  across = vec2(F32(event.x / max(event.width, 1.0)), F32(event.y / max(event.height, 1.0)))
+  @shown.top_left + across * @shown.size
 }
 
 pub view MapView() {
@@ -67,6 +73,7 @@ pub view MapView() {
       on.pointercancel={game.release()}
       on.pointerleave={game.point(none)}
     ></canvas>
+    if @has_gpu == true { <Labels camera={@shown} width={@size.x}/> }
     if @has_gpu == false {
       <p class="no-gpu" role="alert">"This map needs a browser with WebGPU."</p>
     }

@@ -1,0 +1,69 @@
+// The tree of who encloses whom, and the latest news of the family.
+import extra/tree_view
+import extra/viewers/trees
+import ../game
+import ../rules/census { Entry }
+import ./swatch { Swatch }
+
+const news_shown = 5
+
+live outline = trees.from_records(
+  game.entries,
+  entry => item_for(entry),
+  entry => entry.parent.map(id => "{id}"),
+)
+
+live selected_key: Text? = game.selected.map(id => "{id}")
+
+live tree = tree_view.tree(
+  @outline,
+  selected: @selected_key,
+  selects_branches: true,
+  on.select: game.select(Size.of(value.to_int() else return) else return),
+)
+
+fn item_for(entry: Entry) -> trees.Item {
+  trees.Item {
+    id: "{entry.member.id}",
+    label: entry.member.name(),
+    detail: "{entry.area.with_commas()} m²",
+    starts_open: true,
+  }
+}
+
+pub view FamilyTree() {
+  live chosen = game.entries.first_where(entry => entry.member.id == game.selected)
+
+  <section class="family">
+    <h2>"Family tree"</h2>
+    <tree_view.Rows tree={@tree} label="Lakes and islands">
+      view row(it) {
+        <tree_view.TreeRow tree={@tree} row={it}>
+          <Swatch depth={it.depth}/>
+          <span class="name">{it.label}</span>
+          <small class="area">{it.detail}</small>
+        </tree_view.TreeRow>
+      }
+    </tree_view.Rows>
+    if @chosen is some(entry) {
+      <p class="chosen">"{entry.member.name()} is {census.describe(entry.member.depth)}."</p>
+    }
+  </section>
+}
+
+pub view News() {
+  live events = game.world.family.events
+  live latest = @events[max(@events.size - news_shown, 0)..].reversed()
+
+  <section class="news">
+    <h2>"Lately"</h2>
+    if @latest.is_empty() {
+      <p class="muted">"Nothing has split, spilled or merged yet."</p>
+    }
+    <ol>
+      for event in @latest {
+        <li><Swatch depth={event.who.depth}/><span>{event.sentence()}</span></li>
+      }
+    </ol>
+  </section>
+}
