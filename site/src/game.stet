@@ -83,6 +83,9 @@ fn use_tool() {
     :spade(spade, from) => {
       @world.sculpt(Stroke { spade, from, to, radius: F32(@brush_radius) })
       @grip = :spade(spade, to)
+
+      // Even while time is stopped, water mustn't be left standing on top of a new hill.
+      if @speed == :paused { @world.settle() }
     }
   }
 }

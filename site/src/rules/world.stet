@@ -1,5 +1,6 @@
 // The whole world, and what happens to it in one step.
 import shading { Vec2, vec2 }
+import ./arrangement { Arrangement }
 import ./clouds { Cloud }
 import ./family { Family }
 import ./grid { cell_count }
@@ -10,6 +11,7 @@ import ./shores
 import ./spills
 import ./survey { Survey }
 import ./tools { Stroke }
+import ./trial { Trial }
 import ./water { Water }
 
 pub type World {
@@ -17,20 +19,25 @@ pub type World {
   pub readonly water: Water,
   pub readonly family: Family,
   pub readonly clouds: List<Cloud>,
-  pub readonly time: Size,
+  pub readonly time: Size = 0,
+  pub readonly goal: Arrangement?,
+  pub readonly trial: Trial = Trial(),
 }
 
-// A world begins once the first wet season is under way.
+// A world is first seen once the rains are under way, and its puddles have had time to form.
 const start_time = seasons.season_steps / 6
 
-pub fn World.new(landscape: Landscape, cloud_count: Size) -> World {
+pub fn World.new(landscape: Landscape, cloud_count: Size, take goal: Arrangement? = none) -> World {
   (land, water) = landscape.build()
   survey = Survey(shores.wet_cells(land, water, List.filled(cell_count, false)))
+  var world = World { land, water, family: Family(survey), clouds: [], goal: none }
+  for _ in 0..start_time { world.step() }
+
   clouds = List.filled_by(cloud_count, k => {
     Cloud { at: vec2(12 + F32(k) * 41, if k % 2 == 0 { 19 } else { 70 }), seed: F32(k) }
   })
 
-  World { land, water, family: Family(survey), clouds, time: start_time }
+  World { ..world, family: Family(world.family.survey), clouds, goal }
 }
 
 pub fn World.step(edit self) {
@@ -46,6 +53,14 @@ pub fn World.step(edit self) {
   drizzle = seasons.drizzle(@time)
   for cell in 0..cell_count { @water.rain_on(cell, drizzle) }
   @water.evaporate(@land, seasons.evaporation(@time))
+  @settle()
+  if @goal is some(goal) {
+    @trial.count(seasons.season_at(@time), goal.is_met_by(@family.survey.regions))
+  }
+}
+
+// Lets the water run for a moment, with no weather.
+pub fn World.settle(edit self) {
   @water.run(@land)
   @water.drain(@land)
   @resurvey()
@@ -58,6 +73,7 @@ pub fn World.sculpt(edit self, stroke: Stroke) {
   claim @land.heights.sum() + @land.barrow == (old @land).heights.sum() + (old @land).barrow
 
   stroke.apply(edit @land)
+  @trial.start_over()
   @resurvey()
 }
 

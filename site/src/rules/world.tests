@@ -15,8 +15,9 @@ fn run_until(edit world: World, time: Size) {
 
 test "a landscape begins with its sea, its islands and its lakes" {
   world = pond(0)
-  expect world.family.survey.regions.map(region => region.depth) == [0, 1, 2]
-  expect world.water.surface(world.land, middle) == meter * 72 / 10
+  large = world.family.survey.regions.filter(region => region.area > 50)
+  expect large.map(region => region.depth) == [0, 1, 2]
+  expect meter * 72 / 10 < world.water.surface(world.land, middle) < meter * 74 / 10
   expect world.water.surface(world.land, 0) == grid.sea_level
 }
 
@@ -85,4 +86,18 @@ test "a lake under a cloud spills at its lowest gap, stays a lake, and stops whe
   for _ in 0..30 { world.glide_clouds() }
   run_until(edit world, seasons.season_steps + 600)
   expect world.family.overflows.is_empty()
+}
+
+test "the trial runs while the goal stands, and a spade starts it over" {
+  var world = pond(0)
+  world.goal = Arrangement { counts: [1, 1] }
+  run_until(edit world, start_time + 10)
+  expect world.trial.wet_steps == 10
+
+  world.sculpt(Stroke { spade: :dig, from: vec2(5, 5), to: vec2(5, 5), radius: 2 })
+  expect world.trial.wet_steps == 0
+
+  world.goal = Arrangement { counts: [1, 1, 1] }
+  world.step()
+  expect world.trial.wet_steps == 0
 }
