@@ -31,7 +31,7 @@ pub fn drizzle(time: Size) -> Size { seasonal(time, 0, 7) }
 pub fn evaporation(time: Size) -> Size { seasonal(time, 13, 1) }
 
 // The depth of water that falls in a step under the middle of a cloud.
-pub fn downpour(time: Size) -> Size { seasonal(time, 70, 170) }
+pub fn downpour(time: Size) -> Size { seasonal(time, 100, 170) }
 
 fn seasonal(time: Size, when_dry: F32, when_wet: F32) -> Size {
   mix(when_dry, when_wet, wetness(time)).round().to_int_clamped(0, 1000)

@@ -1,0 +1,88 @@
+// Each commission has to be impossible to win by waiting, and possible to win by its hint.
+import shading { Vec2, direction, vec2 }
+import ./grid
+import ./seasons { year_steps }
+import ./tools { Spade, Stroke }
+
+fn passes_within(edit world: World, years: Int) -> Bool {
+  for _ in 0..years * year_steps {
+    world.step()
+    if world.trial.is_passed() { return true }
+  }
+
+  false
+}
+
+// Drags a spade through these places, one to a step, as a person would.
+fn drag(edit world: World, spade: Spade, radius: F32, path: [Vec2]) {
+  for k in 1..path.size {
+    world.sculpt(Stroke { spade, from: path[k - 1], to: path[k], radius })
+    world.step()
+  }
+}
+
+fn still(x: F32, y: F32, steps: Int) -> List<Vec2> { List.filled(steps, vec2(x, y)) }
+
+fn line(from: Vec2, to: Vec2, steps: Int) -> List<Vec2> {
+  List.filled_by(steps + 1, k => from.mix(to, F32(k) / F32(steps)))
+}
+
+fn oval(center: Vec2, radii: Vec2, laps: Int) -> List<Vec2> {
+  List.filled_by(laps * 63, k => center + direction(F32(k) / 10) * radii)
+}
+
+fn moor(edit world: World, cloud: Size, x: F32, y: F32) {
+  world.moor_cloud(cloud, vec2(x, y))
+  for _ in 0..30 { world.glide_clouds() }
+}
+
+fn follow_hint(edit world: World, commission: Commission) {
+  match commission {
+    :knoll => moor(edit world, 0, 54, 40)
+    :castaway => {
+      drag(edit world, :dig, 6, still(28, 24, 25))
+      drag(edit world, :heap, 5, still(60, 41, 50))
+    }
+    :lagoon => {
+      drag(edit world, :dig, 7, still(24, 34, 25))
+      drag(edit world, :heap, 4, line(vec2(92, 32), vec2(92, 52), 150))
+    }
+    :sisters => {
+      drag(edit world, :dig, 9, still(100, 68, 40))
+      drag(edit world, :heap, 3, line(vec2(46, 34), vec2(50, 53), 150))
+      drag(edit world, :heap, 3, line(vec2(70, 27), vec2(74, 46), 150))
+    }
+    :spillway => {
+      drag(edit world, :dig, 4, line(vec2(86, 40), vec2(110, 40), 250))
+    }
+    :spectacles => {
+      drag(edit world, :dig, 4, oval(vec2(36, 40), vec2(10, 10), 7))
+      drag(edit world, :dig, 4, oval(vec2(84, 40), vec2(10, 10), 7))
+    }
+    :dolls => {
+      moor(edit world, 0, 66, 40)
+      moor(edit world, 1, 78, 40)
+      drag(edit world, :dig, 3, oval(vec2(60, 40), vec2(18, 11.5), 6))
+      drag(edit world, :dig, 3, oval(vec2(60, 40), vec2(6, 4.5), 4))
+    }
+  }
+}
+
+test "no commission is won by waiting" {
+  set_time_limit(3m)
+  var world = Commission.all[each(0..7)].world()
+  expect not passes_within(edit world, 4)
+}
+
+test "each commission can be won by following its hint" {
+  set_time_limit(3m)
+  commission = Commission.all[each(0..7)]
+  var world = commission.world()
+  follow_hint(edit world, commission)
+  expect passes_within(edit world, 3)
+}
+
+test "an archipelago always has some islands" (seed: u16) {
+  (land, water) = maps.archipelago(seed).build()
+  expect land.heights.count(height => height > grid.sea_level) > 1000 and water.stored() > 0
+}
