@@ -102,8 +102,9 @@ aside {
 }
 aside > * { margin: 0; padding: 0.7rem 1rem; }
 aside > section { border-top: 1px solid var(--rule); }
-h1 { font-size: 1.45rem; font-weight: 500; }
-aside h2 {
+aside > header { display: flex; align-items: center; gap: 0.2rem; padding-block: 0.5rem; }
+h1 { flex: 1; margin: 0; font-size: 1.3rem; font-weight: 500; white-space: nowrap; }
+section > h2 {
   margin: 0 0 0.35rem;
   font: 600 0.72rem var(--font-sans);
   letter-spacing: 0.1em;
@@ -113,6 +114,28 @@ aside h2 {
 
 .swatch { flex: none; display: inline-block; width: 12px; height: 11px; clip-path: polygon(50% 0, 100% 100%, 0 100%); }
 .swatch.water { width: 10px; height: 10px; margin: 1px; clip-path: none; border-radius: 0 50% 50%; rotate: 45deg; }
+
+.request { display: flex; align-items: center; gap: 0.8rem; }
+.request p { margin: 0; font: italic 1.08rem/1.25 var(--font-heading); }
+.emblem { flex: none; width: 6.6rem; border-radius: 8px; background: #2d5688; }
+.emblem ellipse { stroke: #14283c80; stroke-width: 0.8; transition: fill-opacity 0.5s; }
+.emblem .missing { fill-opacity: 0.12; stroke: white; stroke-width: 1.2; stroke-dasharray: 3 2; }
+.hint { margin: 0.5rem 0; font-size: 0.86rem; line-height: 1.35; color: var(--muted-foreground); }
+.hint.passed { color: #9be8a8; }
+.trial { display: flex; gap: 1rem; font-size: 0.8rem; }
+.trial label { flex: 1; display: flex; align-items: center; gap: 0.5rem; }
+.trial progress { flex: 1; width: 0; }
+.trial .wet { --season: var(--wet); }
+.trial .dry { --season: var(--dry); }
+.trial progress::-webkit-progress-value { background: var(--season); }
+.trial progress::-moz-progress-bar { background: var(--season); }
+
+.chooser { width: min(48rem, 94vw); max-width: none; background: var(--panel); }
+.maps { display: grid; grid-template-columns: repeat(auto-fill, minmax(9.5rem, 1fr)); gap: 0.4rem; }
+.maps button { display: grid; align-content: start; gap: 0.25rem; padding: 0.5rem; border-radius: 10px; text-align: left; }
+.maps button:hover { background: var(--rule); }
+.maps .emblem { width: 100%; }
+.toasts { --toasts-inset: 1rem auto auto 1rem; }
 
 .family { flex: 1; display: flex; flex-direction: column; min-height: 10rem; }
 .family [role="tree"] { flex: 1 1 0; min-height: 0; border: none; background: none; }

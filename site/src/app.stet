@@ -1,6 +1,8 @@
 // The page: a map, with its controls and its family tree round it.
+import widgets/toasts { ToastList }
 import widgets/tooltips { Tooltips }
 import ./ui/calendar { Calendar }
+import ./ui/commission { CommissionCard, Title }
 import ./ui/family_tree { FamilyTree, News }
 import ./ui/keys
 import ./ui/map { MapView }
@@ -11,10 +13,12 @@ view Page() {
     <MapView/>
     <div class="controls"><Calendar/><Toolbar/></div>
     <aside>
-      <h1>"Lakes Within Islands"</h1>
+      <Title/>
+      <CommissionCard/>
       <FamilyTree/>
       <News/>
     </aside>
+    <ToastList/>
     <Tooltips/>
   </main>
 }

@@ -1,4 +1,4 @@
-import test_tabs { BrowserTab, TestColor, css, open_blank_tab, open_tab, wait }
+import test_tabs { BrowserTab, TestColor, becomes_true, css, open_blank_tab, open_tab, wait }
 import ./rules/grid { columns, rows }
 
 with test_tabs
@@ -210,4 +210,46 @@ test "a lake is named on the map, and is picked out when it's chosen in the tree
   draw(tab)
   expect tab.is_visible("Bramble Water is a lake on an island.")
   expect count_along(tab, 83.0, 41.0, color => color.r > 150) > 12
+}
+
+fn trial_progress(tab: BrowserTab) -> List<Text?> {
+  [tab.attribute(css(".wet progress"), "value"), tab.attribute(css(".dry progress"), "value")]
+}
+
+test "a cloud over the crater makes a coral island, which wins the first commission" {
+  set_time_limit(8m)
+  tab = open_with_gpu()
+  expect tab.is_visible("An island in a lake on an island in a lake on an island.")
+  expect tab.name_of(css(".commission .emblem")) == "4 of 5 depths are there"
+
+  hold(tab, "Rain", 54.0, 40.0, 400ms)
+  tab.click("Fast forward")
+  wait(6s)
+  expect tab.name_of(css(".commission .emblem")) == "5 of 5 depths are there"
+  expect trial_progress(tab)[0] != "0" and trial_progress(tab)[1] == "0"
+  tab.click("Pause")
+  draw(tab)
+  expect [hue_at(tab, 49.0, 41.0), hue_at(tab, 62.0, 42.0)] == [:violet, :coral]
+
+  tab.click("Fast forward")
+  expect becomes_true(15s, () => tab.is_visible("The Knoll has lasted a whole year."))
+  tab.click("Next: Castaway")
+  expect tab.is_visible("An island in a lake on an island.")
+  expect trial_progress(tab) == ["0", "0"]
+
+  tab.reload()
+  tab.click("Maps")
+  expect tab.texts(css(".maps button", showing: "In the atlas")).size == 1
+  expect tab.has_text(css(".maps button", showing: "The Knoll"), "In the atlas")
+}
+
+test "open water has no trial, and each visit is to another archipelago" {
+  set_time_limit(8m)
+  tab = open_tab("/")
+  tab.click("Maps")
+  tab.click("Open water")
+  expect tab.count(css("progress")) == 0 and tab.is_disabled("Undo")
+  areas = tab.texts(css(".family .area"))
+  tab.click("Start over")
+  expect tab.texts(css(".family .area")) != areas
 }

@@ -3,6 +3,7 @@
 import shading { Vec2 }
 import extra/undo
 import ./rules/census { Entry }
+import ./rules/commissions { Commission }
 import ./rules/maps
 import ./rules/seasons
 import ./rules/tools { Spade, Stroke }
@@ -29,7 +30,9 @@ pub type BrushRadius = Int where 2 <= it <= 9
 // What a pressed pointer has hold of. A spade was last applied at `from`.
 type Grip = cloud(Size) | spade(spade: Spade, from: Vec2)
 
-pub var world = World(maps.crater(), 2)
+// There's no commission on open water.
+pub var commission: Commission? = :knoll
+pub var world = Commission.knoll.world()
 pub var tool = Tool.rain
 pub var speed = Speed.normal
 pub var brush_radius: BrushRadius = 4
@@ -46,7 +49,7 @@ var grip: Grip? = none
 var history = undo.History<World>.new(20)
 
 pub live can_undo = @history.can_undo()
-pub live is_pressed = @grip is not none
+pub live has_passed = @world.trial.is_passed()
 
 task play {
   var last_frame = await Window.next_frame(), unspent = tick_seconds / 4.0
@@ -91,6 +94,14 @@ fn use_tool() {
 }
 
 // ## What a person can do
+
+pub fn begin(chosen: Commission?) {
+  @commission = chosen
+  @world = chosen?.world() else World(maps.archipelago(u16(Random.below(10_000))), 3)
+  @entries = census.take_census(@world.family, [])
+  (@selected, @grip, @speed) = (none, none, :normal)
+  @history.clear()
+}
 
 pub fn point(place: Vec2?) { @pointer = place }
 

@@ -92,17 +92,20 @@ pub fn twin_hills() -> Landscape {
 
 // A broad island in a narrow lake.
 pub fn moated_hill() -> Landscape {
-  ovals = [hill(60, 40, 55, 37, 7.6), basin(60, 40, 42, 28, 2.6, 5), hill(60, 40, 33, 22, 7.6), hill(60, 40, 26, 17, 9), hill(60, 40, 13, 8, 10.4)]
+  ovals = [
+    hill(60, 40, 55, 37, 7.6), basin(60, 40, 42, 28, 2.6, 5), hill(60, 40, 33, 22, 7.6),
+    hill(60, 40, 26, 17, 9), hill(60, 40, 13, 8, 10.4),
+  ]
   Landscape { seed: 20, ovals }
 }
 
-// A different scatter of islands for each seed, each with a lake or two and islands in those.
+// A different scatter of islands for each seed, each with a lake that has an island in it.
 pub fn archipelago(seed: u16) -> Landscape {
   var ovals = List<Oval>()
   for k in 0..5 {
     luck = Int(seed) * 100 + k * 10
     turn = F32(k) * 1.26 + F32(seed % 7)
-    center = vec2(60, 40) + direction(turn) * vec2(33, 17) * mix(0.6, 1.1, random(luck))
+    center = vec2(60, 40) + direction(turn) * vec2(36, 20) * mix(0.75, 1.1, random(luck))
     radii = vec2(mix(13, 25, random(luck + 1)), mix(11, 18, random(luck + 2)))
     ovals.push(Oval { center, radii, height: mix(7.5, 10, random(luck + 3)) })
   }
