@@ -15,7 +15,7 @@ html, body { height: 100%; margin: 0; overflow: hidden; }
 main {
   height: 100%;
   display: grid;
-  grid-template: "map side" minmax(0, 1fr) "controls side" auto / minmax(0, 1fr) 21.5rem;
+  grid-template: "map side" minmax(0, 1fr) "controls side" auto "timeline side" clamp(6rem, 19vh, 11rem) / minmax(0, 1fr) 21.5rem;
   background: var(--panel);
 }
 
@@ -41,7 +41,7 @@ canvas { position: absolute; inset: 0; width: 100%; height: 100%; touch-action: 
   font: italic 0.95rem var(--font-heading);
   text-transform: none;
   color: white;
-  text-shadow: 0 0 4px #0b2a48, 0 1px 2px #0b2a48;
+  text-shadow: 0 0 2px #0b2a48, 0 0 5px #0b2a48, 0 1px 2px #0b2a48;
 }
 @keyframes fade-in { from { opacity: 0; } }
 
@@ -90,6 +90,24 @@ canvas { position: absolute; inset: 0; width: 100%; height: 100%; touch-action: 
 .tool-options { display: grid; justify-items: center; width: 9rem; }
 .tool-options input { width: 8rem; }
 
+/* The family through time */
+
+.timeline { grid-area: timeline; display: flex; padding-right: 6rem; overflow: hidden; border-top: 1px solid var(--rule); }
+.legend { flex: none; padding: 0.7rem 0.9rem; font-size: 0.78rem; color: var(--muted-foreground); }
+.legend p { display: flex; align-items: center; gap: 0.4rem; margin: 0; }
+.legend svg { width: 24px; fill: none; stroke: currentColor; stroke-width: 1.3; }
+.legend circle { fill: white; stroke: none; }
+.strands { position: relative; flex: 1; }
+.strands svg { position: absolute; width: 100%; height: 100%; }
+.strands path { fill: none; vector-effect: non-scaling-stroke; stroke-linecap: round; }
+.strands .wet { fill: var(--wet); opacity: 0.09; }
+.strands .dry { fill: var(--dry); opacity: 0.09; }
+.strands span { position: absolute; left: calc(100% + 6px); translate: 0 -50%; white-space: nowrap; font-size: 0.66rem; pointer-events: none; }
+.strand.selected { stroke: white; }
+.tie { stroke-width: 1.4; }
+.tie.spill { stroke-dasharray: 1 3; stroke-width: 1.1; }
+.tie .splash { stroke: white; stroke-width: 4; stroke-dasharray: none; }
+
 /* The panel beside the map */
 
 aside {
@@ -104,7 +122,7 @@ aside > * { margin: 0; padding: 0.7rem 1rem; }
 aside > section { border-top: 1px solid var(--rule); }
 aside > header { display: flex; align-items: center; gap: 0.2rem; padding-block: 0.5rem; }
 h1 { flex: 1; margin: 0; font-size: 1.3rem; font-weight: 500; white-space: nowrap; }
-section > h2 {
+section h2 {
   margin: 0 0 0.35rem;
   font: 600 0.72rem var(--font-sans);
   letter-spacing: 0.1em;
@@ -130,6 +148,7 @@ section > h2 {
 .trial progress::-webkit-progress-value { background: var(--season); }
 .trial progress::-moz-progress-bar { background: var(--season); }
 
+.chooser h2 { font: 500 1.3rem var(--font-heading); }
 .chooser { width: min(48rem, 94vw); max-width: none; background: var(--panel); }
 .maps { display: grid; grid-template-columns: repeat(auto-fill, minmax(9.5rem, 1fr)); gap: 0.4rem; }
 .maps button { display: grid; align-content: start; gap: 0.25rem; padding: 0.5rem; border-radius: 10px; text-align: left; }
@@ -144,7 +163,11 @@ section > h2 {
 .family .area { margin-left: auto; color: var(--muted-foreground); font-variant-numeric: tabular-nums; }
 .chosen { margin: 0.3rem 0 0; font: italic 0.95rem/1.3 var(--font-heading); }
 
-.news { flex: none; height: 9rem; overflow: hidden; font-size: 0.86rem; }
+.news { flex: none; height: 7.7rem; overflow: hidden; font-size: 0.86rem; }
 .news ol { margin: 0; padding: 0; list-style: none; }
 .news li { display: flex; align-items: center; gap: 0.5rem; margin: 0; white-space: nowrap; animation: fade-in 0.6s; }
 .news li + li { color: var(--muted-foreground); }
+
+.ledger { display: flex; justify-content: space-between; color: var(--muted-foreground); }
+.ledger p { display: grid; margin: 0; text-align: center; line-height: 1.3; }
+.ledger b { color: var(--foreground); font-weight: 500; font-variant-numeric: tabular-nums; }

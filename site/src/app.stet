@@ -5,18 +5,22 @@ import ./ui/calendar { Calendar }
 import ./ui/commission { CommissionCard, Title }
 import ./ui/family_tree { FamilyTree, News }
 import ./ui/keys
+import ./ui/ledger { Ledger }
 import ./ui/map { MapView }
+import ./ui/timeline { Timeline }
 import ./ui/toolbar { Toolbar }
 
 view Page() {
   <main class="dark" on.keydown={keys.press(event)}>
     <MapView/>
     <div class="controls"><Calendar/><Toolbar/></div>
+    <Timeline/>
     <aside>
       <Title/>
       <CommissionCard/>
       <FamilyTree/>
       <News/>
+      <Ledger/>
     </aside>
     <ToastList/>
     <Tooltips/>

@@ -205,11 +205,11 @@ test "a lake is named on the map, and is picked out when it's chosen in the tree
     and (label.y - map.y - y).abs() < 25.0
 
   draw(tab)
-  expect count_along(tab, 83.0, 41.0, color => color.r > 150) < 4
+  expect count_along(tab, 25.0, 45.0, color => color.r > 105) < 4
   tab.click(css(".name", text: "Bramble Water"))
   draw(tab)
   expect tab.is_visible("Bramble Water is a lake on an island.")
-  expect count_along(tab, 83.0, 41.0, color => color.r > 150) > 12
+  expect count_along(tab, 25.0, 45.0, color => color.r > 105) > 30
 }
 
 fn trial_progress(tab: BrowserTab) -> List<Text?> {
@@ -252,4 +252,33 @@ test "open water has no trial, and each visit is to another archipelago" {
   areas = tab.texts(css(".family .area"))
   tab.click("Start over")
   expect tab.texts(css(".family .area")) != areas
+}
+
+fn figure(text: Str) -> Int {
+  text.replace(",", "").to_int() else panic("{text} isn't a number")
+}
+
+test "the water adds up, and the lineage has a tie for each kind of event, as a year goes by" {
+  set_time_limit(8m)
+  tab = open_tab("/")
+  tab.set_frame_rate(5)
+  expect tab.count(css(".tie")) == 0
+  tab.click("Fast forward")
+  var last_rain = 0
+  for _ in 0..6 {
+    wait(2s)
+    [rain, stored, evaporated, drained] =
+      tab.texts(css(".ledger b")).map(text => figure(text)) else panic("a figure is missing")
+    expect rain == stored + evaporated + drained and rain > last_rain
+    expect stored > 8000 and evaporated > 0 and drained > 0
+    last_rain = rain
+  }
+
+  for words in ["split from", "merged into", "spilled into"] {
+    expect tab.count(css(".tie[data-tip*='{words}']")) > 0
+  }
+
+  expect tab.count(css(".tie.spill")) == tab.count(css(".tie[data-tip*='spilled']"))
+  expect tab.texts(css(".strands span")).has("Bramble Water")
+  expect tab.attribute(css(".strand[data-tip='Bramble Water']"), "stroke") == "rgb(47 208 200)"
 }

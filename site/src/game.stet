@@ -2,9 +2,9 @@
 // loses nothing else.
 import shading { Vec2 }
 import extra/undo
-import ./rules/census { Entry }
 import ./rules/commissions { Commission }
 import ./rules/maps
+import ./rules/report { Report }
 import ./rules/seasons
 import ./rules/tools { Spade, Stroke }
 import ./rules/world { World }
@@ -37,8 +37,7 @@ pub var tool = Tool.rain
 pub var speed = Speed.normal
 pub var brush_radius: BrushRadius = 4
 
-// The panels show a census that's taken a few times a second, which is as fast as anyone can read.
-pub var entries = List<Entry>()
+pub var report = Report(@world, [])
 
 // The id of the lake or island that's picked out on the map.
 pub var selected: Size? = none
@@ -66,10 +65,10 @@ task play {
   }
 }
 
-task keep_census {
+task keep_report {
   loop {
-    @entries = census.take_census(@world.family, @entries)
     await sleep(200ms)
+    @report = Report(@world, @report.entries)
   }
 }
 
@@ -98,7 +97,7 @@ fn use_tool() {
 pub fn begin(chosen: Commission?) {
   @commission = chosen
   @world = chosen?.world() else World(maps.archipelago(u16(Random.below(10_000))), 3)
-  @entries = census.take_census(@world.family, [])
+  @report = Report(@world, [])
   (@selected, @grip, @speed) = (none, none, :normal)
   @history.clear()
 }

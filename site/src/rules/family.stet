@@ -21,6 +21,14 @@ pub type Change =
   | gave_part_to(Member)
   | spilled_into(Member)
 
+// Who else had a part in it.
+pub fn Change.other(self) -> Member? {
+  match self {
+    :appeared | :vanished => none
+    :split_from(other) | :merged_into(other) | :gave_part_to(other) | :spilled_into(other) => other
+  }
+}
+
 // Something that happened to `who`, at or near `cell`. `number` counts the events from 0.
 pub data Event { key number: Size, time: Size, who: Member, change: Change, cell: Cell }
 

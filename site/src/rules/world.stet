@@ -6,6 +6,7 @@ import ./family { Family }
 import ./grid { cell_count }
 import ./land { Land }
 import ./landscape { Landscape }
+import ./lineage { Lineage }
 import ./seasons
 import ./shores
 import ./spills
@@ -18,6 +19,7 @@ pub type World {
   pub readonly land: Land,
   pub readonly water: Water,
   pub readonly family: Family,
+  pub readonly lineage: Lineage,
   pub readonly clouds: List<Cloud>,
   pub readonly time: Size = 0,
   pub readonly goal: Arrangement?,
@@ -29,15 +31,17 @@ const start_time = seasons.season_steps / 6
 
 pub fn World.new(landscape: Landscape, cloud_count: Size, take goal: Arrangement? = none) -> World {
   (land, water) = landscape.build()
-  survey = Survey(shores.wet_cells(land, water, List.filled(cell_count, false)))
-  var world = World { land, water, family: Family(survey), clouds: [], goal: none }
+  first = Family(Survey(shores.wet_cells(land, water, List.filled(cell_count, false))))
+  var world = World { land, water, lineage: Lineage(first), family: first, clouds: [], goal: none }
   for _ in 0..start_time { world.step() }
 
+  // History begins now, with no record of those first puddles forming.
+  family = Family(world.family.survey)
   clouds = List.filled_by(cloud_count, k => {
     Cloud { at: vec2(12 + F32(k) * 41, if k % 2 == 0 { 19 } else { 70 }), seed: F32(k) }
   })
 
-  World { ..world, family: Family(world.family.survey), clouds, goal }
+  World { ..world, lineage: Lineage(family), family, clouds, goal }
 }
 
 pub fn World.step(edit self) {
@@ -65,6 +69,7 @@ pub fn World.settle(edit self) {
   @water.drain(@land)
   @resurvey()
   @family.note_spills(spills.find(@land, @water, @family.survey), @time)
+  @lineage.catch_up(@family, @time)
 }
 
 pub fn World.sculpt(edit self, stroke: Stroke) {
@@ -75,6 +80,7 @@ pub fn World.sculpt(edit self, stroke: Stroke) {
   stroke.apply(edit @land)
   @trial.start_over()
   @resurvey()
+  @lineage.catch_up(@family, @time)
 }
 
 // The position in `clouds` of the one that's nearest to a place.

@@ -5,10 +5,8 @@ import ../game
 import ../rules/census { Entry }
 import ./swatch { Swatch }
 
-const news_shown = 5
-
 live outline = trees.from_records(
-  game.entries,
+  game.report.entries,
   entry => item_for(entry),
   entry => entry.parent.map(id => "{id}"),
 )
@@ -32,7 +30,7 @@ fn item_for(entry: Entry) -> trees.Item {
 }
 
 pub view FamilyTree() {
-  live chosen = game.entries.first_where(entry => entry.member.id == game.selected)
+  live chosen = game.report.entries.first_where(entry => entry.member.id == game.selected)
 
   <section class="family">
     <h2>"Family tree"</h2>
@@ -52,16 +50,13 @@ pub view FamilyTree() {
 }
 
 pub view News() {
-  live events = game.world.family.events
-  live latest = @events[max(@events.size - news_shown, 0)..].reversed()
-
   <section class="news">
     <h2>"Lately"</h2>
-    if @latest.is_empty() {
+    if game.report.news.is_empty() {
       <p class="muted">"Nothing has split, spilled or merged yet."</p>
     }
     <ol>
-      for event in @latest {
+      for event in game.report.news {
         <li><Swatch depth={event.who.depth}/><span>{event.sentence()}</span></li>
       }
     </ol>
