@@ -282,3 +282,37 @@ test "the water adds up, and the lineage has a tie for each kind of event, as a 
   expect tab.texts(css(".strands span")).has("Bramble Water")
   expect tab.attribute(css(".strand[data-tip='Bramble Water']"), "stroke") == "rgb(47 208 200)"
 }
+
+test "a ring spreads from a new island, and fades" {
+  set_time_limit(8m)
+  tab = open_with_gpu()
+  tab.click("Pause")
+  hold(tab, "Heap", 114.0, 54.0, 1s)
+  tab.click("Rain")
+  draw(tab)
+  expect count_along(tab, 104.5, 54.0, color => color.r > 150) > 0
+
+  wait(2s)
+  draw(tab)
+  expect count_along(tab, 104.5, 54.0, color => color.r > 150) == 0
+}
+
+// Otter Pool's gap is in its north bank.
+fn count_by_gap(tab: BrowserTab, rows_down: [F64], is_wanted: fn(TestColor) -> Bool) -> Int {
+  rows_down.sum(y => count_along(tab, 102.0, y, color => is_wanted(color)))
+}
+
+test "arrows and a stream run from a spilling lake, and are gone in the dry season" {
+  set_time_limit(8m)
+  tab = open_with_gpu()
+  wait(8s)
+  draw(tab)
+  expect count_by_gap(tab, [15.0, 15.3, 15.6], color => color.r > 235 and color.b > 235) > 2
+  expect count_by_gap(tab, [13.0, 13.5], color => color.b > 140) > 6
+
+  tab.click("Fast forward")
+  wait(9s)
+  draw(tab)
+  expect count_by_gap(tab, [15.0, 15.3, 15.6], color => color.r > 235 and color.b > 235) == 0
+  expect count_by_gap(tab, [13.0, 13.5], color => color.b > 140) == 0
+}

@@ -1,21 +1,106 @@
 // Marks that are drawn over the map to show where things are happening.
 import gpu
 import graphics { RenderPass }
-import shading { Quad, Vec2, abs, smoothstep, white }
+import shading { Quad, Rgb, Rgba, Vec2, abs, fract, smoothstep, sqrt, white }
+import ../rules/grid { Cell }
+import ../rules/world { World }
+import ./palette
 import ./surface { Mood }
 
 pub data Brush { at: Vec2, radius: F32 }
 
-// A white ring with a dark edge, which shows on any color.
 pub fn Brush.draw(self, edit pass: RenderPass, mood: Mood) {
   pass.draw_quads(
     gpu.Buffer.of([self]),
     :alpha,
     brush => Quad.square(brush.at, brush.radius + 1),
     (pixel, brush) => {
-      distance = (pixel.position_2d() - brush.at).length()
-      pixels_away = abs(distance - brush.radius) / mood.pixel
-      (white * smoothstep(2, 1, pixels_away)).with_alpha(smoothstep(3.5, 1, pixels_away) * 0.9)
+      outlined(abs((pixel.position_2d() - brush.at).length() - brush.radius) / mood.pixel, 0.9)
     },
   )
+}
+
+// A white line with a dark edge, which shows on any color.
+fn outlined(pixels_away: F32, opacity: F32) -> Rgba {
+  (white * smoothstep(2, 1, pixels_away)).with_alpha(smoothstep(3.5, 1, pixels_away) * opacity)
+}
+
+// ## Rings that spread from each event
+
+// `age` goes from 0.0 to 1.0.
+data Ring { at: Vec2, color: Rgb, age: F32 = 0 }
+
+pub type Rings { rings: List<Ring> = [], events_seen: Size = 0 }
+
+pub fn Rings.new() -> Rings { Rings {} }
+
+const ring_seconds: F32 = 1.6
+const ring_radius: F32 = 6
+
+pub fn Rings.update(edit self, world: World, elapsed: F32) {
+  for edit ring in @rings { ring.age += elapsed / ring_seconds }
+  @rings.retain(ring => ring.age < 1)
+
+  for event in world.family.events_since(@events_seen) {
+    // A spill has arrows instead, and old news isn't announced when the GPU comes back.
+    if event.change is :spilled_into(_) or world.time - event.time > 60 { continue }
+    @rings.push(Ring { at: grid.center_of(event.cell), color: palette.tint(event.who.depth) })
+  }
+
+  @events_seen = world.family.event_count
+}
+
+pub fn Rings.draw(self, edit pass: RenderPass, mood: Mood) {
+  pass.draw_quads(
+    gpu.Buffer.of(@rings),
+    :alpha,
+    ring => Quad.square(ring.at, ring_radius + 1),
+    (pixel, ring) => {
+      inside =
+        (sqrt(ring.age) * ring_radius - (pixel.position_2d() - ring.at).length()) / mood.pixel
+      glow = smoothstep(-1, 0, inside) * smoothstep(12, 0, inside)
+      white.mix(ring.color, smoothstep(1, 4, inside)).with_alpha(glow * (1 - ring.age * ring.age))
+    },
+  )
+}
+
+// ## Arrows that run through each gap where a lake is spilling
+
+data Arrow { at: Vec2, downstream: Vec2 }
+
+pub fn draw_spills(edit pass: RenderPass, world: World, mood: Mood) {
+  arrows = world.family.overflows.map(overflow => Arrow {
+    at: grid.center_of(overflow.gap),
+    downstream: downstream(world, overflow.gap),
+  })
+
+  pass.draw_quads(
+    gpu.Buffer.of(arrows),
+    :alpha,
+    arrow => Quad {
+      center: arrow.at,
+      across: arrow.downstream * 2.4,
+      down: arrow.downstream.perpendicular() * 1.1,
+    },
+    (pixel, _) => {
+      (along, aside) = (pixel.uv.x * 2 - 1, abs(pixel.uv.y * 2 - 1))
+      chevron = abs(fract(along * 1.6 + aside * 0.7 - mood.time * 1.5) - 0.5) * 1.3
+      outlined(
+        chevron / mood.pixel + 0.4,
+        smoothstep(1, 0.55, abs(along)) * smoothstep(1, 0.8, aside),
+      )
+    },
+  )
+}
+
+fn downstream(world: World, gap: Cell) -> Vec2 {
+  var fall = Vec2.zero()
+  for side in grid.sides_of(gap) {
+    drop = world.water.surface(world.land, gap) - world.water.surface(world.land, side)
+    if world.water.depths[side] > 0 {
+      fall += (grid.center_of(side) - grid.center_of(gap)) * F32(max(drop, 0))
+    }
+  }
+
+  fall.normalize_or_zero()
 }

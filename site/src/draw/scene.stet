@@ -5,7 +5,7 @@ import shading { Camera2d, black, mix }
 import ../rules/seasons
 import ../rules/world { World }
 import ./chart { Chart }
-import ./marks { Brush }
+import ./marks { Brush, Rings }
 import ./sky
 import ./surface { Mood }
 import ./trees { Woods }
@@ -15,7 +15,7 @@ import ./trees { Woods }
 pub data Shot { camera: Camera2d, time: F32, elapsed: F32, brush: Brush?, selected: Size? }
 
 // What's kept on the GPU from one frame to the next.
-pub type Scene { woods: Woods, cloud_opacity: F32 = 1 }
+pub type Scene { woods: Woods, rings: Rings = Rings(), cloud_opacity: F32 = 1 }
 
 pub fn Scene.new() -> Scene { Scene { woods: Woods() } }
 
@@ -24,6 +24,7 @@ pub fn Scene.draw(edit self, canvas: HTMLCanvasElement, world: World, shot: Shot
   easing = min(shot.elapsed * 6, 1)
   chart = Chart(edit frame, world, shot.selected, easing)
   @cloud_opacity = mix(@cloud_opacity, if shot.brush is none { 0.96 } else { 0.3 }, easing)
+  @rings.update(world, shot.elapsed)
   mood = Mood {
     time: shot.time,
     wetness: seasons.wetness(world.time),
@@ -34,6 +35,8 @@ pub fn Scene.draw(edit self, canvas: HTMLCanvasElement, world: World, shot: Shot
     pass.camera = shot.camera
     pass.fill(pixel => surface.color_at(pixel, chart, mood))
     @woods.draw(edit pass, chart, mood)
+    marks.draw_spills(edit pass, world, mood)
+    @rings.draw(edit pass, mood)
     sky.draw(edit pass, world.clouds, @cloud_opacity, mood)
     if shot.brush is some(brush) { brush.draw(edit pass, mood) }
   })

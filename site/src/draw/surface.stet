@@ -1,6 +1,8 @@
 // The shader that paints land and water, in the manner of a hand-colored relief map.
 import graphics { Fragment }
-import shading { Rgb, Vec2, abs, exp, fract, noise, rgb, saturate, sin, smoothstep, srgb, vec2 }
+import shading {
+  Rgb, Vec2, abs, exp, floor, fract, noise, random, rgb, saturate, sin, smoothstep, srgb, vec2,
+}
 import ./chart { Chart, Spot }
 
 // `time` is in seconds, `wetness` goes from 0.0 in the dry season to 1.0 in the wet, and `pixel`
@@ -10,6 +12,7 @@ pub data Mood { time: F32, wetness: F32, pixel: F32 }
 const sand = srgb(0xf3e3b5)
 const straw = srgb(0xd9b877)
 const foam = srgb(0xf4fbff)
+const shallows = srgb(0xa8f5e6)
 const ink = srgb(0x14283c)
 const shade = rgb(0.42, 0.5, 0.72)
 
@@ -39,7 +42,7 @@ fn land(spot: Spot, place: Vec2, mood: Mood) -> Rgb {
 
   sunward = saturate(0.62 + (spot.slope.x + spot.slope.y) * 0.5 - spot.shadow * 0.3)
   color *= shade.mix(rgb(1.35, 1.28, 1.12), sunward)
-  color.mix(running_water(spot, place, mood), 0.8 * smoothstep(0.008, 0.05, spot.stream))
+  color.mix(running_water(spot, place, mood), 0.8 * smoothstep(0.003, 0.028, spot.stream))
 }
 
 // A thin line at each half meter of height.
@@ -55,20 +58,36 @@ fn running_water(spot: Spot, place: Vec2, mood: Mood) -> Rgb {
 }
 
 fn water(spot: Spot, place: Vec2, offshore: F32, mood: Mood) -> Rgb {
+  // The two layers of noise are turned, so that neither shows its grid.
   drift = vec2(0.31, 0.17) * mood.time
-  (swell, chop) = (noise(place * 0.55 + drift), noise(place * 0.8 - drift + 9))
+  swell = noise(place.rotate(vec2(0.8, 0.6)) * 0.5 + drift)
+  chop = noise(place.rotate(vec2(0.28, -0.96)) * 0.7 - drift)
   shallowness = exp(-spot.depth * 0.95)
-  deep = spot.water_tint * spot.water_tint.mix(rgb(0.5, 0.6, 0.8), 0.55) * 0.72
-  var color = deep.mix(spot.water_tint.mix(foam, 0.22), shallowness)
+  deep = spot.water_tint * spot.water_tint.mix(rgb(0.4, 0.6, 0.8), 0.55)
+    * (0.6 + noise(place * 0.06 + drift * 0.1) * 0.24)
+  var color = deep.mix(spot.water_tint.mix(shallows, 0.25), shallowness)
 
-  // Sunlight makes a bright net on the shallows, and little crests on open water.
-  color += foam * (saturate(1 - abs(swell - chop) * 5).powi(4) * shallowness * 0.13)
-  crest = noise(place * vec2(0.45, 2.2) + vec2(mood.time * 0.25, swell * 1.2))
-  color += foam * (smoothstep(0.84, 0.95, crest) * smoothstep(0.45, 0.8, chop) * 0.16)
+  // Sunlight makes a bright net on the shallows.
+  color += foam * (saturate(1 - abs(swell - chop) * 5).powi(4) * shallowness * shallowness * 0.2)
+  color = color.mix(shallows, wavelet(place, mood) * smoothstep(0.5, 1.4, spot.depth) * 0.3)
 
   // Waves roll in along the lines of depth, and break at the shore.
   wave = smoothstep(0.8, 1, sin(spot.depth * 7 + mood.time * 1.3 + swell * 2.2))
   surf =
     wave * smoothstep(1.5, 0.2, spot.depth) * 0.22 + smoothstep(2 + chop * 3, 0.8, offshore) * 0.6
   color.mix(foam, surf) * rgb(1, 1, 1).mix(shade, spot.shadow * 0.6)
+}
+
+// The little curls with which a mapmaker fills open water. Each square of a lattice has one, which
+// comes and goes in its own time.
+fn wavelet(place: Vec2, mood: Mood) -> F32 {
+  square = (place / vec2(6, 4)).map(floor)
+  seed = square.x.to_int_clamped(-999, 999) * 2003 + square.y.to_int_clamped(-999, 999) * 2
+  life = fract(mood.time * 0.14 + random(seed))
+  middle = (square + vec2(0.25 + life * 0.2 + random(seed + 1) * 0.3, 0.2 + random(-seed) * 0.6))
+    * vec2(6, 4)
+  offset = place - middle
+  pixels_away = abs(offset.y - abs(sin(offset.x * 2.6)) * 0.28) / mood.pixel
+  smoothstep(1.2, 0.2, pixels_away) * smoothstep(1.3, 0.7, abs(offset.x))
+    * saturate(sin(life * 6.28) * 1.5)
 }

@@ -59,6 +59,11 @@ pub fn Family.member(self, region: Int) -> Member {
   Member { id: @ids[region], depth: @survey.regions[region].depth }
 }
 
+// The events that have this number or a later one, as far as they're still kept.
+pub fn Family.events_since(self, number: Size) -> [Event] {
+  @events[@events.partition_point(event => event.number < number)..]
+}
+
 // Moves on to a newer survey, and records how it differs.
 pub fn Family.follow(edit self, take after: Survey, time: Size) {
   overlaps = kinship.overlaps(@survey, after)
@@ -71,9 +76,9 @@ pub fn Family.follow(edit self, take after: Survey, time: Size) {
     (elder, heir) = (elders[overlap.before], @member(overlap.after))
     match bonds[at] {
       :same => {}
-      :split => @record(time, heir, :split_from(elder), overlap.cell)
-      :merger => @record(time, elder, :merged_into(heir), overlap.cell)
-      :transfer => @record(time, elder, :gave_part_to(heir), overlap.cell)
+      :split => @record(time, heir, :split_from(elder), overlap.middle())
+      :merger => @record(time, elder, :merged_into(heir), overlap.middle())
+      :transfer => @record(time, elder, :gave_part_to(heir), overlap.middle())
     }
   }
 

@@ -91,3 +91,9 @@ test "the events account for every arrival and departure" (seed: u32) {
     expect Set.of(family.ids).size == living.size and family.ids.all(id => living.has(id))
   }
 }
+
+test "a split is placed at the middle of the part that broke off" {
+  var family = Family(framed("........."))
+  family.follow(framed(".....#..."), 0)
+  expect family.events.map(event => event.cell) == [grid.cell_at(9, 2)]
+}

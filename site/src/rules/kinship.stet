@@ -3,8 +3,10 @@ import ./grid { Cell }
 import ./survey { Survey }
 
 // Cells that were in the region `before` and are now in the region `after`, of the same kind.
-// `cell` is one of them.
-pub data Overlap { before: Int, after: Int, area: Int, cell: Cell }
+// `columns` and `rows` are the sums of theirs.
+pub data Overlap { before: Int, after: Int, area: Int = 0, columns: Int = 0, rows: Int = 0 }
+
+pub fn Overlap.middle(self) -> Cell { grid.cell_at(@columns / @area, @rows / @area) }
 
 // The largest come first, except that the sea is always the sea.
 pub fn overlaps(before: Survey, after: Survey) -> List<Overlap> {
@@ -16,12 +18,13 @@ pub fn overlaps(before: Survey, after: Survey) -> List<Overlap> {
     // Most cells are in the same overlap as the last one, and need no looking up.
     if found.is_empty() or found[at].before != was or found[at].after != now {
       at = positions.get_or_insert((was, now), found.size)
-      if at == found.size {
-        found.push(Overlap { before: was, after: now, area: 0, cell })
-      }
+      if at == found.size { found.push(Overlap { before: was, after: now }) }
     }
 
-    found[at].area += 1
+    edit overlap = found[at]
+    overlap.area += 1
+    overlap.columns += grid.column_of(cell)
+    overlap.rows += grid.row_of(cell)
   }
 
   found[1..].sort_by(overlap => -overlap.area)

@@ -45,7 +45,7 @@ pub fn Lineage.new(family: Family) -> Lineage {
 
 // Call this after each change to the family.
 pub fn Lineage.catch_up(edit self, family: Family, time: Size) {
-  news = family.events[family.events.partition_point(event => event.number < @events_seen)..]
+  news = family.events_since(@events_seen)
   @events_seen = family.event_count
   for region in 0..family.ids.size { @extend(family, region, news, time) }
 
