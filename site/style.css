@@ -23,6 +23,7 @@ main {
 
 .map { grid-area: map; position: relative; overflow: hidden; background: #2d5688; }
 canvas { position: absolute; inset: 0; width: 100%; height: 100%; touch-action: none; cursor: crosshair; }
+.zoom-out { position: absolute; top: 0.7rem; right: 0.7rem; background: var(--panel); }
 .no-gpu { position: absolute; inset: 45% 0 auto; text-align: center; }
 
 .labels { position: absolute; inset: 0; pointer-events: none; }
@@ -121,7 +122,7 @@ aside {
 aside > * { margin: 0; padding: 0.7rem 1rem; }
 aside > section { border-top: 1px solid var(--rule); }
 aside > header { display: flex; align-items: center; gap: 0.2rem; padding-block: 0.5rem; }
-h1 { flex: 1; margin: 0; font-size: 1.3rem; font-weight: 500; white-space: nowrap; }
+h1 { flex: 1; margin: 0; font-size: 1.2rem; font-weight: 500; white-space: nowrap; }
 section h2 {
   margin: 0 0 0.35rem;
   font: 600 0.72rem var(--font-sans);
@@ -148,8 +149,10 @@ section h2 {
 .trial progress::-webkit-progress-value { background: var(--season); }
 .trial progress::-moz-progress-bar { background: var(--season); }
 
-.chooser h2 { font: 500 1.3rem var(--font-heading); }
-.chooser { width: min(48rem, 94vw); max-width: none; background: var(--panel); }
+dialog { background: var(--panel); }
+dialog h2 { font: 500 1.3rem var(--font-heading); }
+.help p { color: var(--foreground); }
+.chooser { width: min(48rem, 94vw); max-width: none; }
 .maps { display: grid; grid-template-columns: repeat(auto-fill, minmax(9.5rem, 1fr)); gap: 0.4rem; }
 .maps button { display: grid; align-content: start; gap: 0.25rem; padding: 0.5rem; border-radius: 10px; text-align: left; }
 .maps button:hover { background: var(--rule); }
@@ -171,3 +174,28 @@ section h2 {
 .ledger { display: flex; justify-content: space-between; color: var(--muted-foreground); }
 .ledger p { display: grid; margin: 0; text-align: center; line-height: 1.3; }
 .ledger b { color: var(--foreground); font-weight: 500; font-variant-numeric: tabular-nums; }
+
+/* On a narrow screen everything is in one column, which scrolls under the map. */
+
+@media (max-width: 860px) and (orientation: portrait), (max-width: 600px) {
+  main {
+    grid-template: "map" min(78vw, 50vh) "controls" auto "side" auto "timeline" 9rem / minmax(0, 1fr);
+    overflow-y: auto;
+  }
+  .map { position: sticky; top: 0; z-index: 1; }
+  .controls { justify-content: center; padding-inline: 0.3rem; }
+  .toolbar { flex-wrap: wrap; justify-content: center; }
+  .tool-options { order: 1; }
+  aside { min-height: auto; overflow: visible; border: none; }
+  .family { flex: none; height: 19rem; }
+  .legend { display: none; }
+  .labels span { font-size: 0.6rem; }
+  .labels .water { font-size: 0.75rem; }
+}
+
+/* A low window gives what height it has to the map. */
+
+@media (max-height: 520px) and (orientation: landscape) {
+  main { grid-template: "map side" minmax(0, 1fr) "controls controls" auto / minmax(0, 1fr) 19rem; }
+  .timeline { display: none; }
+}

@@ -316,3 +316,57 @@ test "arrows and a stream run from a spilling lake, and are gone in the dry seas
   expect count_by_gap(tab, [15.0, 15.3, 15.6], color => color.r > 235 and color.b > 235) == 0
   expect count_by_gap(tab, [13.0, 13.5], color => color.b > 140) == 0
 }
+
+test "the wheel zooms in on the pointer, and a tool still lands where it's pointed" {
+  set_time_limit(8m)
+  tab = open_with_gpu()
+  point_at(tab, 86.0, 41.0)
+  tab.scroll_by(canvas, 0.0, -300.0)
+  expect tab.is_visible("Whole map")
+  tab.click("Heap")
+  tab.point_at(canvas, 300.0, 380.0)
+  tab.pointer_down()
+  wait(1.4s)
+  tab.pointer_up()
+  tab.point_at(canvas, 5.0, 5.0)
+  wait(2s)
+  draw(tab)
+  mound = tab.color_at(canvas, 300.0, 380.0)
+  expect mound.r > mound.b + 30
+
+  tab.click("Whole map")
+  expect not tab.is_visible("Whole map")
+}
+
+test "on a phone, a pinch zooms without digging" {
+  set_time_limit(8m)
+  tab = open_blank_tab()
+  tab.add_gpu()
+  tab.add_touch_screen()
+  tab.resize(390, 800)
+  tab.set_frame_rate(5)
+  tab.set_gpu_drawing(false)
+  tab.visit("/")
+  tab.tap("Dig")
+  wait(400ms)
+  expect not tab.overflows_horizontally(css("main"))
+
+  tab.finger_down(canvas, 180.0, 150.0)
+  wait(400ms)
+  expect tab.texts(css(".barrow")) != ["Barrow: 300 m³"]
+  tab.finger_down(canvas, 220.0, 150.0, finger: 2)
+  tab.finger_move(canvas, 280.0, 150.0, finger: 2)
+  wait(400ms)
+  tab.finger_up(2)
+  tab.finger_up()
+  expect tab.is_visible("Whole map") and tab.texts(css(".barrow")) == ["Barrow: 300 m³"]
+}
+
+test "the help lists the keys, and they choose the tools" {
+  set_time_limit(8m)
+  tab = open_tab("/")
+  tab.press("4")
+  expect tab.texts(css(".tool[aria-pressed=true]")) == ["Push"]
+  tab.click("Help")
+  expect tab.has_text(css("dialog"), "covers 6 m²") and tab.has_text(css("dialog"), "Larger brush")
+}

@@ -131,6 +131,12 @@ pub fn select(id: Size) {
   @selected = if @selected == id { none } else { id }
 }
 
+// The first finger of a pinch wasn't meant to dig.
+pub fn cancel() {
+  if @grip is some(:spade(_, _)) { take_back() }
+  @grip = none
+}
+
 pub fn free_clouds() { @world.free_clouds() }
 pub fn choose_tool(chosen: Tool) { @tool = chosen }
 pub fn set_speed(chosen: Speed) { @speed = chosen }

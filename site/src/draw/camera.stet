@@ -1,11 +1,35 @@
 // Which part of the map the canvas shows.
 import shading { Camera2d, Vec2, vec2 }
+import extra/gestures { Motion, Placement }
 import ../rules/grid { columns, rows }
 
-// Shows the whole map in the middle of a canvas of this size, with open sea round it.
-pub fn fitted(canvas_size: Vec2) -> Camera2d {
+const closest = 4.0
+
+// `size` is the canvas's, in CSS pixels. `placement` zooms and pans a picture of that size, which
+// has the whole map in its middle with open sea round it.
+pub type Camera { pub readonly size: Vec2, placement: Placement = Placement {} }
+
+pub fn Camera.new(size: Vec2) -> Camera { Camera { size: size.max(vec2(1, 1)) } }
+
+pub fn Camera.is_zoomed(self) -> Bool { @placement.scale > 1.0 }
+
+// Moves with a gesture, as far as it can without leaving the picture.
+pub fn Camera.follow(edit self, motion: Motion) {
+  @placement.follow(motion, min_scale: 1.0, max_scale: closest)
+  excess = @placement.scale - 1.0
+  @placement.x = @placement.x.clamp(-excess * F64(@size.x), 0.0)
+  @placement.y = @placement.y.clamp(-excess * F64(@size.y), 0.0)
+}
+
+// The place on the map that's shown at a pixel.
+pub fn Camera.place_at(self, x: F64, y: F64) -> Vec2 {
   map = vec2(columns, rows)
-  pixels = canvas_size.max(vec2(1, 1))
-  size = pixels * max(map.x / pixels.x, map.y / pixels.y)
-  Camera2d { top_left: (map - size) / 2, size }
+  cells_per_pixel = max(map.x / @size.x, map.y / @size.y)
+  (across, down) = @placement.point_under(x, y)
+  (vec2(F32(across), F32(down)) - @size / 2) * cells_per_pixel + map / 2
+}
+
+pub fn Camera.shown(self) -> Camera2d {
+  top_left = @place_at(0.0, 0.0)
+  Camera2d { top_left, size: @place_at(F64(@size.x), F64(@size.y)) - top_left }
 }

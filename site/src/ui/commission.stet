@@ -6,6 +6,7 @@ import ../game
 import ../rules/commissions { Commission }
 import ../rules/seasons { season_steps }
 import ./emblem { Emblem }
+import ./keys { HelpButton }
 
 var is_choosing = false
 
@@ -16,6 +17,7 @@ live dry_percent = game.world.trial.dry_steps * 100 / season_steps
 pub view Title() {
   <header>
     <h1>"Lakes Within Islands"</h1>
+    <HelpButton/>
     <button
       class="icon ghost"
       aria-label="Start over"

@@ -1,10 +1,13 @@
-// The keyboard's shortcuts.
+// The keyboard's shortcuts, and the help that lists them.
+import icons { Icon }
+import widgets/dialog { Dialog }
 import widgets/shortcuts { Command }
 import ../game { Tool }
+import ../rules/arrangement
 
-pub type Shortcut = choose(Tool) | resize_brush(Int) | pause | hurry | take_back
+type Shortcut = choose(Tool) | resize_brush(Int) | pause | hurry | take_back
 
-pub const commands: List<Command<Shortcut>> = [
+const commands: List<Command<Shortcut>> = [
   Command { id: :choose(:rain), label: "Rain", keys: "1" },
   Command { id: :choose(:dig), label: "Dig", keys: "2" },
   Command { id: :choose(:heap), label: "Heap", keys: "3" },
@@ -26,5 +29,26 @@ pub fn press(event: KeyEvent) {
     :pause => game.set_speed(if game.speed == :paused { :normal } else { :paused })
     :hurry => game.set_speed(if game.speed == :fast { :normal } else { :fast })
     :take_back => game.take_back()
+  }
+}
+
+pub view HelpButton() {
+  var is_open = false
+
+  <button class="icon ghost" aria-label="Help" data-tip="Help" on.click={@is_open = true}>
+    <Icon name={icons.circle_question_mark}/>
+  </button>
+  if @is_open {
+    <Dialog class="help" aria-label="How to play" on.close={@is_open = false}>
+      <h2>"How to play"</h2>
+      <p>
+        "Move earth and clouds until the map has the arrangement that's asked for, and then see it through a whole year. A lake or an island counts once it covers {arrangement.least_area} m²."
+      </p>
+      <p>
+        "Water fills a hollow until it spills at the lowest gap. The rains raise every lake, and the sun lowers it, though never below the level of the sea."
+      </p>
+      <p>"Scroll or pinch to zoom. Drag with two fingers or the right button to pan."</p>
+      <shortcuts.Sheet commands={commands}/>
+    </Dialog>
   }
 }

@@ -2,8 +2,9 @@
 import browser
 import gpu
 import graphics
-import shading { Vec2, vec2 }
-import ../draw/camera
+import shading { vec2 }
+import extra/gestures
+import ../draw/camera as cameras { Camera }
 import ../draw/marks { Brush }
 import ../draw/scene { Scene, Shot }
 import ../game
@@ -12,9 +13,11 @@ import ./labels { Labels }
 var screen: HTMLCanvasElement? = none
 var has_gpu: Bool? = none
 
-// The canvas's size in CSS pixels.
-var size = vec2(1, 1)
-live shown = camera.fitted(@size)
+var camera = Camera(vec2(1, 1))
+var pointers = gestures.Pointers.new()
+
+// A drag pans the map if it has two fingers, or any button but the main one.
+var is_panning = false
 
 // A browser may take its GPU away, as after a long sleep, and then have none for a while.
 task find_gpu {
@@ -37,9 +40,10 @@ task paint {
   loop {
     now = await Window.next_frame()
     graphics.resize_to_display(canvas)
-    @size = vec2(F32(canvas.client_width), F32(canvas.client_height))
+    size = vec2(F32(canvas.client_width), F32(canvas.client_height))
+    if size != @camera.size { @camera = Camera(size) }
     shot = Shot {
-      camera: @shown,
+      camera: @camera.shown(),
       selected: game.selected,
       // An F32 is too coarse for smooth waves after some hours, so their clock starts over.
       time: F32(now / 1000.0 % 3600.0),
@@ -56,9 +60,20 @@ task paint {
   }
 }
 
-fn place_of(event: PointerEvent) -> Vec2 {
-  across = vec2(F32(event.x / max(event.width, 1.0)), F32(event.y / max(event.height, 1.0)))
-  @shown.top_left + across * @shown.size
+fn press(event: PointerEvent) {
+  @pointers.press(event)
+  @is_panning = @pointers.count() > 1 or event.button != 0
+  if @is_panning { game.cancel() } else { game.press(@camera.place_at(event.x, event.y)) }
+}
+
+fn move(event: PointerEvent) {
+  if @pointers.move(event) is some(motion) and @is_panning { @camera.follow(motion) }
+  game.point(@camera.place_at(event.x, event.y))
+}
+
+fn lift(event: PointerEvent) {
+  @pointers.lift(event)
+  game.release()
 }
 
 pub view MapView() {
@@ -67,13 +82,20 @@ pub view MapView() {
       role="img"
       aria-label="A map of islands and lakes, colored by how deeply each is nested"
       on.mount={@screen = element}
-      on.pointerdown={if event.button == 0 { game.press(place_of(event)) }}
-      on.pointermove={game.point(place_of(event))}
-      on.pointerup={game.release()}
-      on.pointercancel={game.release()}
+      on.pointerdown={press(event)}
+      on.pointermove={move(event)}
+      on.pointerup={lift(event)}
+      on.pointercancel={lift(event)}
+      on.wheel.prevent={@camera.follow(gestures.wheel(event, always_zooms: true))}
+      on.contextmenu.prevent={}
       on.pointerleave={game.point(none)}
     ></canvas>
-    if @has_gpu == true { <Labels camera={@shown} width={@size.x}/> }
+    if @has_gpu == true {
+      <Labels camera={@camera.shown()} width={@camera.size.x}/>
+    }
+    if @camera.is_zoomed() {
+      <button class="zoom-out small" on.click={@camera = Camera(@camera.size)}>"Whole map"</button>
+    }
     if @has_gpu == false {
       <p class="no-gpu" role="alert">"This map needs a browser with WebGPU."</p>
     }
