@@ -14,6 +14,11 @@ pub fn passing(ground: Height, depth: Int, next_ground: Height, next_depth: Int)
   // Water never lifts the neighbor above the surface that it came from.
   claim result == 0 or next_ground + next_depth + result <= ground + depth
 
+  // It does flow, whenever it stands a centimeter above both the neighbor and its own ground.
+  claim if depth >= meter / 100 and ground + depth - (next_ground + next_depth) >= meter / 100 {
+    result > 0
+  }
+
   surface = ground + depth
   drop = surface - (next_ground + next_depth)
   head = surface - max(ground, next_ground)
@@ -64,6 +69,28 @@ fn exchange(edit depths: List<Int>, ground: [Height], a: Cell, b: Cell) {
 // water, and over dry land it rests on the ground. It's sealed if no cell that has room for water
 // shares a side with a cell whose lid is lower. Cells that only touch at a corner don't come into
 // it, so a dry hollow can be sealed off from a lake that's diagonally next to it.
+
+// A dry pit stays dry if the four cells beside it are as high as any water on the map, whatever is
+// at its corners, and however deep it is.
+pub proof fn corners_hold(ground: [Height], before: [Int], after: [Int], pit: Cell, level: Height) {
+  require ground.size == cell_count and before.size == cell_count and after.size == cell_count
+  require stays_in(ground, before, after)
+  require every cell in 0..cell_count { before[cell] == 0 or ground[cell] + before[cell] <= level }
+  require every cell in 0..cell_count {
+    if share_a_side(cell, pit) { ground[cell] >= level }
+  }
+
+  require before[pit] == 0
+  claim after[pit] <= 0
+
+  lid: List<Int> = List.filled_by(cell_count, cell => if cell == pit {
+    ground[cell]
+  } else {
+    max(ground[cell], level)
+  })
+
+  prove is_sealed(ground, lid) and is_under(ground, before, lid)
+}
 
 // Whatever sealed lid the water was under before, it's still under afterward.
 pub spec fn stays_in(ground: [Height], before: [Int], after: [Int]) -> Bool {

@@ -17,7 +17,7 @@ pub type Survey {
   pub readonly regions: List<Region>,
 }
   claim @wet.size == cell_count and @labels.size == cell_count and @regions.size > 0
-  claim is_tree(@regions)
+  claim is_tree(@regions) and lies_below_parents(@labels, @regions)
   // Every wet cell is in the sea or a lake, and every dry one is in an island.
   claim every cell in 0..cell_count {
     0 <= @labels[cell] < @regions.size and @regions[@labels[cell]].is_water() == @wet[cell]
@@ -51,7 +51,7 @@ pub fn Survey.new(take wet: List<Bool>) -> Survey {
 
   var labels = List.filled(cell_count, unlabeled), regions = List<Region>()
   for first in 0..cell_count {
-    invariant labels.size == cell_count and is_tree(regions)
+    invariant labels.size == cell_count and is_tree(regions) and lies_below_parents(labels, regions)
     invariant (regions.size > 0) == (first > 0)
     invariant every cell in 0..first { labels[cell] != unlabeled }
     invariant every cell in 0..cell_count {
@@ -135,6 +135,16 @@ pub spec fn is_tree(regions: [Region]) -> Bool {
       none => at == 0 and region.depth == 0
       some(parent) => parent < at and region.depth == regions[parent].depth + 1
     }
+  }
+}
+
+// Each region has its `first` cell, and its parent has the cell just above that.
+spec fn lies_below_parents(labels: [Int], regions: [Region]) -> Bool {
+  labels.size == cell_count and every at, region in regions {
+    labels[region.first] == at
+      and if region.parent is some(parent) {
+        region.first >= columns and labels[region.first - columns] == parent
+      }
   }
 }
 
