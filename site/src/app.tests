@@ -370,3 +370,22 @@ test "the help lists the keys, and they choose the tools" {
   tab.click("Help")
   expect tab.has_text(css("dialog"), "covers 6 m²") and tab.has_text(css("dialog"), "Larger brush")
 }
+
+test "a red flag flies on the deepest island, and gulls fly round it" {
+  set_time_limit(8m)
+  tab = open_with_gpu()
+  tab.click("Maps")
+  tab.click("Nesting Dolls")
+  tab.click("Pause")
+  wait(15s)
+  draw(tab)
+  (name, map) =
+    (tab.bounding_box(css(".labels span", text: "Bramble Cay")), tab.bounding_box(canvas))
+  (x, y) = (name.x + name.width / 2.0 - map.x, name.y + name.height / 2.0 - map.y)
+  cloth = tab.color_at(canvas, x + 4.0, y - 26.0)
+  expect cloth.r > 180 and cloth.g < 70
+
+  // Nothing else near the flag is pure white.
+  spots = List.filled_by(1500, k => (x - 60.0 + F64(k % 25) * 5.0, y - 40.0 + F64(k / 25)))
+  expect spots.any(((across, down)) => tab.color_at(canvas, across, down).b > 245)
+}

@@ -87,8 +87,11 @@ fn relief_at(cells: [Sounding], column: Size, row: Size) -> Rgba {
   east = sounding(cells, column + 1, row).ground - sounding(cells, column - 1, row).ground
   south = sounding(cells, column, row + 1).ground - sounding(cells, column, row - 1).ground
   surface = sounding(cells, column, row).surface()
+
+  // The edge is stretched over all the sea beyond the map, so no shadow may fall on it.
+  reach = if column < columns - 1 and row < rows - 1 and column > 0 and row > 0 { 7 } else { 1 }
   var shadow: F32 = 0
-  for k in 1..7 {
+  for k in 1..reach {
     rise = sounding(cells, column - k, row - k).surface() - surface
     shadow = max(shadow, smoothstep(0.25, 0.85, rise / F32(k)))
   }
@@ -138,16 +141,19 @@ pub fn Chart.spot(self, place: Vec2) -> Spot {
   }
 }
 
-// Blends the four nearest cells. Where two wet ones touch only at a corner, a plain blend might
-// draw a channel between them, so the water is pushed back until the land is joined.
 fn Chart.shore_at(self, place: Vec2) -> F32 {
   corner = (place - 0.5).map(floor)
   (x, y) = (corner.x.to_int_clamped(-1, columns), corner.y.to_int_clamped(-1, rows))
   (a, b) = (@levels.load(x, y).b, @levels.load(x + 1, y).b)
   (c, d) = (@levels.load(x, y + 1).b, @levels.load(x + 1, y + 1).b)
-  t = place - 0.5 - corner
-  blended = mix(mix(a, b, t.x), mix(c, d, t.x), t.y)
+  blend_shore(a, b, c, d, place - 0.5 - corner)
+}
 
+// Blends a square of cells, with a and b above c and d. Where two wet ones touch only at a corner,
+// a plain blend might draw a channel between them, so the water is pushed back until the land
+// joins.
+fn blend_shore(a: F32, b: F32, c: F32, d: F32, t: Vec2) -> F32 {
+  blended = mix(mix(a, b, t.x), mix(c, d, t.x), t.y)
   is_crossing = a * d > 0 and b * c > 0 and a * b < 0
   if not is_crossing { return blended }
   blended - max(a + d, b + c) * sqrt(saturate(t.x * (1 - t.x) * t.y * (1 - t.y)))

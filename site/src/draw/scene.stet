@@ -2,9 +2,11 @@
 import browser
 import graphics { Frame }
 import shading { Camera2d, black, mix }
+import ../rules/census { Entry }
 import ../rules/seasons
 import ../rules/world { World }
 import ./chart { Chart }
+import ./landmark { Landmark }
 import ./marks { Brush, Rings }
 import ./sky
 import ./surface { Mood }
@@ -15,16 +17,28 @@ import ./trees { Woods }
 pub data Shot { camera: Camera2d, time: F32, elapsed: F32, brush: Brush?, selected: Size? }
 
 // What's kept on the GPU from one frame to the next.
-pub type Scene { woods: Woods, rings: Rings = Rings(), cloud_opacity: F32 = 1 }
+pub type Scene {
+  woods: Woods,
+  rings: Rings = Rings(),
+  landmark: Landmark = Landmark(),
+  cloud_opacity: F32 = 1,
+}
 
 pub fn Scene.new() -> Scene { Scene { woods: Woods() } }
 
-pub fn Scene.draw(edit self, canvas: HTMLCanvasElement, world: World, shot: Shot) {
+pub fn Scene.draw(
+  edit self,
+  canvas: HTMLCanvasElement,
+  world: World,
+  entries: [Entry],
+  shot: Shot,
+) {
   var frame = Frame.new(canvas)
   easing = min(shot.elapsed * 6, 1)
   chart = Chart(edit frame, world, shot.selected, easing)
   @cloud_opacity = mix(@cloud_opacity, if shot.brush is none { 0.96 } else { 0.3 }, easing)
   @rings.update(world, shot.elapsed)
+  @landmark.update(entries, shot.elapsed)
   mood = Mood {
     time: shot.time,
     wetness: seasons.wetness(world.time),
@@ -37,6 +51,7 @@ pub fn Scene.draw(edit self, canvas: HTMLCanvasElement, world: World, shot: Shot
     @woods.draw(edit pass, chart, mood)
     marks.draw_spills(edit pass, world, mood)
     @rings.draw(edit pass, mood)
+    @landmark.draw(edit pass, mood)
     sky.draw(edit pass, world.clouds, @cloud_opacity, mood)
     if shot.brush is some(brush) { brush.draw(edit pass, mood) }
   })

@@ -1,8 +1,10 @@
 // The shader that paints land and water, in the manner of a hand-colored relief map.
 import graphics { Fragment }
 import shading {
-  Rgb, Vec2, abs, exp, floor, fract, noise, random, rgb, saturate, sin, smoothstep, srgb, vec2,
+  Rgb, Vec2, abs, exp, floor, fract, noise, random, rgb, saturate, sin, smoothstep, srgb, step,
+  vec2,
 }
+import ../rules/grid { columns, rows }
 import ./chart { Chart, Spot }
 
 // `time` is in seconds, `wetness` goes from 0.0 in the dry season to 1.0 in the wet, and `pixel`
@@ -25,11 +27,21 @@ pub fn color_at(pixel: Fragment, chart: Chart, mood: Mood) -> Rgb {
   // This is how far the place is from the shore in pixels, and is positive on the water.
   offshore = spot.shore / max(pixel.derivative(_ => spot.shore).length(), 0.0001)
   color = land(spot, place, mood).mix(water(spot, place, offshore, mood), saturate(offshore + 0.5))
-  inked = color.mix(ink, 0.55 * smoothstep(1.3, 0.2, abs(offshore + 0.6)))
+  inked = color
+    .mix(ink, 0.55 * smoothstep(1.3, 0.2, abs(offshore + 0.6)))
+    .mix(shallows, border(flat, mood) * 0.14)
 
   // Whatever is selected is paler, and is hatched with moving stripes.
   stripes = smoothstep(0.3, 0.7, sin((flat.x + flat.y) / mood.pixel * 0.35 - mood.time * 3))
   inked.mix(foam, smoothstep(0.3, 0.7, spot.selection) * (0.16 + stripes * 0.26))
+}
+
+// A dashed line shows how far the tools reach.
+fn border(place: Vec2, mood: Mood) -> F32 {
+  middle = vec2(columns, rows) / 2
+  outside = (place - middle).abs() - (middle - 1)
+  smoothstep(1, 0.3, abs(max(outside.x, outside.y)) / mood.pixel)
+    * step(0.5, fract((place.x + place.y) / 2))
 }
 
 fn land(spot: Spot, place: Vec2, mood: Mood) -> Rgb {

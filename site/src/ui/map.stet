@@ -55,7 +55,7 @@ task paint {
       elapsed: F32((now - last_frame) / 1000.0),
     }
 
-    scenery.draw(canvas, game.world, shot)
+    scenery.draw(canvas, game.world, game.report.entries, shot)
     last_frame = now
   }
 }
