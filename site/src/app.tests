@@ -389,3 +389,10 @@ test "a red flag flies on the deepest island, and gulls fly round it" {
   spots = List.filled_by(1500, k => (x - 60.0 + F64(k % 25) * 5.0, y - 40.0 + F64(k / 25)))
   expect spots.any(((across, down)) => tab.color_at(canvas, across, down).b > 245)
 }
+
+test "nothing that's clicked at random makes the page panic" {
+  set_time_limit(8m)
+  tab = open_tab("/")
+  tab.set_frame_rate(5)
+  tab.run_random_steps(60)
+}

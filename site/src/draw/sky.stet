@@ -17,7 +17,7 @@ const drizzle_drops = 420
 
 const rain_color = srgb(0xdff3ff)
 
-data Puff { at: Vec2, seed: F32, is_moored: Bool }
+data Puff { at: Vec2, seed: F32, is_moored: Bool, presence: F32 }
 
 // One raindrop after another falls somewhere within `spread` of `center`.
 data Drop { center: Vec2, spread: F32, seed: Int, fall: F32, strength: F32 }
@@ -27,7 +27,7 @@ pub fn draw(edit pass: RenderPass, overhead: [Cloud], opacity: F32, mood: Mood) 
   puffs = gpu.Buffer.of(overhead.map(cloud => Puff {
     at: cloud.at,
     seed: cloud.seed,
-    is_moored: cloud.mooring is not none,
+    is_moored: cloud.mooring is not none, presence: cloud.presence(),
   }))
 
   pass.draw_quads(
@@ -61,7 +61,7 @@ fn Puff.shadow(self, offset: Vec2, mood: Mood) -> Rgba {
   distance = offset.length() / clouds.radius
   dashes = smoothstep(-0.2, 0.2, sin(offset.y.atan2(offset.x) * 22 + mood.time))
   ring = smoothstep(1.4, 0.4, abs(distance - 0.85) * clouds.radius / mood.pixel) * dashes
-  dark = srgb(0x10203c).with_alpha(smoothstep(1.1, 0.3, distance) * 0.24)
+  dark = srgb(0x10203c).with_alpha(smoothstep(1.1, 0.3, distance) * 0.24 * @presence)
   dark.mix(white.with_alpha(0.8), if @is_moored { ring } else { 0 })
 }
 
@@ -84,7 +84,7 @@ fn Puff.color(self, offset: Vec2, opacity: F32, mood: Mood) -> Rgba {
   inside = @thickness(at, mood)
   sunward = saturate((inside - @thickness(at - vec2(0.45, 0.7), mood)) * 0.55 + 0.62 - at.y * 0.13)
   underside = srgb(0xc3cfe6).mix(srgb(0x8797bd), mood.wetness)
-  underside.mix(white, sunward).with_alpha(smoothstep(-0.05, 0.22, inside) * opacity)
+  underside.mix(white, sunward).with_alpha(smoothstep(-0.05, 0.22, inside) * opacity * @presence)
 }
 
 // ## Rain
@@ -93,7 +93,7 @@ fn drops(overhead: [Cloud], mood: Mood) -> List<Drop> {
   var all = List<Drop>()
   for cloud in overhead {
     for k in 0..drops_per_cloud {
-      strength = saturate((mix(0.4, 1.1, mood.wetness) - F32(k) / drops_per_cloud) * 10)
+      strength = saturate((mix(0.4, 1.1, mood.wetness) - F32(k) / drops_per_cloud) * 10) * cloud.presence()
       all.push(Drop { center: cloud.at, spread: 5.2, seed: all.size, fall: altitude - 2, strength })
     }
   }

@@ -7,8 +7,11 @@ import ./survey { Survey }
 // on either side.
 pub data Entry { member: Member, parent: Size?, area: Size, anchor: Cell, room: Int }
 
-// The entries are in order of age. A name stays where it was in `earlier` while there's room for
-// it, so that it doesn't hop about.
+// Anything smaller than this is listed after its larger siblings.
+const minor_area = 25
+
+// The entries are otherwise in order of age. A name stays where it was in `earlier` while there's
+// room for it, so that it doesn't hop about.
 pub fn take_census(family: Family, earlier: [Entry]) -> List<Entry> {
   survey = family.survey
   room = room_round(survey)
@@ -32,7 +35,7 @@ pub fn take_census(family: Family, earlier: [Entry]) -> List<Entry> {
     room: room[anchors[region]],
   })
 
-  entries.sorted_by(entry => entry.member.id)
+  entries.sorted_by(entry => (entry.area < minor_area, entry.member.id))
 }
 
 // How far each cell is from a shore or the edge. A name is wider than it's tall, so a row counts

@@ -1,5 +1,5 @@
 // Rain clouds. One drifts with the wind until someone moves it, and then it stays where it's put.
-import shading { Vec2, sin, vec2 }
+import shading { Vec2, sin, smoothstep, vec2 }
 import ./grid { columns, rows }
 import ./seasons
 import ./water { Water }
@@ -16,9 +16,14 @@ pub fn Cloud.drift(edit self, time: Size) {
   if @mooring is not none { return }
   @at += vec2(1, 0.6 * sin(F32(time % 100_000) * 0.003 + @seed * 2)) * wind
 
-  // It comes back from the west once it's out of sight.
+  // It comes back from the west once it has faded away.
   if @at.x > columns + 2 * radius { @at.x = -2 * radius }
   @at.y = @at.y.clamp(radius, rows - radius)
+}
+
+// A cloud fades from 1.0 to 0.0 as it leaves the map.
+pub fn Cloud.presence(self) -> F32 {
+  smoothstep(2 * radius, radius / 2, max(-@at.x, @at.x - columns))
 }
 
 // Moves a moored cloud part of the way to its mooring.

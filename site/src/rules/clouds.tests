@@ -25,3 +25,13 @@ test "a moored cloud goes to its mooring and stays, but can't be taken off the m
 
   expect (cloud.at - vec2(0, 30)).length() < 0.01
 }
+
+test "a cloud is never seen to jump" {
+  var cloud = Cloud { at: vec2(100, 20), seed: 1 }
+  expect cloud.presence() == 1
+  for time in 0..1000 {
+    before = cloud
+    cloud.drift(time)
+    expect cloud.at.x > before.at.x or before.presence() + cloud.presence() < 0.01
+  }
+}

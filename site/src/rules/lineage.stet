@@ -27,7 +27,7 @@ pub type Lineage {
 }
 
 // The founders have been there all along. Their lanes are far apart, to leave room for offspring.
-pub fn Lineage.new(family: Family) -> Lineage {
+pub fn Lineage.new(family: Family, time: Size) -> Lineage {
   var living = Map<Size, Strand>()
   for at, region in family.survey.regions {
     member = family.member(at)
@@ -35,7 +35,7 @@ pub fn Lineage.new(family: Family) -> Lineage {
       member,
       lane: founder_spacing * at,
       from: 0,
-      until: 0,
+      until: time,
       area: region.area,
     }
   }

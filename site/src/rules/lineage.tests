@@ -2,7 +2,7 @@ import ./sketch { sketch }
 
 // The lineage after each of these maps has followed the last, 100 steps apart.
 fn traced(pictures: [Str]) -> Lineage {
-  var family = Family(sketch(pictures[0])), lineage = Lineage(family)
+  var family = Family(sketch(pictures[0])), lineage = Lineage(family, 0)
   for k in 1..pictures.size {
     family.follow(sketch(pictures[k]), 100 * k)
     lineage.catch_up(family, 100 * k)
@@ -45,4 +45,8 @@ test "a founder that nothing has happened to isn't eventful" {
   lineage = traced(["#.#####", "#.###.#.#"])
   expect lineage.eventful(strand => strand.member.id == 0).map(strand => strand.member.id)
     == [0, 2, 3, 4]
+}
+
+test "the founders reach the present before anything has happened" {
+  expect Lineage(Family(sketch("#")), 150).living.all((_, strand) => strand.until == 150)
 }

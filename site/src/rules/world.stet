@@ -32,7 +32,15 @@ const start_time = seasons.season_steps / 6
 pub fn World.new(landscape: Landscape, cloud_count: Size, take goal: Arrangement? = none) -> World {
   (land, water) = landscape.build()
   first = Family(Survey(shores.wet_cells(land, water, List.filled(cell_count, false))))
-  var world = World { land, water, lineage: Lineage(first), family: first, clouds: [], goal: none }
+  var world = World {
+    land,
+    water,
+    lineage: Lineage(first, 0),
+    family: first,
+    clouds: [],
+    goal: none,
+  }
+
   for _ in 0..start_time { world.step() }
 
   // History begins now, with no record of those first puddles forming.
@@ -41,7 +49,7 @@ pub fn World.new(landscape: Landscape, cloud_count: Size, take goal: Arrangement
     Cloud { at: vec2(12 + F32(k) * 41, if k % 2 == 0 { 19 } else { 70 }), seed: F32(k) }
   })
 
-  World { ..world, lineage: Lineage(family), family, clouds, goal }
+  World { ..world, lineage: Lineage(family, start_time), family, clouds, goal }
 }
 
 pub fn World.step(edit self) {

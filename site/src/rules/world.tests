@@ -101,3 +101,29 @@ test "the trial runs while the goal stands, and a spade starts it over" {
   world.step()
   expect world.trial.wet_steps == 0
 }
+
+type Deed = sculpt(spade: tools.Spade, from: (u8, u8), to: (u8, u8), steps: u8) | moor(u8, u8)
+
+fn place(at: (u8, u8)) -> Vec2 { vec2(F32(at.0) / 2, F32(at.1) / 3) }
+
+// An untidy player: a few long, heavy strokes anywhere, on and off the map.
+test "whatever is done to a world, its lineage has just the members that are on the map" (
+  deeds: [Deed; 4],
+) {
+  set_time_limit(2m)
+  var world = pond(1)
+  for deed in deeds {
+    match deed {
+      :moor(x, y) => world.moor_cloud(0, place((x, y)))
+      :sculpt(spade, from, to, steps) => for _ in 0..Int(steps) % 12 + 1 {
+        world.sculpt(Stroke { spade, from: place(from), to: place(to), radius: F32(2 + steps % 8) })
+        world.glide_clouds()
+        world.step()
+      }
+    }
+
+    expect world.lineage.living.keys().sorted() == world.family.ids.sorted()
+    expect world.water.depths.sum() + world.water.evaporated + world.water.drained
+      == world.water.rained
+  }
+}
