@@ -27,7 +27,8 @@ pub fn draw(edit pass: RenderPass, overhead: [Cloud], opacity: F32, mood: Mood) 
   puffs = gpu.Buffer.of(overhead.map(cloud => Puff {
     at: cloud.at,
     seed: cloud.seed,
-    is_moored: cloud.mooring is not none, presence: cloud.presence(),
+    is_moored: cloud.mooring is not none,
+    presence: cloud.presence(),
   }))
 
   pass.draw_quads(
@@ -93,7 +94,8 @@ fn drops(overhead: [Cloud], mood: Mood) -> List<Drop> {
   var all = List<Drop>()
   for cloud in overhead {
     for k in 0..drops_per_cloud {
-      strength = saturate((mix(0.4, 1.1, mood.wetness) - F32(k) / drops_per_cloud) * 10) * cloud.presence()
+      strength =
+        saturate((mix(0.4, 1.1, mood.wetness) - F32(k) / drops_per_cloud) * 10) * cloud.presence()
       all.push(Drop { center: cloud.at, spread: 5.2, seed: all.size, fall: altitude - 2, strength })
     }
   }

@@ -38,12 +38,7 @@ pub fn run(edit depths: List<Int>, ground: [Height]) {
   claim depths.sum() == (old depths).sum()
   claim stays_in(ground, old depths, depths)
 
-  spec before = depths
   for step in 0..2 * cell_count {
-    invariant depths.size == cell_count and every depth in depths { depth >= 0 }
-    invariant depths.sum() == before.sum()
-    invariant stays_in(ground, before, depths)
-
     cell = if step < cell_count { step } else { 2 * cell_count - 1 - step }
     if cell % columns < columns - 1 { exchange(edit depths, ground, cell, cell + 1) }
     if cell < cell_count - columns { exchange(edit depths, ground, cell, cell + columns) }

@@ -52,7 +52,6 @@ pub fn bonds(overlaps: [Overlap]) -> List<Bond> {
 
   var bonds = List<Bond>(), olds = Set<Int>(), news = Set<Int>()
   for at, overlap in overlaps {
-    invariant bonds.size == at and inherits_once(overlaps[..at], bonds)
     invariant every k in 0..at {
       if bonds[k] == :same { olds.has(overlaps[k].before) and news.has(overlaps[k].after) }
     }

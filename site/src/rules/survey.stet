@@ -51,7 +51,6 @@ pub fn Survey.new(take wet: List<Bool>) -> Survey {
 
   var labels = List.filled(cell_count, unlabeled), regions = List<Region>()
   for first in 0..cell_count {
-    invariant labels.size == cell_count and is_tree(regions) and lies_below_parents(labels, regions)
     invariant (regions.size > 0) == (first > 0)
     invariant every cell in 0..first { labels[cell] != unlabeled }
     invariant every cell in 0..cell_count {
@@ -63,9 +62,11 @@ pub fn Survey.new(take wet: List<Bool>) -> Survey {
 
     if labels[first] != unlabeled { continue }
 
-    // Nothing of this region is higher on the map, so the cell above it belongs to what encloses
-    // it.
+    // All of the top row is joined to the sea, so any other region has a cell above it.
     prove if first > 0 { are_joined(wet, first - 1, first) or first > columns }
+
+    // That cell was labeled without reaching this one, so it's of the other kind. Nothing of this
+    // region is higher on the map, so it belongs to what encloses it.
     prove if first > 0 { not are_joined(wet, first - columns, first) }
     parent: Size? = if first == 0 { none } else { labels[first - columns] }
     depth = if parent is some(outer) { regions[outer].depth + 1 } else { 0 }
@@ -85,12 +86,10 @@ fn flood(edit labels: List<Int>, wet: [Bool], start: Cell, label: Size) -> Size 
   claim has_only_spread(wet, old labels, labels, start, label)
   claim follows_joins(wet, labels)
 
-  spec before = labels
   labels[start] = label
   var pending: List<Cell> = [start], area: Size = 0
   while pending.pop() is some(cell) {
-    invariant labels.size == cell_count and labels[start] == label
-    invariant has_only_spread(wet, before, labels, start, label)
+    // Each cell that has the label is waiting its turn, or has passed the label on.
     invariant every waiting in pending { labels[waiting] == label }
     invariant every done in 0..cell_count {
       if labels[done] == label { pending.has(done) or is_surrounded(wet, labels, done) }
@@ -99,8 +98,6 @@ fn flood(edit labels: List<Int>, wet: [Bool], start: Cell, label: Size) -> Size 
     area += 1
     for k in 0..if wet[cell] { 4 } else { 8 } {
       invariant labels.size == cell_count and labels[start] == label and labels[cell] == label
-      invariant has_only_spread(wet, before, labels, start, label)
-      invariant every waiting in pending { labels[waiting] == label }
       invariant every done in 0..cell_count {
         if labels[done] == label and done != cell {
           pending.has(done) or is_surrounded(wet, labels, done)

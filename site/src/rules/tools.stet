@@ -18,12 +18,9 @@ pub fn Stroke.apply(self, edit land: Land) {
   // No tool makes or destroys earth.
   claim land.heights.sum() + land.barrow == (old land).heights.sum() + (old land).barrow
 
-  spec earth = land.earth
   travel = @to - @from
   dabs = (travel.length() / dab_spacing).ceil().to_int_clamped(1, 200)
   for dab in 1..dabs + 1 {
-    invariant land.earth == earth
-
     patch = grid.patch(@from.mix(@to, F32(dab) / F32(dabs)), @radius)
     match @spade {
       :dig => dig(edit land, patch)
