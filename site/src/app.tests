@@ -333,6 +333,7 @@ test "the wheel zooms in on the pointer, and a tool still lands where it's point
   draw(tab)
   mound = tab.color_at(canvas, 300.0, 380.0)
   expect mound.r > mound.b + 30
+  expect hue_at(tab, 3.0, 41.0) == :green  // This pixel showed the sea before the zoom.
 
   tab.click("Whole map")
   expect not tab.is_visible("Whole map")
@@ -387,7 +388,7 @@ test "a red flag flies on the deepest island, and gulls fly round it" {
 
   // Nothing else near the flag is pure white.
   spots = List.filled_by(1500, k => (x - 60.0 + F64(k % 25) * 5.0, y - 40.0 + F64(k / 25)))
-  expect spots.any(((across, down)) => tab.color_at(canvas, across, down).b > 245)
+  expect spots.any(((across, down)) => tab.color_at(canvas, across, down).b > 252)
 }
 
 test "nothing that's clicked at random makes the page panic" {
