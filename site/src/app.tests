@@ -1,5 +1,6 @@
 import test_tabs { BrowserTab, TestColor, becomes_true, css, open_blank_tab, open_tab, wait }
-import ./rules/grid { columns, rows }
+import ./rules/commissions { Commission }
+import ./rules/grid { columns, meter, rows }
 
 with test_tabs
 
@@ -281,6 +282,31 @@ test "the water adds up, and the lineage has a tie for each kind of event, as a 
   expect tab.count(css(".tie.spill")) == tab.count(css(".tie[data-tip*='spilled']"))
   expect tab.texts(css(".strands span")).has("Bramble Water")
   expect tab.attribute(css(".strand[data-tip='Bramble Water']"), "stroke") == "rgb(47 208 200)"
+}
+
+// The lineage's picture ends at the step that the panels show.
+fn step_shown(tab: BrowserTab) -> Int {
+  box = tab.attribute(css(".strands svg"), "viewBox") else panic("the lineage has no viewBox")
+  [start, _, width, _] = box.words().list() else panic("{box} isn't a viewBox")
+  figure(start) + figure(width)
+}
+
+test "the ledger shows each of the world's figures under its own name" {
+  set_time_limit(8m)
+  tab = open_tab("/")
+  tab.set_frame_rate(5)
+  wait(3s)
+  var world = Commission.knoll.world()
+  now = step_shown(tab)
+  while world.time < now { world.step() }
+
+  water = world.water
+  exact = [water.rained, water.depths.sum(), water.evaporated, water.drained]
+  expect (water.evaporated - water.drained).abs() > 2 * meter  // Or else a swap could pass.
+  expect tab.texts(css(".ledger small")) == ["m³ of rain", "stored", "evaporated", "drained"]
+  for at, text in tab.texts(css(".ledger b")) {
+    expect (figure(text) * meter - exact[at]).abs() < meter
+  }
 }
 
 test "a ring spreads from a new island, and fades" {

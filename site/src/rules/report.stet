@@ -1,10 +1,31 @@
 // A snapshot of the world for the panels, which is taken only as often as anyone could read it.
 import ./census { Entry }
 import ./family { Event }
+import ./grid { meter }
 import ./lineage { Lineage }
 import ./world { World }
 
 pub data Books { rained: Int, stored: Int, evaporated: Int, drained: Int }
+
+spec fn is_balanced(books: Books) -> Bool {
+  books.rained == books.stored + books.evaporated + books.drained
+}
+
+// Each figure is the difference of two rounded running totals, so that they add up as shown too.
+pub fn Books.in_cubic_meters(self) -> Books {
+  claim if is_balanced(self) { is_balanced(result) }
+  claim is_near(result.rained, @rained) and is_near(result.stored, @stored)
+  claim is_near(result.evaporated, @evaporated) and is_near(result.drained, @drained)
+
+  stored = @stored.floor_div(meter)
+  evaporated = (@stored + @evaporated).floor_div(meter) - stored
+  drained = (@stored + @evaporated + @drained).floor_div(meter) - stored - evaporated
+  Books { rained: @rained.floor_div(meter), stored, evaporated, drained }
+}
+
+spec fn is_near(cubic_meters: Int, exact: Int) -> Bool {
+  (cubic_meters * meter - exact).abs() < meter
+}
 
 // `news` has the latest events, with the newest first.
 pub data Report {
@@ -19,6 +40,13 @@ const news_count = 4
 
 // `earlier` is the last report's entries, whose names stay where they were if they can.
 pub fn Report.new(world: World, earlier: [Entry]) -> Report {
+  // Each figure goes under its own name.
+  claim result.books.rained == world.water.rained
+  claim result.books.stored == world.water.depths.sum()
+  claim result.books.evaporated == world.water.evaporated
+  claim result.books.drained == world.water.drained
+  claim is_balanced(result.books)
+
   (water, events) = (world.water, world.family.events)
   Report {
     time: world.time,

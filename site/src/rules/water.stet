@@ -38,6 +38,9 @@ pub fn Water.rain_on(edit self, cell: Cell, amount: Size) {
 // Takes up to `amount` from every cell. The sun can't reach water that's below sea level.
 pub fn Water.evaporate(edit self, land: Land, amount: Size) {
   claim @rained == old @rained and @drained == old @drained
+  claim every cell in 0..cell_count {
+    @depths[cell] == max(old @depths[cell] - amount, (old self).below_the_sea(land, cell))
+  }
 
   for cell in 0..cell_count {
     taken = min(amount, @above_the_sea(land, cell))
@@ -49,6 +52,14 @@ pub fn Water.evaporate(edit self, land: Land, amount: Size) {
 // Whatever stands above sea level at the edge of the map runs off it.
 pub fn Water.drain(edit self, land: Land) {
   claim @rained == old @rained and @evaporated == old @evaporated
+  claim every cell in 0..cell_count {
+    @depths[cell]
+      == if grid.is_on_edge(cell) {
+        (old self).below_the_sea(land, cell)
+      } else {
+        old @depths[cell]
+      }
+  }
 
   for cell in 0..cell_count {
     if not grid.is_on_edge(cell) { continue }
@@ -60,6 +71,11 @@ pub fn Water.drain(edit self, land: Land) {
 
 fn Water.above_the_sea(self, land: Land, cell: Cell) -> Int {
   (@surface(land, cell) - sea_level).clamp(0, @depths[cell])
+}
+
+// How much of a cell's water is no higher than sea level.
+spec fn Water.below_the_sea(self, land: Land, cell: Cell) -> Int {
+  min(@depths[cell], max(sea_level - land.heights[cell], 0))
 }
 
 pub fn Water.run(edit self, land: Land) {

@@ -1,24 +1,17 @@
 // The account of the water, which always balances.
 import ../game
-import ../rules/grid { meter }
 
 pub view Ledger() {
-  live books = game.report.books
-
-  // Each figure is the difference of two rounded running totals, so that they add up as shown too.
-  live stored = @books.stored / meter
-  live evaporated = (@books.stored + @books.evaporated) / meter - @stored
-  live drained =
-    (@books.stored + @books.evaporated + @books.drained) / meter - @stored - @evaporated
+  live books = game.report.books.in_cubic_meters()
 
   <section class="ledger" aria-label="Water, in cubic meters">
-    <Figure label="m³ of rain" amount={@books.rained / meter}/>
+    <Figure label="m³ of rain" amount={@books.rained}/>
     "="
-    <Figure label="stored" amount={@stored}/>
+    <Figure label="stored" amount={@books.stored}/>
     "+"
-    <Figure label="evaporated" amount={@evaporated}/>
+    <Figure label="evaporated" amount={@books.evaporated}/>
     "+"
-    <Figure label="drained" amount={@drained}/>
+    <Figure label="drained" amount={@books.drained}/>
   </section>
 }
 
