@@ -10,11 +10,19 @@ pub data Arrangement { counts: List<Size> }
 
 // Whether the regions of a survey have this arrangement somewhere among them.
 pub fn Arrangement.is_met_by(self, regions: [Region]) -> Bool {
+  proved require survey.is_tree(regions)
+  claim result == encloses(regions, 0, @counts)
+
   @is_met_down_to(@counts.size, regions)
 }
 
 // How many of its depths are there, counting from the outside.
 pub fn Arrangement.depths_met(self, regions: [Region]) -> Int {
+  proved require survey.is_tree(regions)
+  claim 0 <= result <= @counts.size
+  claim every depth in 1..=result { encloses(regions, 0, @counts[..depth]) }
+  claim result == @counts.size or not encloses(regions, 0, @counts[..result + 1])
+
   var depth = 0
   while depth < @counts.size and @is_met_down_to(depth + 1, regions) { depth += 1 }
   depth
@@ -22,13 +30,70 @@ pub fn Arrangement.depths_met(self, regions: [Region]) -> Int {
 
 // A child always comes after its parent, so going backward settles each region's children first.
 fn Arrangement.is_met_down_to(self, deepest: Int, regions: [Region]) -> Bool {
+  proved require survey.is_tree(regions) and 0 <= deepest <= @counts.size
+  claim result == encloses(regions, 0, @counts[..deepest])
+
+  spec counts = @counts[..deepest]
   var good_children = List.filled(regions.size, 0)
   for at, region in reverse regions {
+    invariant good_children.size == regions.size and (at > 0 or regions.is_empty())
+    invariant every k, outer in regions {
+      good_children[k]
+        == children_enclosing(regions, k, counts[min(outer.depth + 1, deepest)..], at)
+    }
+
     wanted = if region.depth < deepest { @counts[region.depth] } else { 0 }
     is_good = region.area >= least_area and good_children[at] >= wanted
+    prove is_good == encloses(regions, at, counts[min(region.depth, deepest)..])
     parent = region.parent else return is_good
     if is_good { good_children[parent] += 1 }
   }
 
   false
+}
+
+// Nothing passes for an arrangement without a region of a fair size at its full depth.
+pub proof fn reaches_full_depth(regions: [Region], at: Int, counts: [Size]) {
+  require survey.is_tree(regions) and encloses(regions, at, counts) and not counts.has(0)
+  claim any region in regions {
+    region.depth == regions[at].depth + counts.size and region.area >= 6
+  }
+
+  decreases counts.size
+
+  if counts.is_empty() { return }
+  prove every child in 0..regions.size {
+    if regions[child].parent == at and encloses(regions, child, counts[1..]) {
+      any region in regions {
+        region.depth == regions[at].depth + counts.size and region.area >= 6
+      }
+    }
+  } by {
+    reaches_full_depth(regions, child, counts[1..])
+  }
+}
+
+// ## What the claims mean
+
+// Whether the region `at` is large enough to count, and has at least `counts[0]` children that each
+// enclose the rest of `counts`.
+pub spec fn encloses(regions: [Region], at: Int, counts: [Size]) -> Bool {
+  decreases 2 * (regions.size - at)
+
+  0 <= at < regions.size
+    and regions[at].area >= least_area
+    and (counts.is_empty() or children_enclosing(regions, at, counts[1..], at + 1) >= counts[0])
+}
+
+// How many of the regions from `from` on are children of `parent`, and enclose `counts`.
+spec fn children_enclosing(regions: [Region], parent: Int, counts: [Size], from: Int) -> Int {
+  decreases 2 * (regions.size - from) + 1
+  claim result >= 0
+  claim result == 0 or any child in from..regions.size {
+    regions[child].parent == parent and encloses(regions, child, counts)
+  }
+
+  if not 0 <= from < regions.size { return 0 }
+  Int(regions[from].parent == parent and encloses(regions, from, counts))
+    + children_enclosing(regions, parent, counts, from + 1)
 }

@@ -68,6 +68,43 @@ fn follow_hint(edit world: World, commission: Commission) {
   }
 }
 
+fn how_many(count: Size, one: Str, many: Str) -> Text {
+  if count == 1 { one } else { "{["two", "three"][count - 2]} {many}" }
+}
+
+// From the inside out, as in "two islands in a lake on an island".
+fn in_words(counts: [Size]) -> Text {
+  var words = ""
+  for depth, count in reverse counts {
+    is_land = depth % 2 == 0
+    words.add(
+      if is_land {
+        how_many(count, "an island", "islands")
+      } else {
+        how_many(count, "a lake", "lakes")
+      }
+    )
+    if depth > 0 {
+      words.add(if is_land { " in " } else { " on " })
+    }
+  }
+
+  words
+}
+
+test "each commission is judged on the arrangement that its words ask for" {
+  for commission in Commission.all {
+    brief = commission.brief()
+    expect commission.world().goal?.counts == brief.counts
+    request = brief.request.lower_ascii().replace("one island", "an island")
+    expect request == match commission {
+      :spectacles if brief.counts[2..] == [1] =>
+        "{in_words(brief.counts[..2])}, each with an island of its own."
+      else => "{in_words(brief.counts)}."
+    }
+  }
+}
+
 test "no commission is won by waiting" {
   set_time_limit(3m)
   var world = Commission.all[each(0..7)].world()
