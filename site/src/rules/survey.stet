@@ -4,6 +4,8 @@
 // diagonals cross, the land always wins. That's what makes the regions a tree.
 import ./grid { Cell, cell_count, columns }
 
+part proofs/enclosure
+
 // A body of water or of land. `depth` counts the shores between it and the open sea, so it's even
 // for water and odd for land. `first` is its first cell in reading order.
 pub data Region { parent: Size?, depth: Size, first: Cell, area: Size }
@@ -25,6 +27,12 @@ pub type Survey {
   // Cells that are joined are in the same region, and no others are.
   claim follows_joins(@wet, @labels)
   claim is_connected(@wet, @labels, @regions)
+  // The edge of the map is all sea.
+  claim every cell in 0..cell_count {
+    if grid.is_on_edge(cell) { @labels[cell] == 0 }
+  }
+  // Each shore lies between a region and its parent.
+  claim touches_only_kin(@wet, @labels, @regions)
 
 const unlabeled = -1
 
@@ -74,6 +82,8 @@ pub fn Survey.new(take wet: List<Bool>) -> Survey {
     regions.push(Region { parent, depth, first, area })
   }
 
+  proof edge_is_one_region(wet, labels)
+  proof regions_touch_only_kin(wet, labels, regions)
   Survey { wet, labels, regions }
 }
 
@@ -122,6 +132,16 @@ fn flood(edit labels: List<Int>, wet: [Bool], start: Cell, label: Size) -> Size 
 
 pub fn Survey.region_at(self, cell: Cell) -> Region { @regions[@labels[cell]] }
 
+// A parent surrounds its child: every walk from the child to the edge of the map crosses it.
+pub proof fn parent_surrounds(survey: Survey, walk: [Cell], parent: Size) {
+  require walk.size > 0 and survey.region_at(walk[0]).parent == parent
+  require every k in 1..walk.size { are_touching(survey.wet, walk[k - 1], walk[k]) }
+  require grid.is_on_edge(walk[walk.size - 1])
+  claim any cell in walk { survey.labels[cell] == parent }
+
+  leaves_by_parent(survey, walk, survey.labels[walk[0]], parent)
+}
+
 // ## What the claims mean
 
 // Only the sea has no parent. Each other region has one, which comes before it and is one shore
@@ -153,6 +173,32 @@ spec fn are_joined(wet: [Bool], a: Int, b: Int) -> Bool {
     and 0 <= b < wet.size
     and wet[a] == wet[b]
     and (share_a_side or (share_a_corner and not wet[a]))
+}
+
+// Whether a walk may step from one cell to the other. It may cut a corner, unless that's from water
+// to water.
+spec fn are_touching(wet: [Bool], a: Int, b: Int) -> Bool {
+  apart = (a - b).abs()
+  share_a_side = apart == 1 or apart == columns
+  share_a_corner = apart == columns - 1 or apart == columns + 1
+  0 <= a < wet.size
+    and 0 <= b < wet.size
+    and (share_a_side or (share_a_corner and not (wet[a] and wet[b])))
+}
+
+spec fn touches_only_kin(wet: [Bool], labels: [Int], regions: [Region]) -> Bool {
+  labels.size == wet.size and every a in 0..wet.size {
+    every b in 0..wet.size {
+      if are_touching(wet, a, b) { are_kin(regions, labels[a], labels[b]) }
+    }
+  }
+}
+
+// Whether two regions are the same, or one is the other's parent.
+spec fn are_kin(regions: [Region], a: Int, b: Int) -> Bool {
+  0 <= a < regions.size
+    and 0 <= b < regions.size
+    and (a == b or regions[a].parent == b or regions[b].parent == a)
 }
 
 // Whether any two cells that are joined have the same mark.
