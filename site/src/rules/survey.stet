@@ -27,6 +27,7 @@ pub type Survey {
   // Cells that are joined are in the same region, and no others are.
   claim follows_joins(@wet, @labels)
   claim is_connected(@wet, @labels, @regions)
+  claim every at, region in @regions { region.area == @labels.count(label => label == at) }
   // The edge of the map is all sea.
   claim every cell in 0..cell_count {
     if grid.is_on_edge(cell) { @labels[cell] == 0 }
@@ -67,6 +68,7 @@ pub fn Survey.new(take wet: List<Bool>) -> Survey {
     }
 
     invariant follows_joins(wet, labels) and is_connected(wet, labels, regions)
+    invariant every at, region in regions { region.area == labels.count(label => label == at) }
 
     if labels[first] != unlabeled { continue }
 
@@ -95,6 +97,10 @@ fn flood(edit labels: List<Int>, wet: [Bool], start: Cell, label: Size) -> Size 
   claim labels.size == cell_count and labels[start] == label
   claim has_only_spread(wet, old labels, labels, start, label)
   claim follows_joins(wet, labels)
+  claim result == labels.count(other => other == label)
+  claim every earlier in 0..label {
+    labels.count(other => other == earlier) == (old labels).count(other => other == earlier)
+  }
 
   labels[start] = label
   var pending: List<Cell> = [start], area: Size = 0
@@ -104,6 +110,8 @@ fn flood(edit labels: List<Int>, wet: [Bool], start: Cell, label: Size) -> Size 
     invariant every done in 0..cell_count {
       if labels[done] == label { pending.has(done) or is_surrounded(wet, labels, done) }
     }
+
+    invariant area + pending.size == labels.count(other => other == label)
 
     area += 1
     for k in 0..if wet[cell] { 4 } else { 8 } {
@@ -117,6 +125,8 @@ fn flood(edit labels: List<Int>, wet: [Bool], start: Cell, label: Size) -> Size 
       invariant every j in 0..k {
         if are_joined(wet, cell, cell + steps[j]) { labels[cell + steps[j]] != unlabeled }
       }
+
+      invariant area + pending.size == labels.count(other => other == label)
 
       next = cell + steps[k]
       if 0 <= next < cell_count and labels[next] == unlabeled and wet[next] == wet[cell] {
