@@ -36,8 +36,9 @@ It's written in Stet, and needs a browser that has WebGPU.
   only tested.
 - **Wet cells are one lake just if a path of shared sides joins them.** Land is joined at corners
   too. Deciding which cells are wet is only tested.
-- **A trial needs a whole wet season and a whole dry one,** and starts over at any step in which the
-  arrangement is down. Recognizing the arrangement, and telling the trial the season, are only tested.
+- **A trial is passed by one unbroken year,** which may begin at any step, and so may be made of a
+  dry season and parts of two wet ones. It starts over at any step after which the arrangement is
+  down, and at any use of a spade. Moving a cloud changes nothing but the clouds.
 
 ### Only tested
 

@@ -244,6 +244,26 @@ test "a cloud over the crater makes a coral island, which wins the first commiss
   expect tab.has_text(css(".maps button", showing: "The Knoll"), "In the atlas")
 }
 
+test "a trial goes on when a cloud is moved, starts over at a spade, and comes back with Undo" {
+  set_time_limit(8m)
+  tab = open_with_gpu()
+  hold(tab, "Rain", 54.0, 40.0, 400ms)
+  tab.click("Fast forward")
+  wait(3s)
+  tab.click("Pause")
+  progress = trial_progress(tab)
+  expect progress[0] != "0"
+
+  hold(tab, "Rain", 110.0, 70.0, 400ms)
+  tab.click("Free the clouds")
+  expect trial_progress(tab) == progress
+
+  hold(tab, "Dig", 3.0, 41.0, 400ms)
+  expect trial_progress(tab) == ["0", "0"]
+  tab.click("Undo")
+  expect trial_progress(tab) == progress
+}
+
 test "open water has no trial, and each visit is to another archipelago" {
   set_time_limit(8m)
   tab = open_tab("/")

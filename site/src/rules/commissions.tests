@@ -119,6 +119,23 @@ test "each commission can be won by following its hint" {
   expect passes_within(edit world, 3)
 }
 
+test "one unbroken year wins, though it's made of parts of two wet seasons" {
+  set_time_limit(1m)
+  var world = Commission.knoll.world()
+  moor(edit world, 0, 54, 40)
+  while world.trial.wet_steps == 0 { world.step() }
+  began = world.time
+  expect 0 < began < seasons.season_steps
+
+  for _ in 1..year_steps {
+    expect not world.trial.is_passed()
+    world.step()
+  }
+
+  expect world.trial.is_passed() and world.time == began + year_steps - 1
+  expect seasons.season_at(world.time) == :wet
+}
+
 test "an archipelago always has some islands" (seed: u16) {
   (land, water) = maps.archipelago(seed).build()
   expect land.heights.count(height => height > grid.sea_level) > 1000 and water.stored() > 0

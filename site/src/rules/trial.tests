@@ -1,7 +1,5 @@
-import ./seasons { year_steps }
-
 fn stand(edit trial: Trial, from: Size, steps: Size) {
-  for time in from..from + steps { trial.count(seasons.season_at(time), true) }
+  for time in from..from + steps { trial.count(time, true) }
 }
 
 test "it takes exactly a year, whenever that begins" (start: u16) {
@@ -15,10 +13,10 @@ test "it takes exactly a year, whenever that begins" (start: u16) {
 test "one bad step starts it over, unless it has been passed" {
   var trial = Trial()
   stand(edit trial, 0, year_steps - 1)
-  trial.count(:dry, false)
+  trial.count(year_steps - 1, false)
   expect trial == Trial()
 
   stand(edit trial, 0, year_steps)
-  trial.count(:wet, false)
+  trial.count(year_steps, false)
   expect trial.is_passed()
 }

@@ -7,7 +7,7 @@ import ./grid { cell_count }
 import ./land { Land }
 import ./landscape { Landscape }
 import ./lineage { Lineage }
-import ./seasons
+import ./seasons { year_steps }
 import ./shores
 import ./spills
 import ./survey { Survey }
@@ -25,11 +25,18 @@ pub type World {
   pub readonly goal: Arrangement?,
   pub readonly trial: Trial = Trial(),
 }
+  // The family's shores are those of the land and water as they are now.
+  claim shores.are_current(@land, @water, @family.survey.wet)
+  // A trial only runs while the goal stands, and follows the calendar.
+  claim if 0 < @trial.steps() < year_steps { stands(@goal, @family) }
+  claim @trial.runs_up_to(@time)
 
 // A world is first seen once the rains are under way, and its puddles have had time to form.
 const start_time = seasons.season_steps / 6
 
 pub fn World.new(landscape: Landscape, cloud_count: Size, take goal: Arrangement? = none) -> World {
+  claim result.trial.steps() == 0 and result.goal == old goal
+
   (land, water) = landscape.build()
   first = Family(Survey(shores.wet_cells(land, water, List.filled(cell_count, false))))
   var world = World {
@@ -55,6 +62,17 @@ pub fn World.new(landscape: Landscape, cloud_count: Size, take goal: Arrangement
 pub fn World.step(edit self) {
   // Weather moves no earth.
   claim identical(@land, old @land)
+  claim @time == old @time + 1 and identical(@goal, old @goal)
+
+  // The trial counts the steps in a row after which the goal has stood, and a year of them passes.
+  claim @trial.steps()
+    == if (old @trial).is_passed() {
+      year_steps
+    } else if stands(@goal, @family) {
+      (old @trial).steps() + 1
+    } else {
+      0
+    }
 
   @time += 1
   for edit cloud in @clouds {
@@ -65,19 +83,24 @@ pub fn World.step(edit self) {
   drizzle = seasons.drizzle(@time)
   for cell in 0..cell_count { @water.rain_on(cell, drizzle) }
   @water.evaporate(@land, seasons.evaporation(@time))
-  @settle()
-  if @goal is some(goal) {
-    @trial.count(seasons.season_at(@time), goal.is_met_by(@family.survey.regions))
-  }
+  run_off(edit @water, edit @family, @land, @time)
+  @lineage.catch_up(@family, @time)
+  @trial.count(@time, is_met(@goal, @family))
 }
 
-// Lets the water run for a moment, with no weather.
+// Lets the water run for a moment, with no weather. No time passes, so the trial can't gain by it.
 pub fn World.settle(edit self) {
-  @water.run(@land)
-  @water.drain(@land)
-  @resurvey()
-  @family.note_spills(spills.find(@land, @water, @family.survey), @time)
+  claim identical(@land, old @land) and @time == old @time and identical(@goal, old @goal)
+  claim @water.rained == old @water.rained and @water.evaporated == old @water.evaporated
+  claim if stands(@goal, @family) or (old @trial).is_passed() {
+    @trial == old @trial
+  } else {
+    @trial.steps() == 0
+  }
+
+  run_off(edit @water, edit @family, @land, @time)
   @lineage.catch_up(@family, @time)
+  if not is_met(@goal, @family) { @trial.start_over() }
 }
 
 pub fn World.sculpt(edit self, stroke: Stroke) {
@@ -85,9 +108,13 @@ pub fn World.sculpt(edit self, stroke: Stroke) {
   claim identical(@water, old @water)
   claim @land.heights.sum() + @land.barrow == (old @land).heights.sum() + (old @land).barrow
 
+  // A spade starts the trial over, unless it has been passed.
+  claim @trial.steps() == if (old @trial).is_passed() { year_steps } else { 0 }
+  claim @time == old @time and identical(@goal, old @goal)
+
   stroke.apply(edit @land)
   @trial.start_over()
-  @resurvey()
+  resurvey(edit @family, @land, @water, @time)
   @lineage.catch_up(@family, @time)
 }
 
@@ -97,18 +124,57 @@ pub fn World.nearest_cloud(self, place: Vec2) -> Size? {
   @clouds.find(nearest)
 }
 
-pub fn World.moor_cloud(edit self, cloud: Size, place: Vec2) { @clouds[cloud].moor(place) }
+pub fn World.moor_cloud(edit self, cloud: Size, place: Vec2) {
+  claim differs_only_in_clouds(self, old self)
+
+  @clouds[cloud].moor(place)
+}
 
 pub fn World.free_clouds(edit self) {
+  claim differs_only_in_clouds(self, old self)
+
   for edit cloud in @clouds { cloud.mooring = none }
 }
 
 // Clouds follow the hand even while time is stopped, so this isn't part of a step.
 pub fn World.glide_clouds(edit self) {
+  claim differs_only_in_clouds(self, old self)
+
   for edit cloud in @clouds { cloud.glide() }
 }
 
-fn World.resurvey(edit self) {
-  wet = shores.wet_cells(@land, @water, @family.survey.wet)
-  if wet != @family.survey.wet { @family.follow(Survey(wet), @time) }
+// These helpers take fields, since a World's claims don't hold partway through a change.
+fn run_off(edit water: Water, edit family: Family, land: Land, time: Size) {
+  claim shores.are_current(land, water, family.survey.wet)
+  claim water.rained == (old water).rained and water.evaporated == (old water).evaporated
+
+  water.run(land)
+  water.drain(land)
+  resurvey(edit family, land, water, time)
+  family.note_spills(spills.find(land, water, family.survey), time)
+}
+
+fn resurvey(edit family: Family, land: Land, water: Water, time: Size) {
+  claim shores.are_current(land, water, family.survey.wet)
+
+  wet = shores.wet_cells(land, water, family.survey.wet)
+  if wet != family.survey.wet { family.follow(Survey(wet), time) }
+}
+
+fn is_met(goal: Arrangement?, family: Family) -> Bool {
+  claim result == stands(goal, family)
+
+  goal?.is_met_by(family.survey.regions) else false
+}
+
+// ## What the claims mean
+
+// Whether there's a goal, and the map has it.
+spec fn stands(goal: Arrangement?, family: Family) -> Bool {
+  goal is some(wanted) and arrangement.encloses(family.survey.regions, 0, wanted.counts)
+}
+
+// So moving a cloud doesn't start the trial over.
+spec fn differs_only_in_clouds(after: World, before: World) -> Bool {
+  identical(after, World { ..before, clouds: after.clouds })
 }

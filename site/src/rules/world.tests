@@ -102,6 +102,17 @@ test "the trial runs while the goal stands, and a spade starts it over" {
   expect world.trial.wet_steps == 0
 }
 
+test "moving a cloud doesn't start the trial over" {
+  var world = pond(1)
+  world.goal = Arrangement { counts: [1, 1] }
+  run_until(edit world, start_time + 10)
+  world.moor_cloud(0, vec2(5, 5))
+  world.glide_clouds()
+  world.step()
+  world.free_clouds()
+  expect world.trial.wet_steps == 11
+}
+
 type Deed = sculpt(spade: tools.Spade, from: (u8, u8), to: (u8, u8), steps: u8) | moor(u8, u8)
 
 fn place(at: (u8, u8)) -> Vec2 { vec2(F32(at.0) / 2, F32(at.1) / 3) }
