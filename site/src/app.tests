@@ -264,6 +264,48 @@ test "a trial goes on when a cloud is moved, starts over at a spade, and comes b
   expect trial_progress(tab) == progress
 }
 
+// Drags the pointer twice round an oval in the middle of the map.
+fn circle(tab: BrowserTab, across: F64, down: F64, frames: Int) {
+  for k in 0..frames {
+    turn = F64(k) / F64(frames) * 12.57
+    point_at(tab, 60.0 + turn.cos() * across, 40.0 + turn.sin() * down)
+    if k == 0 { tab.pointer_down() }
+    wait(200ms)
+  }
+
+  tab.pointer_up()
+}
+
+test "the seven depths of Nesting Dolls each have their own color, on the map and in its emblem" {
+  set_time_limit(8m)
+  tab = open_with_gpu()
+  tab.click("Maps")
+  tab.click("Nesting Dolls")
+  hold(tab, "Rain", 66.0, 40.0, 400ms)
+  tab.click("Dig")
+  tab.press("[")
+  circle(tab, 18.0, 11.5, 67)
+  circle(tab, 6.0, 4.5, 25)
+  hold(tab, "Rain", 66.0, 40.0, 200ms)
+  tab.click("Fast forward")
+  expect becomes_true(
+    8s,
+    () => tab.name_of(css(".commission .emblem")) == "7 of 7 depths are there",
+  )
+  wait(1s)
+  tab.click("Pause")
+  hold(tab, "Rain", 66.0, 0.0, 1s)
+  draw(tab)
+  hues = [2.0, 12.0, 23.0, 33.0, 42.0, 48.0, 54.0].map(x => hue_at(tab, x, 41.0))
+  expect hues == [:blue, :green, :turquoise, :gold, :violet, :coral, :pink]
+  cream = color_of(tab, 60.0, 41.0)
+  expect cream.r > cream.g > cream.b > 170
+
+  fills =
+    List.filled_by(7, k => tab.attribute(css(".commission ellipse:nth-of-type({k + 1})"), "fill"))
+  expect Set.of(fills).size == 7 and fills[5..] == ["rgb(240 108 196)", "rgb(250 240 216)"]
+}
+
 test "open water has no trial, and each visit is to another archipelago" {
   set_time_limit(8m)
   tab = open_tab("/")

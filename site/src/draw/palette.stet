@@ -20,4 +20,17 @@ pub fn hex(depth: Size) -> u32 {
   colors[if depth < 2 { depth } else { 2 + (depth - 2) % 8 }]
 }
 
+// The first ten depths are all easy to tell apart, and so is any depth from the seven inside it.
+pub proof fn depths_look_different(outer: Size, inner: Size) {
+  require outer < inner and (outer < 2 or inner < outer + 8)
+  claim distance(hex(outer), hex(inner)) >= 70
+}
+
+// The differences in red, green and blue, added up.
+spec fn distance(a: Int, b: Int) -> Int {
+  (a / 0x10000 - b / 0x10000).abs()
+    + (a / 0x100 % 0x100 - b / 0x100 % 0x100).abs()
+    + (a % 0x100 - b % 0x100).abs()
+}
+
 pub fn tint(depth: Size) -> Rgb { srgb(hex(depth)) }
