@@ -41,13 +41,13 @@ pub fn Rings.update(edit self, world: World, elapsed: F32) {
   for edit ring in @rings { ring.age += elapsed / ring_seconds }
   @rings.retain(ring => ring.age < 1)
 
-  for event in world.family.events_since(@events_seen) {
+  for event in world.family.chronicle.since(@events_seen) {
     // A spill has arrows instead, and old news isn't announced when the GPU comes back.
     if event.change is :spilled_into(_) or world.time - event.time > 60 { continue }
     @rings.push(Ring { at: grid.center_of(event.cell), color: palette.tint(event.who.depth) })
   }
 
-  @events_seen = world.family.event_count
+  @events_seen = world.family.chronicle.count
 }
 
 pub fn Rings.draw(self, edit pass: RenderPass, mood: Mood) {

@@ -1,5 +1,6 @@
 // The lakes and islands as individuals, which keep their names while their shores move, and a
 // record of all that happens to them.
+import ./chronicle { Chronicle }
 import ./grid { Cell }
 import ./kinship { Overlap }
 import ./names
@@ -35,17 +36,14 @@ pub data Event { key number: Size, time: Size, who: Member, change: Change, cell
 // A spill that's going on, or that was a moment ago.
 pub data Overflow { from: Member, into: Member, gap: Cell, last_seen: Size }
 
-// `ids` says who each of the survey's regions is. Only the latest events are kept.
+// `ids` says who each of the survey's regions is.
 pub type Family {
   pub readonly survey: Survey,
   pub readonly ids: List<Size>,
-  pub readonly events: List<Event> = [],
-  pub readonly event_count: Size = 0,
+  pub readonly chronicle: Chronicle = Chronicle(),
   pub readonly overflows: List<Overflow> = [],
   next_id: Size,
 }
-
-const events_kept = 600
 
 // A spill that stutters for less than this long is still the same spill.
 const overflow_memory = 2 * seasons.steps_per_second
@@ -57,11 +55,6 @@ pub fn Family.new(take survey: Survey) -> Family {
 
 pub fn Family.member(self, region: Int) -> Member {
   Member { id: @ids[region], depth: @survey.regions[region].depth }
-}
-
-// The events that have this number or a later one, as far as they're still kept.
-pub fn Family.events_since(self, number: Size) -> [Event] {
-  @events[@events.partition_point(event => event.number < number)..]
 }
 
 // Moves on to a newer survey, and records how it differs.
@@ -76,23 +69,23 @@ pub fn Family.follow(edit self, take after: Survey, time: Size) {
     (elder, heir) = (elders[overlap.before], @member(overlap.after))
     match bonds[at] {
       :same => {}
-      :split => @record(time, heir, :split_from(elder), overlap.middle())
-      :merger => @record(time, elder, :merged_into(heir), overlap.middle())
-      :transfer => @record(time, elder, :gave_part_to(heir), overlap.middle())
+      :split => @chronicle.record(time, heir, :split_from(elder), overlap.middle())
+      :merger => @chronicle.record(time, elder, :merged_into(heir), overlap.middle())
+      :transfer => @chronicle.record(time, elder, :gave_part_to(heir), overlap.middle())
     }
   }
 
   survivors = Set.of(overlaps.map(overlap => overlap.before))
   for region, elder in elders {
     if not survivors.has(region) {
-      @record(time, elder, :vanished, before.regions[region].first)
+      @chronicle.record(time, elder, :vanished, before.regions[region].first)
     }
   }
 
   heirs = Set.of(overlaps.map(overlap => overlap.after))
   for region in 0..@ids.size {
     if not heirs.has(region) {
-      @record(time, @member(region), :appeared, @survey.regions[region].first)
+      @chronicle.record(time, @member(region), :appeared, @survey.regions[region].first)
     }
   }
 }
@@ -117,7 +110,7 @@ pub fn Family.note_spills(edit self, current: [Spill], time: Size) {
       @overflows[at] = overflow
     } else {
       @overflows.push(overflow)
-      @record(time, from, :spilled_into(into), spill.gap)
+      @chronicle.record(time, from, :spilled_into(into), spill.gap)
     }
   }
 
@@ -127,12 +120,6 @@ pub fn Family.note_spills(edit self, current: [Spill], time: Size) {
       and ids.has(overflow.from.id)
       and ids.has(overflow.into.id)
   )
-}
-
-fn Family.record(edit self, time: Size, who: Member, change: Change, cell: Cell) {
-  if @events.size == events_kept { @events.remove_range(0, events_kept / 6) }
-  @events.push(Event { number: @event_count, time, who, change, cell })
-  @event_count += 1
 }
 
 pub fn Event.sentence(self) -> Text {

@@ -5,7 +5,7 @@ import ./sketch { sketch }
 fn story(rows: [Str]) -> List<Text> {
   var family = Family(framed(rows[0]))
   for time, row in rows[1..] { family.follow(framed(row), time) }
-  family.events.map(event => event.sentence())
+  family.chronicle.events.map(event => event.sentence())
 }
 
 fn framed(row: Str) -> Survey {
@@ -41,7 +41,7 @@ test "a lake that's larger than the sea still merges into it when its bank is cu
   )
   var family = Family(Survey(wet))
   family.follow(sketch(""), 0)
-  expect family.events.map(event => event.sentence())
+  expect family.chronicle.events.map(event => event.sentence())
     == ["Heron Tarn merged into The Sea", "Alder Isle went under"]
 }
 
@@ -58,8 +58,8 @@ test "old events are dropped, but still counted" {
     family.follow(framed(if time % 2 == 0 { "." } else { "#" }), time)
   }
 
-  expect family.event_count == 700 and family.events.size <= events_kept
-  expect family.events.last()?.number == 699
+  expect family.chronicle.count == 700 and family.chronicle.events.size <= 600
+  expect family.chronicle.events.last()?.number == 699
 }
 
 test "the events account for every arrival and departure" (seed: u32) {
@@ -71,7 +71,7 @@ test "the events account for every arrival and departure" (seed: u32) {
     }
 
     family.follow(Survey(wet), time)
-    for event in family.events.filter(event => event.time == time) {
+    for event in family.chronicle.events.filter(event => event.time == time) {
       match event.change {
         :appeared | :split_from(_) => {
           expect not seen.has(event.who.id)
@@ -95,5 +95,5 @@ test "the events account for every arrival and departure" (seed: u32) {
 test "a split is placed at the middle of the part that broke off" {
   var family = Family(framed("........."))
   family.follow(framed(".....#..."), 0)
-  expect family.events.map(event => event.cell) == [grid.cell_at(9, 2)]
+  expect family.chronicle.events.map(event => event.cell) == [grid.cell_at(9, 2)]
 }

@@ -40,13 +40,13 @@ pub fn Lineage.new(family: Family, time: Size) -> Lineage {
     }
   }
 
-  Lineage { living, events_seen: family.event_count }
+  Lineage { living, events_seen: family.chronicle.count }
 }
 
 // Call this after each change to the family.
 pub fn Lineage.catch_up(edit self, family: Family, time: Size) {
-  news = family.events_since(@events_seen)
-  @events_seen = family.event_count
+  news = family.chronicle.since(@events_seen)
+  @events_seen = family.chronicle.count
   for region in 0..family.ids.size { @extend(family, region, news, time) }
 
   for event in news {

@@ -47,7 +47,7 @@ pub fn Report.new(world: World, earlier: [Entry]) -> Report {
   claim result.books.drained == world.water.drained
   claim is_balanced(result.books)
 
-  (water, events) = (world.water, world.family.events)
+  (water, events) = (world.water, world.family.chronicle.events)
   Report {
     time: world.time,
     entries: census.take_census(world.family, earlier),

@@ -13,7 +13,7 @@ fn is_at_lowest_gap(world: World, from: Member, into: Member, gap: Cell) -> Bool
 test "left alone, Castaway's spill at step 402 is recorded at the lowest gap" {
   var world = Commission.castaway.world()
   while world.time < 402 { world.step() }
-  spill = world.family.events.last_where(
+  spill = world.family.chronicle.events.last_where(
     event => event.sentence() == "Bramble Water spilled into Quill Loch"
   )
   expect spill?.time == 402 and spill?.cell == grid.cell_at(16, 26)
@@ -24,7 +24,7 @@ test "on each commission's map, a year's spills are each recorded once, at the l
   var world = Commission.all[each(0..7)].world()
   var last_seen = Map<(Size, Size), Size>()
   for _ in 0..seasons.year_steps {
-    earlier = world.family.event_count
+    earlier = world.family.chronicle.count
     world.step()
     family = world.family
 
@@ -37,7 +37,7 @@ test "on each commission's map, a year's spills are each recorded once, at the l
     }
 
     var recorded = List<(Size, Size)>()
-    for event in family.events_since(earlier) {
+    for event in family.chronicle.since(earlier) {
       :spilled_into(other) = event.change else continue
       recorded.push((event.who.id, other.id))
       expect is_at_lowest_gap(world, event.who, other, event.cell)

@@ -77,7 +77,7 @@ test "a lake under a cloud spills at its lowest gap, stays a lake, and stops whe
   overflows = world.family.overflows.filter(overflow => overflow.from == lake)
   expect overflows.all(overflow => grid.column_of(overflow.gap) > 70)
   expect overflows.any(overflow => overflow.into.id == 0)
-  expect world.family.events.count(
+  expect world.family.chronicle.events.count(
     event => event.sentence() == "{lake.name()} spilled into The Sea"
   ) == 1
   expect world.family.survey.region_at(middle).depth == 2
