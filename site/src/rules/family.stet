@@ -1,12 +1,14 @@
 // The lakes and islands as individuals, which keep their names while their shores move, and a
 // record of all that happens to them.
-import ./chronicle { Chronicle }
+import ./chronicle { Chronicle, is_arrival, is_departure }
 import ./grid { Cell }
-import ./kinship { Overlap }
+import ./kinship { Bond, Overlap }
 import ./names
 import ./seasons
 import ./spills { Spill }
 import ./survey { Survey }
+
+part proofs/accounts
 
 // A lake, an island or the sea. Ids count up from the sea's, which is 0, and aren't used again.
 pub data Member { id: Size, depth: Size }
@@ -36,21 +38,31 @@ pub data Event { key number: Size, time: Size, who: Member, change: Change, cell
 // A spill that's going on, or that was a moment ago.
 pub data Overflow { from: Member, into: Member, gap: Cell, last_seen: Size }
 
-// `ids` says who each of the survey's regions is.
+// `ids` says who each of the survey's regions is. Those below `founders` were there to begin with.
 pub type Family {
   pub readonly survey: Survey,
   pub readonly ids: List<Size>,
   pub readonly chronicle: Chronicle = Chronicle(),
   pub readonly overflows: List<Overflow> = [],
+  founders: Size,
   next_id: Size,
 }
+  // Each region is a different member, and the sea is always the sea.
+  claim @ids.size == @survey.regions.size and @ids[0] == 0 and are_distinct(@ids)
+  claim @founders <= @next_id and every id in @ids { id < @next_id }
+  // The events account for everyone. Nobody arrives twice, and a member is on the map just if it
+  // has arrived and hasn't departed.
+  claim every id: Size {
+    arrivals = Int(id < @founders) + @chronicle.arrivals(id)
+    arrivals <= Int(id < @next_id) and arrivals - @chronicle.departures(id) == Int(@ids.has(id))
+  }
 
 // A spill that stutters for less than this long is still the same spill.
 const overflow_memory = 2 * seasons.steps_per_second
 
 pub fn Family.new(take survey: Survey) -> Family {
   count = survey.regions.size
-  Family { survey, ids: List.filled_by(count, id => id), next_id: count }
+  Family { survey, ids: List.filled_by(count, id => id), founders: count, next_id: count }
 }
 
 pub fn Family.member(self, region: Int) -> Member {
@@ -59,49 +71,159 @@ pub fn Family.member(self, region: Int) -> Member {
 
 // Moves on to a newer survey, and records how it differs.
 pub fn Family.follow(edit self, take after: Survey, time: Size) {
+  claim identical(@survey, old after)
+
+  // There's one event for each member that comes or goes, and no such event for any other.
+  claim every id: Size {
+    (was_here, is_here) = ((old @ids).has(id), @ids.has(id))
+    @chronicle.arrivals(id) == (old @chronicle).arrivals(id) + Int(is_here and not was_here)
+      and @chronicle.departures(id)
+        == (old @chronicle).departures(id) + Int(was_here and not is_here)
+  }
+
   overlaps = kinship.overlaps(@survey, after)
   bonds = kinship.bonds(overlaps)
-  elders = List.filled_by(@ids.size, region => @member(region))
-  before = replace(edit @survey, after)
-  @ids = @pass_on_ids(overlaps, bonds)
+  var next_id = @next_id
+  ids = pass_on_ids(@ids, after.regions.size, overlaps, bonds, edit next_id)
+  (elders, heirs) = (members_of(@survey, @ids), members_of(after, ids))
+  survived = Set.of(overlaps.map(overlap => overlap.before))
+  descended = Set.of(overlaps.map(overlap => overlap.after))
+
+  record_bonds(edit @chronicle, time, overlaps, bonds, elders, heirs)
+  record_the_rest(edit @chronicle, time, :vanished, @survey, elders, survived)
+  record_the_rest(edit @chronicle, time, :appeared, after, heirs, descended)
+  proof arrivals_are_new(@ids, ids, @next_id, overlaps, bonds, heirs, descended)
+  proof departures_are_gone(@ids, ids, @next_id, overlaps, bonds, elders, survived)
+  (@survey, @ids, @next_id) = (after, ids, next_id)
+}
+
+fn members_of(survey: Survey, ids: [Size]) -> List<Member> {
+  proved require ids.size == survey.regions.size
+  claim have_ids(result, ids)
+
+  List.filled_by(ids.size, region => Member {
+    id: ids[region],
+    depth: survey.regions[region].depth,
+  })
+}
+
+// The ids for the new survey's regions. Those that inherit none get new ones.
+fn pass_on_ids(
+  old_ids: [Size],
+  count: Size,
+  overlaps: [Overlap],
+  bonds: [Bond],
+  edit next_id: Size,
+) -> List<Size> {
+  proved require kinship.are_bonds_of(overlaps, bonds)
+    and are_in_range(overlaps, old_ids.size, count)
+  proved require are_distinct(old_ids) and every id in old_ids { id < next_id }
+  claim result.size == count and are_passed_on(old_ids, result, old next_id, overlaps, bonds)
+  claim next_id >= old next_id and every id in result { id < next_id }
+
+  var inherited: List<Size?> = List.filled(count, none)
+  for at, overlap in overlaps {
+    invariant inherited.size == count
+    invariant every k in 0..at {
+      if bonds[k] == :same { inherited[overlaps[k].after] == old_ids[overlaps[k].before] }
+    }
+
+    invariant every region, id in inherited {
+      id is none or any k in 0..at { bonds[k] == :same and overlaps[k].after == region }
+    }
+
+    if bonds[at] == :same { inherited[overlap.after] = old_ids[overlap.before] }
+  }
+
+  var ids = List<Size>()
+  for region, id in inherited {
+    invariant ids.size == region and next_id >= old next_id and are_distinct(ids)
+    invariant every k, given in ids {
+      given < next_id
+        and if inherited[k] is some(same) { given == same } else { given >= old next_id }
+    }
+
+    ids.push(id else replace(edit next_id, next_id + 1))
+  }
+
+  ids
+}
+
+fn record_bonds(
+  edit chronicle: Chronicle,
+  time: Size,
+  overlaps: [Overlap],
+  bonds: [Bond],
+  elders: [Member],
+  heirs: [Member],
+) {
+  proved require kinship.are_bonds_of(overlaps, bonds)
+    and are_in_range(overlaps, elders.size, heirs.size)
+  proved require have_distinct_ids(elders) and have_distinct_ids(heirs)
+  claim every id: Size {
+    chronicle.arrivals(id)
+        == (old chronicle).arrivals(id) + Int(comes_by(overlaps, bonds, heirs, id))
+      and chronicle.departures(id)
+        == (old chronicle).departures(id) + Int(goes_by(overlaps, bonds, elders, id))
+  }
 
   for at, overlap in overlaps {
-    (elder, heir) = (elders[overlap.before], @member(overlap.after))
+    invariant every id: Size {
+      chronicle.arrivals(id)
+        == (old chronicle).arrivals(id) + Int(comes_by(overlaps, bonds[..at], heirs, id))
+    }
+
+    invariant every id: Size {
+      chronicle.departures(id)
+        == (old chronicle).departures(id) + Int(goes_by(overlaps, bonds[..at], elders, id))
+    }
+
+    (elder, heir) = (elders[overlap.before], heirs[overlap.after])
     match bonds[at] {
       :same => {}
-      :split => @chronicle.record(time, heir, :split_from(elder), overlap.middle())
-      :merger => @chronicle.record(time, elder, :merged_into(heir), overlap.middle())
-      :transfer => @chronicle.record(time, elder, :gave_part_to(heir), overlap.middle())
-    }
-  }
-
-  survivors = Set.of(overlaps.map(overlap => overlap.before))
-  for region, elder in elders {
-    if not survivors.has(region) {
-      @chronicle.record(time, elder, :vanished, before.regions[region].first)
-    }
-  }
-
-  heirs = Set.of(overlaps.map(overlap => overlap.after))
-  for region in 0..@ids.size {
-    if not heirs.has(region) {
-      @chronicle.record(time, @member(region), :appeared, @survey.regions[region].first)
+      :split => chronicle.record(time, heir, :split_from(elder), overlap.middle())
+      :merger => chronicle.record(time, elder, :merged_into(heir), overlap.middle())
+      :transfer => chronicle.record(time, elder, :gave_part_to(heir), overlap.middle())
     }
   }
 }
 
-// The ids for the new survey's regions. Those that inherit none get new ones.
-fn Family.pass_on_ids(edit self, overlaps: [Overlap], bonds: [kinship.Bond]) -> List<Size> {
-  var inherited: List<Size?> = List.filled(@survey.regions.size, none)
-  for at, overlap in overlaps {
-    if bonds[at] == :same { inherited[overlap.after] = @ids[overlap.before] }
+// Records a change for each of a survey's regions that shares no cell with the other survey's.
+fn record_the_rest(
+  edit chronicle: Chronicle,
+  time: Size,
+  change: Change,
+  survey: Survey,
+  members: [Member],
+  overlapping: Set<Int>,
+) {
+  proved require have_distinct_ids(members)
+  claim every id: Size {
+    is_recorded = is_left(members, overlapping, id)
+    chronicle.arrivals(id) == (old chronicle).arrivals(id) + Int(is_recorded and is_arrival(change))
+      and chronicle.departures(id)
+        == (old chronicle).departures(id) + Int(is_recorded and is_departure(change))
   }
 
-  inherited.map(id => id else replace(edit @next_id, @next_id + 1))
+  for region, member in members {
+    invariant every id: Size {
+      is_recorded = is_left(members[..region], overlapping, id)
+      chronicle.arrivals(id)
+          == (old chronicle).arrivals(id) + Int(is_recorded and is_arrival(change))
+        and chronicle.departures(id)
+          == (old chronicle).departures(id) + Int(is_recorded and is_departure(change))
+    }
+
+    if not overlapping.has(region) {
+      chronicle.record(time, member, change, survey.regions[region].first)
+    }
+  }
 }
 
 // Records the spills that have just begun, and forgets those that have stopped.
 pub fn Family.note_spills(edit self, current: [Spill], time: Size) {
+  claim identical(@survey, old @survey) and @ids == old @ids
+
   for spill in current {
     (from, into) = (@member(spill.from), @member(spill.into))
     overflow = Overflow { from, into, gap: spill.gap, last_seen: time }
@@ -133,4 +255,12 @@ pub fn Event.sentence(self) -> Text {
   }
 
   "{@who.name()} {what}"
+}
+
+// ## What the claims mean
+
+spec fn are_distinct(ids: [Size]) -> Bool {
+  every later in 0..ids.size {
+    every earlier in 0..later { ids[earlier] != ids[later] }
+  }
 }

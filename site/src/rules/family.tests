@@ -92,6 +92,52 @@ test "the events account for every arrival and departure" (seed: u32) {
   }
 }
 
+// How many cells each old member has in common with each new one of its kind, by their ids.
+fn shared_cells(before: Family, after: Family) -> Map<(Size, Size), Int> {
+  var shared = Map<(Size, Size), Int>()
+  for cell in 0..grid.cell_count {
+    if before.survey.wet[cell] != after.survey.wet[cell] { continue }
+    pair = (before.ids[before.survey.labels[cell]], after.ids[after.survey.labels[cell]])
+    shared.get_or_insert(pair, 0) += 1
+  }
+
+  shared
+}
+
+test "each event names those who shared cells, and a name goes with the largest part" (seed: u32) {
+  var chance = random.new(seed), wet = List.filled(grid.cell_count, true)
+  var family = Family(Survey(wet))
+  for time in 0..6 {
+    for _ in 0..30 {
+      wet[grid.cell_at(1 + chance.below(9), 1 + chance.below(7))] = chance.below(5) < 2
+    }
+
+    before = family
+    family.follow(Survey(wet), time)
+    shared = shared_cells(before, family)
+    var linked = List<(Size, Size)>()
+    for event in family.chronicle.since(before.chronicle.count) {
+      who = event.who.id
+      match event.change {
+        :appeared => expect shared.all((pair, _) => pair.1 != who)
+        :vanished => expect shared.all((pair, _) => pair.0 != who)
+        :split_from(other) => linked.push((other.id, who))
+        :merged_into(other) | :gave_part_to(other) => linked.push((who, other.id))
+        :spilled_into(_) => panic("a survey has no spills")
+      }
+    }
+
+    expect linked.sorted() == shared.keys().filter(pair => pair.0 != pair.1).sorted()
+    for pair, area in shared {
+      if pair.0 == 0 or pair.1 == 0 { continue }
+      rivals =
+        shared.keys().filter(other => other != pair and (other.0 == pair.0 or other.1 == pair.1))
+      if rivals.any(rival => shared[rival] > area) { expect pair.0 != pair.1 }
+      if rivals.all(rival => shared[rival] < area) { expect pair.0 == pair.1 }
+    }
+  }
+}
+
 test "a split is placed at the middle of the part that broke off" {
   var family = Family(framed("........."))
   family.follow(framed(".....#..."), 0)

@@ -10,8 +10,19 @@ pub fn Overlap.middle(self) -> Cell { grid.cell_at(@columns / @area, @rows / @ar
 
 // The largest come first, except that the sea is always the sea.
 pub fn overlaps(before: Survey, after: Survey) -> List<Overlap> {
+  claim result.size > 0 and result[0].before == 0 and result[0].after == 0
+  claim every overlap in result { is_between(overlap, before, after) }
+
   var found = List<Overlap>(), positions = Map<(Int, Int), Size>(), at: Size = 0
   for cell in 0..grid.cell_count {
+    invariant if cell == 0 {
+      found.is_empty()
+    } else {
+      found.size > 0 and found[0].before == 0 and found[0].after == 0
+    }
+
+    invariant every overlap in found { is_between(overlap, before, after) }
+
     if before.wet[cell] != after.wet[cell] { continue }
     (was, now) = (before.labels[cell], after.labels[cell])
 
@@ -49,11 +60,14 @@ pub fn bonds(overlaps: [Overlap]) -> List<Bond> {
 
   // No name is inherited twice, and no region inherits two.
   claim inherits_once(overlaps, result)
+  claim are_bonds_of(overlaps, result)
 
   var bonds = List<Bond>(), olds = Set<Int>(), news = Set<Int>()
   for at, overlap in overlaps {
-    invariant every k in 0..at {
-      if bonds[k] == :same { olds.has(overlaps[k].before) and news.has(overlaps[k].after) }
+    invariant are_bonds_of(overlaps[..at], bonds)
+    invariant every region: Int {
+      olds.has(region) == (any k in 0..at { overlaps[k].before == region })
+        and news.has(region) == (any k in 0..at { overlaps[k].after == region })
     }
 
     bonds.push(bond(olds.has(overlap.before), news.has(overlap.after)))
@@ -69,6 +83,29 @@ table bond(is_old_settled: Bool, is_new_settled: Bool) -> Bond {
   true  | false => :split
   false | true  => :merger
   true  | true  => :transfer
+}
+
+// ## What the claims mean
+
+// Whether it's from a region of one survey to a region of the same kind in the other.
+pub spec fn is_between(overlap: Overlap, before: Survey, after: Survey) -> Bool {
+  0 <= overlap.before < before.regions.size
+    and 0 <= overlap.after < after.regions.size
+    and before.regions[overlap.before].is_water() == after.regions[overlap.after].is_water()
+}
+
+// Whether this bond says what became of the old region.
+pub spec fn settles_old(bond: Bond) -> Bool { bond is :same | :merger }
+
+// Whether this bond says where the new region came from.
+pub spec fn settles_new(bond: Bond) -> Bool { bond is :same | :split }
+
+// Each region that has an overlap is settled by its first, and by no other.
+pub spec fn are_bonds_of(overlaps: [Overlap], bonds: [Bond]) -> Bool {
+  bonds.size == overlaps.size and every at, overlap in overlaps {
+    settles_old(bonds[at]) == (every k in 0..at { overlaps[k].before != overlap.before })
+      and settles_new(bonds[at]) == (every k in 0..at { overlaps[k].after != overlap.after })
+  }
 }
 
 spec fn inherits_once(overlaps: [Overlap], bonds: [Bond]) -> Bool {
