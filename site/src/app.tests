@@ -1,6 +1,7 @@
 import test_tabs { BrowserTab, TestColor, becomes_true, css, open_blank_tab, open_tab, wait }
 import ./rules/commissions { Commission }
 import ./rules/grid { columns, meter, rows }
+import ./rules/world { World }
 
 with test_tabs
 
@@ -233,8 +234,12 @@ test "a cloud over the crater makes a coral island, which wins the first commiss
   expect [hue_at(tab, 49.0, 41.0), hue_at(tab, 62.0, 42.0)] == [:violet, :coral]
 
   tab.click("Fast forward")
-  expect becomes_true(15s, () => tab.is_visible("The Knoll has lasted a whole year."))
+  wait(9s)
+  expect trial_progress(tab)[1] == "100" and not tab.is_visible("Next: Castaway")
+  expect tab.stored_keys(:local).is_empty()
+  expect becomes_true(6s, () => tab.is_visible("The Knoll has lasted a whole year."))
   tab.click("Next: Castaway")
+  expect tab.stored_keys(:local).size == 1
   expect tab.is_visible("An island in a lake on an island.")
   expect trial_progress(tab) == ["0", "0"]
 
@@ -353,22 +358,49 @@ fn step_shown(tab: BrowserTab) -> Int {
   figure(start) + figure(width)
 }
 
+// The first commission's world, left alone for as long as the page's has been.
+fn world_shown(tab: BrowserTab) -> World {
+  var world = Commission.knoll.world()
+  now = step_shown(tab)
+  while world.time < now { world.step() }
+  world
+}
+
 test "the ledger shows each of the world's figures under its own name" {
   set_time_limit(8m)
   tab = open_tab("/")
   tab.set_frame_rate(5)
   wait(3s)
-  var world = Commission.knoll.world()
-  now = step_shown(tab)
-  while world.time < now { world.step() }
-
-  water = world.water
+  water = world_shown(tab).water
   exact = [water.rained, water.depths.sum(), water.evaporated, water.drained]
   expect (water.evaporated - water.drained).abs() > 2 * meter  // Or else a swap could pass.
   expect tab.texts(css(".ledger small")) == ["m³ of rain", "stored", "evaporated", "drained"]
   for at, text in tab.texts(css(".ledger b")) {
     expect (figure(text) * meter - exact[at]).abs() < meter
   }
+}
+
+test "the family tree has each region's name, depth and area, and the news has the latest events" {
+  set_time_limit(8m)
+  tab = open_tab("/")
+  tab.set_frame_rate(5)
+  start = step_shown(tab)
+  wait(10s)
+  tab.click("Pause")
+  wait(400ms)
+  family = world_shown(tab).family
+  expect (step_shown(tab) - start - 300).abs() <= 6  // A year lasts a minute, give or take a frame.
+
+  (names, areas) = (tree_rows(tab), tab.texts(css(".family .area")))
+  shown = List.filled_by(names.size, k => "{names[k]}: {areas[k]}")
+  expected = List.filled_by(family.ids.size, at => {
+    region = family.survey.regions[at]
+    "{".".repeat(region.depth)}{family.member(at).name()}: {region.area.with_commas()} m²"
+  })
+
+  expect shown.sorted() == expected.sorted()
+  sentences = family.chronicle.events.reversed().map(event => event.sentence())
+  expect tab.texts(css(".news li")) == sentences[..4]
 }
 
 test "a ring spreads from a new island, and fades" {

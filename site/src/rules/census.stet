@@ -13,6 +13,12 @@ const minor_area = 25
 // The entries are otherwise in order of age. A name stays where it was in `earlier` while there's
 // room for it, so that it doesn't hop about.
 pub fn take_census(family: Family, earlier: [Entry]) -> List<Entry> {
+  // Each region is listed once, under its parent.
+  claim result.size == family.ids.size
+  claim every region in 0..family.ids.size {
+    any entry in result { is_entry_for(entry, family, region) }
+  }
+
   survey = family.survey
   room = room_round(survey)
   var anchors = survey.regions.map(region => region.first)
@@ -35,7 +41,19 @@ pub fn take_census(family: Family, earlier: [Entry]) -> List<Entry> {
     room: room[anchors[region]],
   })
 
+  prove every region, entry in entries { is_entry_for(entry, family, region) }
   entries.sorted_by(entry => (entry.area < minor_area, entry.member.id))
+}
+
+pub spec fn is_entry_for(entry: Entry, family: Family, at: Int) -> Bool {
+  region = family.survey.regions.get(at) else return false
+  entry.member.id == family.ids[at]
+    and entry.member.depth == region.depth
+    and entry.area == region.area
+    and match region.parent {
+      none => entry.parent is none
+      some(parent) => entry.parent == family.ids[parent]
+    }
 }
 
 // How far each cell is from a shore or the edge. A name is wider than it's tall, so a row counts

@@ -47,6 +47,12 @@ pub fn Report.new(world: World, earlier: [Entry]) -> Report {
   claim result.books.drained == world.water.drained
   claim is_balanced(result.books)
 
+  // The family tree has the world's regions, and no others.
+  claim result.entries.size == world.family.ids.size
+  claim every region in 0..world.family.ids.size {
+    any entry in result.entries { census.is_entry_for(entry, world.family, region) }
+  }
+
   (water, events) = (world.water, world.family.chronicle.events)
   Report {
     time: world.time,
