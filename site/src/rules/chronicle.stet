@@ -23,6 +23,9 @@ pub fn Chronicle.record(edit self, time: Size, who: Member, change: Change, cell
       and @departures(id) == (old self).departures(id) + Int(id == who.id and is_departure(change))
   }
 
+  claim @spills()
+    == (old self).spills() + if change is :spilled_into(_) { [@history[old @count]] } else { [] }
+
   event = Event { number: @count, time, who, change, cell }
   if @events.size == events_kept { @events.remove_range(0, events_kept / 6) }
   @events.push(event)
@@ -47,6 +50,11 @@ pub spec fn Chronicle.arrivals(self, id: Int) -> Int {
 // How many times it has been recorded that this member ceased to be.
 pub spec fn Chronicle.departures(self, id: Int) -> Int {
   @history.count(event => event.who.id == id and is_departure(event.change))
+}
+
+// Every spill that has ever been recorded.
+pub spec fn Chronicle.spills(self) -> [Event] {
+  @history.filter(event => event.change is :spilled_into(_))
 }
 
 pub spec fn is_arrival(change: Change) -> Bool { change is :appeared | :split_from(_) }

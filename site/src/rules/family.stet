@@ -71,7 +71,7 @@ pub fn Family.member(self, region: Int) -> Member {
 
 // Moves on to a newer survey, and records how it differs.
 pub fn Family.follow(edit self, take after: Survey, time: Size) {
-  claim identical(@survey, old after)
+  claim identical(@survey, old after) and @chronicle.spills() == (old @chronicle).spills()
 
   // There's one event for each member that comes or goes, and no such event for any other.
   claim every id: Size {
@@ -160,6 +160,7 @@ fn record_bonds(
   proved require kinship.are_bonds_of(overlaps, bonds)
     and are_in_range(overlaps, elders.size, heirs.size)
   proved require have_distinct_ids(elders) and have_distinct_ids(heirs)
+  claim chronicle.spills() == (old chronicle).spills()
   claim every id: Size {
     chronicle.arrivals(id)
         == (old chronicle).arrivals(id) + Int(comes_by(overlaps, bonds, heirs, id))
@@ -197,7 +198,8 @@ fn record_the_rest(
   members: [Member],
   overlapping: Set<Int>,
 ) {
-  proved require have_distinct_ids(members)
+  proved require have_distinct_ids(members) and change is :appeared | :vanished
+  claim chronicle.spills() == (old chronicle).spills()
   claim every id: Size {
     is_recorded = is_left(members, overlapping, id)
     chronicle.arrivals(id) == (old chronicle).arrivals(id) + Int(is_recorded and is_arrival(change))
@@ -223,8 +225,17 @@ fn record_the_rest(
 // Records the spills that have just begun, and forgets those that have stopped.
 pub fn Family.note_spills(edit self, current: [Spill], time: Size) {
   claim identical(@survey, old @survey) and @ids == old @ids
+  claim every at, event in @chronicle.spills() {
+    at < (old @chronicle).spills().size
+      or any spill in current { tells_of(event, @ids, spill.from, spill.into, spill.gap) }
+  }
 
   for spill in current {
+    invariant every at, event in @chronicle.spills() {
+      at < (old @chronicle).spills().size
+        or any noted in current { tells_of(event, @ids, noted.from, noted.into, noted.gap) }
+    }
+
     (from, into) = (@member(spill.from), @member(spill.into))
     overflow = Overflow { from, into, gap: spill.gap, last_seen: time }
     if @overflows.find_where(known => known.from.id == from.id and known.into.id == into.id)
@@ -258,6 +269,14 @@ pub fn Event.sentence(self) -> Text {
 }
 
 // ## What the claims mean
+
+// Whether an event says that one region spilled into another at this gap.
+pub spec fn tells_of(event: Event, ids: [Size], from: Int, into: Int, gap: Cell) -> Bool {
+  event.change is :spilled_into(other)
+    and event.who.id == ids.get(from)
+    and other.id == ids.get(into)
+    and event.cell == gap
+}
 
 spec fn are_distinct(ids: [Size]) -> Bool {
   every later in 0..ids.size {

@@ -1,7 +1,38 @@
 import ./commissions { Commission }
 import ./family { Member }
 import ./seasons
+import ./shores
 import ./world { World }
+
+// The spills in a trench on a high plateau, given each cell's floor and depth in centimeters. They
+// come as the positions in the trench of the two lakes' first cells, and of the gap.
+fn spills_in(trench: [(Int, Int)]) -> List<(Int, Int, Int)> {
+  start = grid.cell_at(10, 10)
+  var heights: List<land.Height> = List.filled(cell_count, 10 * grid.meter), water = Water()
+  for at, (floor, depth) in trench {
+    heights[start + at] = floor * 100
+    water.rain_on(start + at, depth * 100)
+  }
+
+  ground = Land(heights, 0)
+  survey = Survey(shores.wet_cells(ground, water, List.filled(cell_count, false)))
+  find(ground, water, survey).map(
+    spill => (
+      survey.regions[spill.from].first - start,
+      survey.regions[spill.into].first - start,
+      spill.gap - start,
+    )
+  )
+}
+
+test "an overflow is a spill once its stream reaches another lake, and only downhill" {
+  expect spills_in([(500, 205), (690, 14), (700, 2), (600, 2), (100, 100)]) == [(0, 4, 2)]
+  expect spills_in([(500, 205), (690, 14), (700, 2), (600, 0), (100, 100)]) == []
+}
+
+test "a lake that's only full to the brim isn't spilling" {
+  expect spills_in([(500, 200), (700, 0), (600, 2), (100, 100)]) == []
+}
 
 fn is_at_lowest_gap(world: World, from: Member, into: Member, gap: Cell) -> Bool {
   region_of = world.family.ids

@@ -2,7 +2,8 @@
 import shading { Vec2, vec2 }
 import ./arrangement { Arrangement }
 import ./clouds { Cloud }
-import ./family { Family }
+import ./family { Family, tells_of }
+import ./gaps
 import ./grid { cell_count }
 import ./land { Land }
 import ./landscape { Landscape }
@@ -63,6 +64,7 @@ pub fn World.step(edit self) {
   // Weather moves no earth.
   claim identical(@land, old @land)
   claim @time == old @time + 1 and identical(@goal, old @goal)
+  claim spills_at_lowest_gaps(@land, old @family, @family)
 
   // The trial counts the steps in a row after which the goal has stood, and a year of them passes.
   claim @trial.steps()
@@ -92,6 +94,7 @@ pub fn World.step(edit self) {
 pub fn World.settle(edit self) {
   claim identical(@land, old @land) and @time == old @time and identical(@goal, old @goal)
   claim @water.rained == old @water.rained and @water.evaporated == old @water.evaporated
+  claim spills_at_lowest_gaps(@land, old @family, @family)
   claim if stands(@goal, @family) or (old @trial).is_passed() {
     @trial == old @trial
   } else {
@@ -147,6 +150,7 @@ pub fn World.glide_clouds(edit self) {
 fn run_off(edit water: Water, edit family: Family, land: Land, time: Size) {
   claim shores.are_current(land, water, family.survey.wet)
   claim water.rained == (old water).rained and water.evaporated == (old water).evaporated
+  claim spills_at_lowest_gaps(land, old family, family)
 
   water.run(land)
   water.drain(land)
@@ -156,6 +160,7 @@ fn run_off(edit water: Water, edit family: Family, land: Land, time: Size) {
 
 fn resurvey(edit family: Family, land: Land, water: Water, time: Size) {
   claim shores.are_current(land, water, family.survey.wet)
+  claim family.chronicle.spills() == (old family).chronicle.spills()
 
   wet = shores.wet_cells(land, water, family.survey.wet)
   if wet != family.survey.wet { family.follow(Survey(wet), time) }
@@ -172,6 +177,17 @@ fn is_met(goal: Arrangement?, family: Family) -> Bool {
 // Whether there's a goal, and the map has it.
 spec fn stands(goal: Arrangement?, family: Family) -> Bool {
   goal is some(wanted) and arrangement.encloses(family.survey.regions, 0, wanted.counts)
+}
+
+// Whether each spill that's been recorded since `before` is at the lowest gap between the two that
+// it names.
+spec fn spills_at_lowest_gaps(land: Land, before: Family, after: Family) -> Bool {
+  every at, event in after.chronicle.spills() {
+    at < before.chronicle.spills().size or any spill: spills.Spill {
+      tells_of(event, after.ids, spill.from, spill.into, spill.gap)
+        and gaps.is_lowest_gap(land, after.survey, spill.from, spill.into, spill.gap)
+    }
+  }
 }
 
 // So moving a cloud doesn't start the trial over.
