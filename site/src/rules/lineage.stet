@@ -28,6 +28,8 @@ pub type Lineage {
 
 // The founders have been there all along. Their lanes are far apart, to leave room for offspring.
 pub fn Lineage.new(family: Family, time: Size) -> Lineage {
+  claim every id: Size { result.living.has(id) == family.ids.has(id) }
+
   var living = Map<Size, Strand>()
   for at, region in family.survey.regions {
     member = family.member(at)
@@ -45,9 +47,15 @@ pub fn Lineage.new(family: Family, time: Size) -> Lineage {
 
 // Call this after each change to the family.
 pub fn Lineage.catch_up(edit self, family: Family, time: Size) {
+  claim every id: Size { @living.has(id) == family.ids.has(id) }
+
   news = family.chronicle.since(@events_seen)
   @events_seen = family.chronicle.count
-  for region in 0..family.ids.size { @extend(family, region, news, time) }
+  for region in 0..family.ids.size {
+    invariant every done in 0..region { @living.has(family.ids[done]) }
+
+    @extend(family, region, news, time)
+  }
 
   for event in news {
     other = event.change.other() else continue
@@ -59,7 +67,12 @@ pub fn Lineage.catch_up(edit self, family: Family, time: Size) {
     })
   }
 
-  for id in @living.keys().filter(id => not family.ids.has(id)) {
+  departed = @living.keys().filter(id => not family.ids.has(id))
+  for at, id in departed {
+    invariant every other: Size {
+      @living.has(other) == (family.ids.has(other) or departed[at..].has(other))
+    }
+
     if @living.swap_remove(id) is some(strand) { @ended.push(Strand { ..strand, until: time }) }
   }
 
@@ -69,6 +82,10 @@ pub fn Lineage.catch_up(edit self, family: Family, time: Size) {
 
 // Brings one region's strand up to the present, or starts one beside its nearest relative.
 fn Lineage.extend(edit self, family: Family, region: Int, news: [Event], time: Size) {
+  claim every id: Size {
+    @living.has(id) == ((old @living).has(id) or family.ids.get(region) == id)
+  }
+
   (member, place) = (family.member(region), family.survey.regions[region])
   var strand = Strand { member, lane: 0, from: time, until: time, area: place.area }
   if @living.get(member.id) is some(earlier) {

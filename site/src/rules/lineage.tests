@@ -41,6 +41,19 @@ test "the distant past is forgotten" {
   expect lineage.ended.is_empty() and lineage.ties.is_empty()
 }
 
+test "what happened is remembered for a year and a half" {
+  var family = Family(sketch("###")), lineage = Lineage(family, 0)
+  for picture in ["#.#", "###"] {
+    family.follow(sketch(picture), 100)
+    lineage.catch_up(family, 100)
+  }
+
+  lineage.catch_up(family, 2799)
+  expect (lineage.ended.size, lineage.ties.size) == (1, 2)
+  lineage.catch_up(family, 2800)
+  expect (lineage.ended.size, lineage.ties.size) == (0, 0)
+}
+
 test "a founder that nothing has happened to isn't eventful" {
   lineage = traced(["#.#####", "#.###.#.#"])
   expect lineage.eventful(strand => strand.member.id == 0).map(strand => strand.member.id)

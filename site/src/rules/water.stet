@@ -30,6 +30,7 @@ pub fn Water.surface(self, land: Land, cell: Cell) -> Int { land.heights[cell] +
 pub fn Water.rain_on(edit self, cell: Cell, amount: Size) {
   claim @rained == old @rained + amount and @depths[cell] == old @depths[cell] + amount
   claim @evaporated == old @evaporated and @drained == old @drained
+  claim every other in 0..cell_count { other == cell or @depths[other] == old @depths[other] }
 
   @depths[cell] += amount
   @rained += amount

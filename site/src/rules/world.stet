@@ -3,6 +3,7 @@ import shading { Vec2, vec2 }
 import ./arrangement { Arrangement }
 import ./clouds { Cloud }
 import ./family { Family, tells_of }
+import ./flow
 import ./gaps
 import ./grid { cell_count }
 import ./land { Land }
@@ -28,6 +29,8 @@ pub type World {
 }
   // The family's shores are those of the land and water as they are now.
   claim shores.are_current(@land, @water, @family.survey.wet)
+  // The lineage has a living strand for each member that's on the map, and for no other.
+  claim every id: Size { @lineage.living.has(id) == @family.ids.has(id) }
   // A trial only runs while the goal stands, and follows the calendar.
   claim if 0 < @trial.steps() < year_steps { stands(@goal, @family) }
   claim @trial.runs_up_to(@time)
@@ -94,6 +97,7 @@ pub fn World.step(edit self) {
 pub fn World.settle(edit self) {
   claim identical(@land, old @land) and @time == old @time and identical(@goal, old @goal)
   claim @water.rained == old @water.rained and @water.evaporated == old @water.evaporated
+  claim flow.stays_in(@land.heights, old @water.depths, @water.depths)
   claim spills_at_lowest_gaps(@land, old @family, @family)
   claim if stands(@goal, @family) or (old @trial).is_passed() {
     @trial == old @trial
@@ -150,6 +154,7 @@ pub fn World.glide_clouds(edit self) {
 fn run_off(edit water: Water, edit family: Family, land: Land, time: Size) {
   claim shores.are_current(land, water, family.survey.wet)
   claim water.rained == (old water).rained and water.evaporated == (old water).evaporated
+  claim flow.stays_in(land.heights, (old water).depths, water.depths)
   claim spills_at_lowest_gaps(land, old family, family)
 
   water.run(land)
