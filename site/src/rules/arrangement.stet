@@ -44,6 +44,8 @@ fn Arrangement.is_met_down_to(self, deepest: Int, regions: [Region]) -> Bool {
 
     wanted = if region.depth < deepest { @counts[region.depth] } else { 0 }
     is_good = region.area >= least_area and good_children[at] >= wanted
+
+    // All of its children have been counted by now.
     prove is_good == encloses(regions, at, counts[min(region.depth, deepest)..])
     parent = region.parent else return is_good
     if is_good { good_children[parent] += 1 }

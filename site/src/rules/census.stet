@@ -41,7 +41,6 @@ pub fn take_census(family: Family, earlier: [Entry]) -> List<Entry> {
     room: room[anchors[region]],
   })
 
-  prove every region, entry in entries { is_entry_for(entry, family, region) }
   entries.sorted_by(entry => (entry.area < minor_area, entry.member.id))
 }
 

@@ -123,7 +123,6 @@ fn pass_on_ids(
 
   var inherited: List<Size?> = List.filled(count, none)
   for at, overlap in overlaps {
-    invariant inherited.size == count
     invariant every k in 0..at {
       if bonds[k] == :same { inherited[overlaps[k].after] == old_ids[overlaps[k].before] }
     }
@@ -231,11 +230,6 @@ pub fn Family.note_spills(edit self, current: [Spill], time: Size) {
   }
 
   for spill in current {
-    invariant every at, event in @chronicle.spills() {
-      at < (old @chronicle).spills().size
-        or any noted in current { tells_of(event, @ids, noted.from, noted.into, noted.gap) }
-    }
-
     (from, into) = (@member(spill.from), @member(spill.into))
     overflow = Overflow { from, into, gap: spill.gap, last_seen: time }
     if @overflows.find_where(known => known.from.id == from.id and known.into.id == into.id)

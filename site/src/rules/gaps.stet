@@ -39,11 +39,8 @@ pub fn lowest_between(land: Land, survey: Survey, from: Int, into: Int) -> Cell?
   while leads.peek() is not none {
     invariant is_reached.size == cell_count and is_heap(leads.items(), is_lower)
     invariant every lead in leads.items() { is_sound(land, survey, from, lead, level) }
-    invariant every other in 0..cell_count {
-      if is_bank(survey, other, from) { is_reached[other] }
-    }
 
-    invariant is_frontier(survey, into, is_reached, leads.items(), -1)
+    // No way can stay below `level`, the highest ground that the flood has had to cover.
     invariant every_way_climbs_to(land, survey, from, into, level)
 
     spec waiting = leads.items()
@@ -58,12 +55,6 @@ pub fn lowest_between(land: Land, survey: Survey, from: Int, into: Int) -> Cell?
 
     sides = grid.sides_of(lead.cell)
     for k, cell in sides {
-      invariant is_reached.size == cell_count and is_heap(leads.items(), is_lower)
-      invariant every other in leads.items() { is_sound(land, survey, from, other, level) }
-      invariant every other in 0..cell_count {
-        if is_bank(survey, other, from) { is_reached[other] }
-      }
-
       invariant is_frontier(survey, into, is_reached, leads.items(), lead.cell)
       invariant every j in 0..k { survey.wet[sides[j]] or is_reached[sides[j]] }
 

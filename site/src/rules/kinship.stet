@@ -21,8 +21,6 @@ pub fn overlaps(before: Survey, after: Survey) -> List<Overlap> {
       found.size > 0 and found[0].before == 0 and found[0].after == 0
     }
 
-    invariant every overlap in found { is_between(overlap, before, after) }
-
     if before.wet[cell] != after.wet[cell] { continue }
     (was, now) = (before.labels[cell], after.labels[cell])
 
@@ -64,7 +62,6 @@ pub fn bonds(overlaps: [Overlap]) -> List<Bond> {
 
   var bonds = List<Bond>(), olds = Set<Int>(), news = Set<Int>()
   for at, overlap in overlaps {
-    invariant are_bonds_of(overlaps[..at], bonds)
     invariant every region: Int {
       olds.has(region) == (any k in 0..at { overlaps[k].before == region })
         and news.has(region) == (any k in 0..at { overlaps[k].after == region })

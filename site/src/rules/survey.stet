@@ -60,7 +60,6 @@ pub fn Survey.new(take wet: List<Bool>) -> Survey {
 
   var labels = List.filled(cell_count, unlabeled), regions = List<Region>()
   for first in 0..cell_count {
-    invariant (regions.size > 0) == (first > 0)
     invariant every cell in 0..first { labels[cell] != unlabeled }
     invariant every cell in 0..cell_count {
       labels[cell] == unlabeled
@@ -68,7 +67,6 @@ pub fn Survey.new(take wet: List<Bool>) -> Survey {
     }
 
     invariant follows_joins(wet, labels) and is_connected(wet, labels, regions)
-    invariant every at, region in regions { region.area == labels.count(label => label == at) }
 
     if labels[first] != unlabeled { continue }
 

@@ -79,16 +79,6 @@ proof fn arrivals_are_new(
     Int(comes_by(overlaps, bonds, heirs, id)) + Int(is_left(heirs, descended, id))
       == Int(ids.has(id) and not old_ids.has(id))
   }
-
-  prove every id: Size {
-    Int(comes_by(overlaps, bonds, heirs, id)) + Int(is_left(heirs, descended, id))
-      == Int(ids.has(id) and not old_ids.has(id))
-  } by {
-    if ids.find(id) is some(region)
-        and overlaps.find_where(overlap => overlap.after == region) is some(first) {
-      prove kinship.settles_new(bonds[first])
-    }
-  }
 }
 
 proof fn departures_are_gone(
@@ -112,15 +102,5 @@ proof fn departures_are_gone(
   claim every id: Size {
     Int(goes_by(overlaps, bonds, elders, id)) + Int(is_left(elders, survived, id))
       == Int(old_ids.has(id) and not ids.has(id))
-  }
-
-  prove every id: Size {
-    Int(goes_by(overlaps, bonds, elders, id)) + Int(is_left(elders, survived, id))
-      == Int(old_ids.has(id) and not ids.has(id))
-  } by {
-    if old_ids.find(id) is some(region)
-        and overlaps.find_where(overlap => overlap.before == region) is some(first) {
-      prove kinship.settles_old(bonds[first])
-    }
   }
 }

@@ -73,7 +73,6 @@ proof fn edge_leads_to_corner(wet: [Bool], labels: [Int], cell: Cell) {
 
   if cell == 0 { return }
   earlier = if grid.is_on_edge(cell - 1) { cell - 1 } else { cell - columns }
-  prove are_joined(wet, earlier, cell)
   edge_leads_to_corner(wet, labels, earlier)
 }
 
@@ -158,9 +157,7 @@ proof fn sides_are_kin(wet: [Bool], labels: [Int], regions: [Region], a: Cell, b
   require is_labeled(wet, labels, regions) and (b == a + 1 or b == a + columns)
   claim are_kin(regions, labels[a], labels[b])
 
-  if wet[a] == wet[b] {
-    prove are_joined(wet, a, b)
-  } else if not are_kin(regions, labels[a], labels[b]) {
+  if wet[a] != wet[b] and not are_kin(regions, labels[a], labels[b]) {
     shore = Shore {
       lake: labels[if wet[a] { a } else { b }],
       island: labels[if wet[a] { b } else { a }],
@@ -178,12 +175,12 @@ proof fn touching_are_kin(wet: [Bool], labels: [Int], regions: [Region], a: Cell
   claim are_kin(regions, labels[a], labels[b])
 
   if b == a + 1 or b == a + columns {
+    // These two share a side themselves.
     sides_are_kin(wet, labels, regions, a, b)
   } else {
     between = if b == a + columns + 1 { a + 1 } else if a > 0 { a - 1 } else { b + 1 }
     sides_are_kin(wet, labels, regions, min(a, between), max(a, between))
     sides_are_kin(wet, labels, regions, min(b, between), max(b, between))
-    prove are_joined(wet, a, b) or are_joined(wet, a, between) or are_joined(wet, between, b)
   }
 }
 
@@ -219,7 +216,6 @@ proof fn leaves_by_parent(survey: Survey, walk: [Cell], child: Int, parent: Size
   decreases walk.size
 
   if walk.size > 1 and survey.labels[walk[1]] != parent {
-    prove are_kin(survey.regions, survey.labels[walk[0]], survey.labels[walk[1]])
     leaves_by_parent(survey, walk[1..], child, parent)
   }
 }

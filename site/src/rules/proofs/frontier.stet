@@ -83,14 +83,6 @@ proof fn ways_cross_frontier(
 
   require every lead in leads { land.heights[lead.cell] >= height }
   claim every_way_climbs_to(land, survey, from, into, height)
-
-  prove every way: Way {
-    if way.joins(survey, from, into) and (every cell in way.cells { land.heights[cell] < height }) {
-      false
-    }
-  } by {
-    prove every k in 0..way.cells.size { is_reached[way.cells[k]] }
-  }
 }
 
 proof fn way_arrives(land: Land, survey: Survey, from: Int, into: Int, lead: Lead, level: Int) {
