@@ -8,7 +8,7 @@ spilling and merging as the seasons pass.
 - **Rain:** drag a cloud, or press the map to call the nearest. It stays where it's put.
 - **Dig** fills your barrow, and **Heap** empties it. **Push** plows earth along, and **Smooth**
   evens it out. **Undo** takes the whole world back to before the last stroke.
-- There are seven **commissions**, each asking for an arrangement that lasts a whole year. The
+- There are seven **commissions**, each asking for an arrangement that lasts one unbroken year. The
   browser remembers those you've passed, but not the map you were working on. **Open water** has no
   goal, and is a new archipelago each time.
 - Choose a name in the tree to pick it out on the map. Scroll or pinch to zoom. Help lists the keys.
@@ -23,52 +23,83 @@ It's written in Stet, and needs a browser that has WebGPU.
 
 ### Proved
 
+The proofs cover the world and its steps, and stop at the page. That the page calls the right one of
+the world's functions, and draws what it's given, is only tested.
+
 - **Earth is only moved.** The ground and the barrow always add up to the same amount, whatever tool
   is used, and the barrow is never overdrawn. Weather moves no earth, and sculpting makes or loses
   no water.
-- **Rain equals the water that's stored, evaporated or drained,** exactly. The water that a map
-  begins with counts as rain.
-- **Water doesn't pass at a corner, or climb.** It moves only between cells that share a side, and
-  never lifts a cell above the surface that it came from. So no flow reaches a dry pit whose four
-  sides are as high as the water on the map, whatever is at its corners.
-- **Every lake and island has exactly one parent,** which is of the other kind and one shore nearer
-  to the sea. It's the region just above its topmost cell. That the parent also *surrounds* it is
-  only tested.
-- **Wet cells are one lake just if a path of shared sides joins them.** Land is joined at corners
-  too. Deciding which cells are wet is only tested.
-- **A trial is passed by one unbroken year,** which may begin at any step, and so may be made of a
-  dry season and parts of two wet ones. It starts over at any step after which the arrangement is
-  down, and at any use of a spade. Moving a cloud changes nothing but the clouds.
+- **Rain equals the water that's stored, evaporated or drained,** exactly. Only the edge drains, and
+  neither it nor the sun takes anything from below sea level. The ledger is given each figure under
+  its own name, to within a cubic meter, and they still add up.
+- **Running water doesn't pass at a corner, or climb.** It moves only between cells that share a
+  side, and never lifts a cell above the surface that it came from. So no flow reaches a dry pit
+  whose four sides are as high as the water on the map, whatever is at its corners.
+- **The lakes and islands are those of the land and water as they are now.** A cell is wet by the
+  depths given below. Wet cells are one lake just if a path of shared sides joins them, and land is
+  joined at corners too. A region's area is the number of its cells.
+- **Every lake and island has exactly one parent, which surrounds it.** The parent is of the other
+  kind, and one shore nearer to the sea. Every walk from the child to the edge of the map crosses
+  it, even one that cuts corners, unless that's from water to water. The family tree is given each
+  region once, with its parent and its area.
+- **The events account for every member of the family.** Each one that comes has exactly one arrival
+  (it appears or splits off), each one that goes has exactly one departure (it vanishes or merges),
+  and none comes back. The latest 500 events are always kept. The lineage has a living strand for
+  just those on the map. Which kind of event it was, and who else had a part, are only tested.
+- **Each spill is recorded at the lowest gap.** There's a dry way between the two whose highest cell
+  is that gap, and none that stays lower. Noticing a spill, and recording it once, are only tested.
+- **An arrangement is recognized just when it's there,** counting only regions of 6 m² or more.
+- **A trial is passed by one unbroken year.** That may begin at any step, so it's often a dry season
+  and parts of two wet ones. Each of the world's steps adds one to the trial if the arrangement then
+  stands, and 1,800 in a row pass it for good. Until then, it starts over whenever the arrangement
+  is down or a spade is used. Moving a cloud changes nothing but the clouds.
+- **The palette's first ten colors are all well apart,** and so are those of any eight depths in a
+  row.
 
 ### Only tested
 
-- Water levels out in a hollow, and overflows at the lowest gap. (It's proved only that it passes to
-  a neighbor whenever it stands a centimeter above both that and its own ground.)
-- Each shore lies between a region and its parent, on maps from deep rings to pure noise.
-- The recorded splits, mergers, arrivals and departures account for every member of the family. A
-  spill is recorded once, and at its gap.
-- An arrangement is recognized just when a slow search finds it. No commission is won by waiting four
-  years, and each is won by a script that follows its hint.
-- The picture has the first six colors of nesting, clouds, rain, streams, woods, rings, spill arrows,
-  the flag and the gulls where they should be, and the formula for a shore never opens a corner. The
-  panels' text and figures are read back. All of that ran on a software GPU, and none on a real one.
+- Water levels out in a hollow, and overflows at the lowest gap. (It's proved only that the formula
+  for two neighbors passes some on, whenever it stands a centimeter above both the neighbor and its
+  own ground.)
+- Each split or merger names those who shared cells, and the name goes with the largest part, as a
+  slow count of the cells has it.
+- An overflow is a spill once its stream arrives. Through a year on each commission's map, each
+  spill is recorded once, and a slow flood agrees with its gap and with the place of its arrows.
+- Each commission is judged on what its words ask for. None is won by waiting four years, and each
+  is won by a script that follows its hint.
+- The picture has the colors of the sea and of all seven depths that a commission asks for, and
+  clouds, rain, streams, woods, rings, spill arrows, the flag and the gulls where they should be.
+  The formula for a shore never opens a corner. All of that ran on a software GPU, and none on a
+  real one.
+- The ledger, the family tree and the news are read back, and compared with a world that has taken
+  as many steps. On the page, a trial outlasts a moved cloud, starts over at a spade, comes back
+  with Undo, and isn't entered in the atlas early.
+
+### Checked as it runs
+
+An index or a sum that isn't proved safe is checked each time, and so is that a stream which reaches
+another lake has a gap. The proofs say nothing about a step that stops at one of those checks.
 
 ### Choices where the brief is silent
 
 - A cell is a square meter. It's wet once 12 cm of water stands on it, and dry again below 6 cm.
   Running water counts as land, or every lake that overflowed would be part of the sea.
+- The water that a map begins with counts as rain.
 - The edge of the map is always sea, and drains whatever stands above sea level. The sun takes
   nothing from below sea level.
 - A year lasts a minute. A lake or an island counts toward a commission once it covers 6 m², and
   extra ones do no harm. Using a spade starts the trial over, but moving a cloud doesn't.
 - In a split or a merger, the name goes with the largest part. An overflow becomes a spill when its
   stream reaches another lake or the sea. The lineage shows the last year and a half.
+- A spill's gap, where its arrows are drawn, is the highest cell of the lowest dry way between the
+  two. Under a heavy cloud, the strongest stream may cross higher ground somewhere else. A spill
+  that stops for less than two seconds is still the same spill.
 
 ## The code
 
 It's all in site/src. rules/ is the world, in whole numbers where it matters, with no page in it:
-start with world.stet. draw/ has the shaders, starting from scene.stet. game.stet holds the game in
-play, and ui/ has the views.
+start with world.stet. Its longer proofs are in rules/proofs/. draw/ has the shaders, starting from
+scene.stet. game.stet holds the game in play, and ui/ has the views.
 
 The page uses Stet's look, icons, tree view, dialog, toasts, tooltips, shortcuts, gestures and undo.
 It leaves out extra/zoomable, which takes every drag for panning and would only enlarge the canvas's
