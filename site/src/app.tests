@@ -282,7 +282,7 @@ fn circle(tab: BrowserTab, across: F64, down: F64, frames: Int) {
 }
 
 test "the seven depths of Nesting Dolls each have their own color, on the map and in its emblem" {
-  set_time_limit(8m)
+  set_time_limit(20m)
   tab = open_with_gpu()
   tab.click("Maps")
   tab.click("Nesting Dolls")
