@@ -42,6 +42,16 @@ test "pushing leaves a hollow behind and a bank ahead, and doesn't use the barro
   expect land.barrow == 77
 }
 
+test "pushing away from a cliff doesn't build the cliff higher" {
+  var land = plain(0)
+  for column in 21..40 {
+    for row in 10..30 { land.dig(cell_at(column, row), 6 * meter) }
+  }
+
+  Stroke { spade: :push, from: vec2(22, 20.5), to: vec2(23, 20.5), radius: 2 }.apply(edit land)
+  expect height(land, 20) == level
+}
+
 test "smoothing wears a spike down" {
   var land = plain(5 * meter)
   land.heap(cell_at(20, 20), 5 * meter)
