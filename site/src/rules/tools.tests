@@ -1,5 +1,6 @@
+import random
 import shading { vec2 }
-import ./grid { cell_at, cell_count }
+import ./grid { cell_at, cell_count, columns, rows }
 
 const level = 8 * meter
 
@@ -64,4 +65,40 @@ test "no stroke changes the edge of the map" (spade: Spade, from: (i8, i8), to: 
   (start, end) = (vec2(F32(from.0), F32(from.1)), vec2(F32(to.0), F32(to.1)))
   Stroke { spade, from: start, to: end, radius: 6 }.apply(edit land)
   for cell, height in land.heights { expect height == level or not grid.is_on_edge(cell) }
+}
+
+// Whether earth has only crossed the lines between columns, or rows, in the direction of `travel`.
+fn only_crosses_forward(gains: [Int], travel: Int) -> Bool {
+  List
+    .filled_by(gains.size, line => gains[line..].sum())
+    .all(crossed => crossed == 0 or crossed * travel > 0)
+}
+
+test "on ground of any steepness, each spade moves earth only its own way" (
+  spade: Spade,
+  seed: u32,
+) {
+  var chance = random.new(seed)
+  before: List<land.Height> = List.filled_by(cell_count, _ => chance.below(land.max_height + 1))
+  var rough = Land(before, 50 * meter)
+  (east, south) = (chance.below(7) - 3, chance.below(7) - 3)
+  from = grid.center_of(chance.below(cell_count))
+  to = from + vec2(F32(east), F32(south))
+  Stroke { spade, from, to, radius: F32(2 + chance.below(8)) }.apply(edit rough)
+
+  gains = List.filled_by(cell_count, cell => rough.heights[cell] - before[cell])
+  match spade {
+    :dig => expect gains.all(gain => gain <= 0)
+    :heap => expect gains.all(gain => gain >= 0)
+    :smooth => expect rough.heights.sum(high => high * high) <= before.sum(high => high * high)
+    :push => {
+      var by_column = List.filled(columns, 0), by_row = List.filled(rows, 0)
+      for cell, gain in gains {
+        by_column[cell % columns] += gain
+        by_row[cell / columns] += gain
+      }
+
+      expect only_crosses_forward(by_column, east) and only_crosses_forward(by_row, south)
+    }
+  }
 }
