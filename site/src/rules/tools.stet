@@ -56,8 +56,8 @@ fn push(edit land: Land, patch: [(Cell, F32)], travel: Vec2) {
 
   for (cell, weight) in patch {
     for side in grid.sides_of(cell) {
-      if grid.is_on_edge(side) { continue }
       forward = (grid.center_of(side) - grid.center_of(cell)).dot(travel)
+      if forward <= 0 or grid.is_on_edge(side) { continue }
       slope = land.heights[cell] - land.heights[side]
       land.shift(cell, side, share(2 * meter + slope / 2, forward * weight * 0.9))
     }
