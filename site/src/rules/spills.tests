@@ -5,9 +5,10 @@ import ./shores
 import ./world { World }
 
 // The spills in a trench on a high plateau, given each cell's floor and depth in centimeters. They
-// come as the positions in the trench of the two lakes' first cells, and of the gap.
-fn spills_in(trench: [(Int, Int)]) -> List<(Int, Int, Int)> {
-  start = grid.cell_at(10, 10)
+// come as the positions in the trench of the two waters' first cells, and of the gap. A trench that
+// starts at column 0 is open to the sea.
+fn spills_in(trench: [(Int, Int)], column: Int = 10) -> List<(Int, Int, Int)> {
+  start = grid.cell_at(column, 10)
   var heights: List<land.Height> = List.filled(cell_count, 10 * grid.meter), water = Water()
   for at, (floor, depth) in trench {
     heights[start + at] = floor * 100
@@ -16,12 +17,9 @@ fn spills_in(trench: [(Int, Int)]) -> List<(Int, Int, Int)> {
 
   ground = Land(heights, 0)
   survey = Survey(shores.wet_cells(ground, water, List.filled(cell_count, false)))
+  labels = survey.labels[start..start + trench.size]
   find(ground, water, survey).map(
-    spill => (
-      survey.regions[spill.from].first - start,
-      survey.regions[spill.into].first - start,
-      spill.gap - start,
-    )
+    spill => (labels.find(spill.from) else -1, labels.find(spill.into) else -1, spill.gap - start)
   )
 }
 
@@ -32,6 +30,18 @@ test "an overflow is a spill once its stream reaches another lake, and only down
 
 test "a lake that's only full to the brim isn't spilling" {
   expect spills_in([(500, 200), (700, 0), (600, 2), (100, 100)]) == []
+}
+
+test "the sea spills too, into a lake that's below it" {
+  expect spills_in([(160, 240), (390, 9), (395, 2), (300, 2), (100, 100)], column: 0) == [(0, 4, 2)]
+}
+
+// Its stream forks, and the strongest branch doesn't get there.
+test "left alone, Spectacles records the 20 seconds in which Curlew Mere pours into the sea" {
+  var world = Commission.spectacles.world()
+  while world.time < seasons.year_steps { world.step() }
+  sentences = world.family.chronicle.events.map(event => event.sentence())
+  expect sentences.has("Curlew Mere spilled into The Sea")
 }
 
 fn is_at_lowest_gap(world: World, from: Member, into: Member, gap: Cell) -> Bool {
