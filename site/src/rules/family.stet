@@ -229,7 +229,15 @@ pub fn Family.note_spills(edit self, current: [Spill], time: Size) {
       or any spill in current { tells_of(event, @ids, spill.from, spill.into, spill.gap) }
   }
 
-  for spill in current {
+  claim every spill in current { has_noted(old self, self, spill.from, spill.into) }
+
+  for done, spill in current {
+    invariant @chronicle.spills().size >= (old @chronicle).spills().size
+    invariant every k in 0..done { has_noted(old self, self, current[k].from, current[k].into) }
+    invariant every known in @overflows {
+      is_noted(old self, @chronicle, known.from.id, known.into.id)
+    }
+
     (from, into) = (@member(spill.from), @member(spill.into))
     overflow = Overflow { from, into, gap: spill.gap, last_seen: time }
     if @overflows.find_where(known => known.from.id == from.id and known.into.id == into.id)
@@ -270,6 +278,23 @@ pub spec fn tells_of(event: Event, ids: [Size], from: Int, into: Int, gap: Cell)
     and event.who.id == ids.get(from)
     and other.id == ids.get(into)
     and event.cell == gap
+}
+
+// Whether a spill between two of the later family's regions was already going on in the earlier, or
+// has been recorded since.
+pub spec fn has_noted(earlier: Family, later: Family, from: Int, into: Int) -> Bool {
+  later.ids.get(from) is some(source)
+    and later.ids.get(into) is some(mouth)
+    and is_noted(earlier, later.chronicle, source, mouth)
+}
+
+spec fn is_noted(earlier: Family, chronicle: Chronicle, source: Size, mouth: Size) -> Bool {
+  (any known in earlier.overflows { known.from.id == source and known.into.id == mouth })
+    or any at, event in chronicle.spills() {
+      at >= earlier.chronicle.spills().size
+        and event.who.id == source
+        and event.change.other()?.id == mouth
+    }
 }
 
 spec fn are_distinct(ids: [Size]) -> Bool {

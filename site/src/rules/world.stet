@@ -2,7 +2,7 @@
 import shading { Vec2, vec2 }
 import ./arrangement { Arrangement }
 import ./clouds { Cloud }
-import ./family { Family, tells_of }
+import ./family { Family, has_noted, tells_of }
 import ./flow
 import ./gaps
 import ./grid { cell_count }
@@ -67,7 +67,8 @@ pub fn World.step(edit self) {
   // Weather moves no earth.
   claim identical(@land, old @land)
   claim @time == old @time + 1 and identical(@goal, old @goal)
-  claim spills_at_lowest_gaps(@land, old @family, @family)
+  claim spills_are_true(@land, @water, old @family, @family)
+  claim misses_no_spill(@land, @water, old @family, @family)
 
   // The trial counts the steps in a row after which the goal has stood, and a year of them passes.
   claim @trial.steps()
@@ -98,7 +99,8 @@ pub fn World.settle(edit self) {
   claim identical(@land, old @land) and @time == old @time and identical(@goal, old @goal)
   claim @water.rained == old @water.rained and @water.evaporated == old @water.evaporated
   claim flow.stays_in(@land.heights, old @water.depths, @water.depths)
-  claim spills_at_lowest_gaps(@land, old @family, @family)
+  claim spills_are_true(@land, @water, old @family, @family)
+  claim misses_no_spill(@land, @water, old @family, @family)
   claim if stands(@goal, @family) or (old @trial).is_passed() {
     @trial == old @trial
   } else {
@@ -155,7 +157,8 @@ fn run_off(edit water: Water, edit family: Family, land: Land, time: Size) {
   claim shores.are_current(land, water, family.survey.wet)
   claim water.rained == (old water).rained and water.evaporated == (old water).evaporated
   claim flow.stays_in(land.heights, (old water).depths, water.depths)
-  claim spills_at_lowest_gaps(land, old family, family)
+  claim spills_are_true(land, water, old family, family)
+  claim misses_no_spill(land, water, old family, family)
 
   water.run(land)
   water.drain(land)
@@ -184,13 +187,24 @@ spec fn stands(goal: Arrangement?, family: Family) -> Bool {
   goal is some(wanted) and arrangement.encloses(family.survey.regions, 0, wanted.counts)
 }
 
-// Whether each spill that's been recorded since `before` is at the lowest gap between the two that
-// it names.
-spec fn spills_at_lowest_gaps(land: Land, before: Family, after: Family) -> Bool {
+// Whether each spill that's been recorded since `before` has a stream between the two that it
+// names, and is at the lowest gap between them.
+spec fn spills_are_true(land: Land, water: Water, before: Family, after: Family) -> Bool {
   every at, event in after.chronicle.spills() {
     at < before.chronicle.spills().size or any spill: spills.Spill {
       tells_of(event, after.ids, spill.from, spill.into, spill.gap)
+        and spills.is_spilling(land, water, after.survey, spill.from, spill.into)
         and gaps.is_lowest_gap(land, after.survey, spill.from, spill.into, spill.gap)
+    }
+  }
+}
+
+spec fn misses_no_spill(land: Land, water: Water, before: Family, after: Family) -> Bool {
+  every from in 0..after.survey.regions.size {
+    every into in 0..after.survey.regions.size {
+      if spills.is_spilling(land, water, after.survey, from, into) {
+        has_noted(before, after, from, into)
+      }
     }
   }
 }
