@@ -9,7 +9,7 @@ const drag_depth = meter / 30
 // How much water leaves a cell for its neighbor in one go.
 pub fn passing(ground: Height, depth: Int, next_ground: Height, next_depth: Int) -> Int {
   require depth >= 0 and next_depth >= 0
-  claim 0 <= result <= depth
+  claim 0 <= result <= depth and result == rate(ground, depth, next_ground, next_depth)
 
   // Water never lifts the neighbor above the surface that it came from.
   claim result == 0 or next_ground + next_depth + result <= ground + depth
@@ -26,6 +26,14 @@ pub fn passing(ground: Height, depth: Int, next_ground: Height, next_depth: Int)
 
   // Deep water passes on most of the drop, and not just the half that would level the pair. The
   // excess is carried along by the sweep, which levels a wide lake many times sooner.
+  min(min(drop, head), drop * head * 15 / (16 * (head + drop + drag_depth)))
+}
+
+// The same in numbers that can't overflow, so that a claim can speak of every cell's flow at once.
+pub spec fn rate(ground: Int, depth: Int, next_ground: Int, next_depth: Int) -> Int {
+  drop = ground + depth - (next_ground + next_depth)
+  head = ground + depth - max(ground, next_ground)
+  if drop <= 0 or head <= 0 { return 0 }
   min(min(drop, head), drop * head * 15 / (16 * (head + drop + drag_depth)))
 }
 

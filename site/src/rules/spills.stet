@@ -1,10 +1,12 @@
-// Finds the lakes that are overflowing, by following the water that leaves them.
+// Finds the waters that are overflowing, by following every stream that leaves them.
 import ./flow
 import ./gaps
 import ./grid { Cell, cell_count, columns, meter }
 import ./land { Land }
 import ./survey { Survey }
 import ./water { Water }
+
+part proofs/streams
 
 // `from` and `into` are regions of the survey, and `gap` is the lowest one between them.
 pub data Spill { from: Int, into: Int, gap: Cell }
@@ -13,7 +15,7 @@ pub data Spill { from: Int, into: Int, gap: Cell }
 const trickle = 4
 
 // There's one spill for each pair of regions. The streams only show which pairs those are, since
-// the strongest often runs over higher ground than it has to.
+// they often run over higher ground than they have to.
 pub fn find(land: Land, water: Water, survey: Survey) -> List<Spill> {
   claim every spill in result {
     is_spilling(land, water, survey, spill.from, spill.into)
@@ -30,13 +32,26 @@ pub fn find(land: Land, water: Water, survey: Survey) -> List<Spill> {
   }
 
   var spills = List<Spill>()
-  for cell in 0..cell_count {
-    from = survey.labels[cell]
-    if from == 0 or not survey.wet[cell] { continue }
-    for bank in grid.sides_of(cell) {
-      if survey.wet[bank] or passing(land, water, cell, bank) < trickle { continue }
-      into = survey.labels[follow(land, water, survey, bank) else continue]
-      if into == from or spills.any(known => known.from == from and known.into == into) { continue }
+  for from, banks in outlets(land, water, survey) {
+    invariant every spill in spills {
+      is_spilling(land, water, survey, spill.from, spill.into)
+        and gaps.is_lowest_gap(land, survey, spill.from, spill.into, spill.gap)
+    }
+
+    invariant every done in 0..from {
+      every into in 0..survey.regions.size {
+        if is_spilling(land, water, survey, done, into) {
+          any spill in spills { spill.from == done and spill.into == into }
+        }
+      }
+    }
+
+    reached = mouths(land, water, survey, from, banks)
+    for at, into in reached {
+      invariant every k in 0..at {
+        any spill in spills { spill.from == from and spill.into == reached[k] }
+      }
+
       gap = gaps.lowest_between(land, survey, from, into) else panic("a stream is a dry way")
       spills.push(Spill { from, into, gap })
     }
@@ -45,26 +60,93 @@ pub fn find(land: Land, water: Water, survey: Survey) -> List<Spill> {
   spills
 }
 
-// Follows the strongest stream to a lake or the sea, and returns where it gets there. The surface
-// falls at each move, so it can't go round in circles.
-fn follow(land: Land, water: Water, survey: Survey, start: Cell) -> Cell? {
-  var at = start
-  while not survey.wet[at] {
-    here = at
-    next = try grid.sides_of(here).max_by(side => passing(land, water, here, side))
-    if passing(land, water, here, next) < trickle { return none }
-    at = next
+// For each region, the cells of land that its water is running onto.
+fn outlets(land: Land, water: Water, survey: Survey) -> List<List<Cell>> {
+  claim result.size == survey.regions.size
+  claim every region, banks in result {
+    are_outlets(land, water, survey, region, banks, cell_count)
   }
 
-  at
+  var found = List.filled(survey.regions.size, List<Cell>())
+  for cell in 0..cell_count {
+    invariant found.size == survey.regions.size
+    invariant every region, banks in found { are_outlets(land, water, survey, region, banks, cell) }
+
+    if survey.wet[cell] { continue }
+    sides = grid.sides_of(cell)
+    for k, side in sides {
+      invariant found.size == survey.regions.size
+      invariant every region, banks in found {
+        are_outlets(land, water, survey, region, banks, cell)
+      }
+
+      invariant every j in 0..k {
+        if survey.wet[sides[j]] and is_running(land, water, sides[j], cell) {
+          found[survey.labels[sides[j]]].has(cell)
+        }
+      }
+
+      if survey.wet[side] and runs(land, water, side, cell) {
+        found[survey.labels[side]].push(cell)
+      }
+    }
+  }
+
+  found
 }
 
-fn passing(land: Land, water: Water, from: Cell, to: Cell) -> Int {
-  flow.passing(land.heights[from], water.depths[from], land.heights[to], water.depths[to])
+// The other regions that the streams from these banks get to, by any of their branches.
+fn mouths(land: Land, water: Water, survey: Survey, from: Int, banks: [Cell]) -> List<Int> {
+  proved require are_outlets(land, water, survey, from, banks, cell_count)
+  claim every into: Int {
+    result.has(into) == is_spilling(land, water, survey, from, into)
+  }
+
+  var pending: List<Cell> = copy banks, followed = Set<Cell>(), found = List<Int>()
+  proof streams_begin(land, water, survey, from, banks)
+  while pending.pop() is some(cell) {
+    invariant every waiting in pending { has_stream(land, water, survey, from, waiting) }
+    invariant every into in found { is_spilling(land, water, survey, from, into) }
+    invariant every bank in banks { followed.has(bank) or pending.has(bank) }
+    invariant every done in followed {
+      is_traced(land, water, survey, from, done, followed, pending, found)
+    }
+
+    if followed.has(cell) { continue }
+    followed.add(cell)
+    sides = grid.sides_of(cell)
+    for k, side in sides {
+      invariant every waiting in pending { has_stream(land, water, survey, from, waiting) }
+      invariant every into in found { is_spilling(land, water, survey, from, into) }
+      invariant every bank in banks { followed.has(bank) or pending.has(bank) }
+      invariant every done in followed {
+        done == cell or is_traced(land, water, survey, from, done, followed, pending, found)
+      }
+
+      invariant every j in 0..k {
+        if is_running(land, water, cell, sides[j]) {
+          is_met(survey, from, sides[j], followed, pending, found)
+        }
+      }
+
+      if not runs(land, water, cell, side) { continue }
+      into = survey.labels[side]
+      if not survey.wet[side] {
+        proof stream_goes_on(land, water, survey, from, cell, side)
+        pending.push(side)
+      } else if into != from and not found.has(into) {
+        found.push(into)
+      }
+    }
+  }
+
+  proof streams_are_traced(land, water, survey, from, followed, pending, found)
+  found
 }
 
 // Whether enough water is passing from a cell to its neighbor to make a stream.
 fn runs(land: Land, water: Water, from: Cell, to: Cell) -> Bool {
+  claim result == is_running(land, water, from, to)
   claim if result {
     water.depths[from] > 0 and water.surface(land, from) > water.surface(land, to)
   }
@@ -75,7 +157,8 @@ fn runs(land: Land, water: Water, from: Cell, to: Cell) -> Bool {
     result
   }
 
-  passing(land, water, from, to) >= trickle
+  flow.passing(land.heights[from], water.depths[from], land.heights[to], water.depths[to])
+    >= trickle
 }
 
 // ## What the claims mean
@@ -83,34 +166,37 @@ fn runs(land: Land, water: Water, from: Cell, to: Cell) -> Bool {
 // Whether any stream at all runs out of one body of water and into another.
 pub spec fn is_spilling(land: Land, water: Water, survey: Survey, from: Int, into: Int) -> Bool {
   from != into and any stream: Stream {
-    stream.leaves(land, water, survey, from) and feeds(land, water, survey, stream.end(), into)
+    stream.leaves(land, water, survey, from) and feeds(land, water, survey, stream.end, into)
   }
 }
 
-spec data Stream { cells: List<Cell> }
-
-spec fn Stream.end(self) -> Cell { @cells[@cells.size - 1] }
+spec data Stream { cells: List<Cell>, end: Cell }
 
 // Whether water runs out of a region, and over each of these cells of land in turn.
 spec fn Stream.leaves(self, land: Land, water: Water, survey: Survey, from: Int) -> Bool {
   @cells.size > 0
+    and @cells[@cells.size - 1] == @end
     and is_fed_by(land, water, survey, @cells[0], from)
     and (every cell in @cells { not survey.wet[cell] })
     and every k in 1..@cells.size { runs_across(land, water, @cells[k - 1], @cells[k]) }
 }
 
 spec fn is_fed_by(land: Land, water: Water, survey: Survey, cell: Cell, region: Int) -> Bool {
-  any side: Cell {
+  any side in 0..cell_count {
     survey.wet[side] and survey.labels[side] == region and runs_across(land, water, side, cell)
   }
 }
 
 spec fn feeds(land: Land, water: Water, survey: Survey, cell: Cell, region: Int) -> Bool {
-  any side: Cell {
+  any side in 0..cell_count {
     survey.wet[side] and survey.labels[side] == region and runs_across(land, water, cell, side)
   }
 }
 
 spec fn runs_across(land: Land, water: Water, from: Cell, to: Cell) -> Bool {
-  ((from - to).abs() == 1 or (from - to).abs() == columns) and runs(land, water, from, to)
+  ((from - to).abs() == 1 or (from - to).abs() == columns) and is_running(land, water, from, to)
+}
+
+spec fn is_running(land: Land, water: Water, from: Cell, to: Cell) -> Bool {
+  flow.rate(land.heights[from], water.depths[from], land.heights[to], water.depths[to]) >= trickle
 }

@@ -50,14 +50,18 @@ fn is_at_lowest_gap(world: World, from: Member, into: Member, gap: Cell) -> Bool
   gaps.is_lowest(world.land, world.family.survey, source, mouth, gap)
 }
 
-// Its strongest stream crosses ground that's 33 cm higher.
-test "left alone, Castaway's spill at step 402 is recorded at the lowest gap" {
+// It begins at step 382. At step 402, its strongest stream crosses ground that's 33 cm higher.
+test "left alone, Castaway's spill into Quill Loch is recorded at the lowest gap, and stays there" {
   var world = Commission.castaway.world()
   while world.time < 402 { world.step() }
   spill = world.family.chronicle.events.last_where(
     event => event.sentence() == "Bramble Water spilled into Quill Loch"
   )
-  expect spill?.time == 402 and spill?.cell == grid.cell_at(16, 26)
+  expect spill?.time == 382 and spill?.cell == grid.cell_at(16, 26)
+  overflow = world.family.overflows.first_where(
+    known => known.from.name() == "Bramble Water" and known.into.name() == "Quill Loch"
+  )
+  expect overflow?.last_seen == 402 and overflow?.gap == grid.cell_at(16, 26)
 }
 
 test "on each commission's map, a year's spills are each recorded once, at the lowest gap" {
