@@ -68,14 +68,16 @@ pub fn Rings.draw(self, edit pass: RenderPass, mood: Mood) {
 
 data Arrow { at: Vec2, downstream: Vec2 }
 
-pub fn draw_spills(edit pass: RenderPass, world: World, mood: Mood) {
-  arrows = world.family.overflows.map(overflow => Arrow {
+fn arrows(world: World) -> List<Arrow> {
+  world.family.overflows.map(overflow => Arrow {
     at: grid.center_of(overflow.gap),
     downstream: downstream(world, overflow.gap),
   })
+}
 
+pub fn draw_spills(edit pass: RenderPass, world: World, mood: Mood) {
   pass.draw_quads(
-    gpu.Buffer.of(arrows),
+    gpu.Buffer.of(arrows(world)),
     :alpha,
     arrow => Quad {
       center: arrow.at,
