@@ -1,4 +1,5 @@
 import ../rules/commissions { Commission }
+import ../rules/seasons
 
 // Quill Loch is spilling into the sea, but not by the lowest way.
 test "left alone, Spectacles has no arrow at a lowest gap that has dried out" {
@@ -8,4 +9,19 @@ test "left alone, Spectacles has no arrow at a lowest gap that has dried out" {
   expect world.family.overflows.any(overflow => overflow.gap == gap and overflow.last_seen == 1147)
   expect world.water.depths[gap] == 0
   expect not arrows(world).any(arrow => arrow.at == grid.center_of(gap))
+}
+
+test "through a year on each map, arrows stand only in water, and mark each gap that's running" {
+  set_time_limit(3m)
+  var world = Commission.all[each(0..7)].world()
+  for _ in 0..seasons.year_steps {
+    world.step()
+    marked = arrows(world).map(arrow => grid.cell_under(arrow.at))
+    expect marked.all(cell => world.water.depths[cell] > 0)
+    for overflow in world.family.overflows {
+      if overflow.last_seen == world.time and world.water.depths[overflow.gap] > 0 {
+        expect marked.has(overflow.gap)
+      }
+    }
+  }
 }
