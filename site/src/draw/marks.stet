@@ -68,8 +68,10 @@ pub fn Rings.draw(self, edit pass: RenderPass, mood: Mood) {
 
 data Arrow { at: Vec2, downstream: Vec2 }
 
+// A gap can be dry, if its spill has just stopped or is going by a higher way.
 fn arrows(world: World) -> List<Arrow> {
-  world.family.overflows.map(overflow => Arrow {
+  running = world.family.overflows.filter(overflow => world.water.depths[overflow.gap] > 0)
+  running.map(overflow => Arrow {
     at: grid.center_of(overflow.gap),
     downstream: downstream(world, overflow.gap),
   })
