@@ -492,6 +492,30 @@ test "the help lists the keys, and they choose the tools" {
   expect tab.has_text(css("dialog"), "covers 6 m²") and tab.has_text(css("dialog"), "Larger brush")
 }
 
+// Tabs to the map, which is the page's first stop, and moves the cursor from its middle.
+fn steer(tab: BrowserTab, east: Int, south: Int) {
+  tab.press("tab")
+  for _ in 0..east.abs() {
+    tab.press(if east > 0 { "right" } else { "left" })
+  }
+
+  for _ in 0..south.abs() {
+    tab.press(if south > 0 { "down" } else { "up" })
+  }
+}
+
+test "the first commission's lake can be filled with only a keyboard" {
+  set_time_limit(8m)
+  tab = open_tab("/")
+  tab.set_frame_rate(5)
+  steer(tab, -6, 0)
+  expect tab.is_focused(canvas)
+  tab.press("space")
+  tab.press("f")
+  wait(4s)
+  expect tab.name_of(css(".commission .emblem")) == "5 of 5 depths are there"
+}
+
 test "a red flag flies on the deepest island, and gulls fly round it" {
   set_time_limit(8m)
   tab = open_with_gpu()
