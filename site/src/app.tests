@@ -1,6 +1,8 @@
+import shading { vec2 }
 import test_tabs { BrowserTab, TestColor, becomes_true, css, open_blank_tab, open_tab, wait }
 import ./rules/commissions { Commission }
 import ./rules/grid { columns, meter, rows }
+import ./rules/tools { Spade, Stroke }
 import ./rules/world { World }
 
 with test_tabs
@@ -514,6 +516,72 @@ test "the first commission's lake can be filled with only a keyboard" {
   tab.press("f")
   wait(4s)
   expect tab.name_of(css(".commission .emblem")) == "5 of 5 depths are there"
+}
+
+fn open_paused() -> BrowserTab {
+  tab = open_tab("/")
+  tab.set_frame_rate(5)
+  tab.press("p")
+  wait(400ms)
+  tab
+}
+
+// Drags the tool six cells east with the keys, and waits for the panels.
+fn stroke_east(tab: BrowserTab) {
+  tab.key_down("space")
+  for _ in 0..6 { tab.press("right") }
+  tab.key_up("space")
+  wait(400ms)
+}
+
+fn areas_shown(tab: BrowserTab) -> List<Text> { tab.texts(css(".family .area")).sorted() }
+
+fn areas_of(world: World) -> List<Text> {
+  world.family.survey.regions.map(region => "{region.area.with_commas()} m²").sorted()
+}
+
+test "each spade can be dragged with the keys, and does just what that stroke should" {
+  set_time_limit(8m)
+  spade = Spade.all[each(0..4)]
+  tab = open_paused()
+  var world = world_shown(tab)
+  before = areas_of(world)
+  tab.press("{Int(spade) + 2}")
+  steer(tab, 16, 1)
+  stroke_east(tab)
+
+  world.sculpt(Stroke { spade, from: vec2(76, 41), to: vec2(82, 41), radius: 4 })
+  world.settle()
+  expect areas_shown(tab) == areas_of(world) and areas_of(world) != before
+  expect tab.texts(css(".barrow")) == ["Barrow: {world.land.barrow / meter} m³"]
+}
+
+test "the keys zoom the map, and it pans to keep their cursor in sight" {
+  set_time_limit(8m)
+  tab = open_with_gpu()
+  steer(tab, 1, 0)
+  for _ in 0..4 { tab.press("=") }
+  expect tab.is_visible("Whole map")
+  for _ in 0..10 { tab.press("shift+left") }
+  (cursor, map) = (tab.bounding_box(css(".cursor")), tab.bounding_box(canvas))
+  expect map.x <= cursor.x < map.x + map.width / 4.0
+
+  tab.press("0")
+  expect not tab.is_visible("Whole map")
+}
+
+test "all that the lineage tells a hovering mouse is in the news, which the keys can scroll" {
+  set_time_limit(8m)
+  tab = open_tab("/")
+  tab.set_frame_rate(5)
+  tab.press("f")
+  wait(5s)
+  ties = tab.count(css(".tie"))
+  told = Set.of(tab.texts(css(".news li")))
+    .keys()
+    .sum(sentence => tab.count(css(".tie[data-tip='{sentence}']")))
+  expect told == ties > 4
+  expect tab.attribute(css(".news ol"), "tabindex") == "0"
 }
 
 test "a red flag flies on the deepest island, and gulls fly round it" {
