@@ -23,6 +23,8 @@ main {
 
 .map { grid-area: map; position: relative; overflow: hidden; background: #2d5688; }
 canvas { position: absolute; inset: 0; width: 100%; height: 100%; touch-action: none; cursor: crosshair; }
+canvas:focus-visible { outline: 2px solid white; outline-offset: -2px; }
+.cursor { position: absolute; width: 12px; height: 12px; translate: -50% -50%; border: 2px solid white; border-radius: 50%; box-shadow: 0 0 0 2px #0b2a48; pointer-events: none; }
 .zoom-out { position: absolute; top: 0.7rem; right: 0.7rem; background: var(--panel); }
 .no-gpu { position: absolute; inset: 45% 0 auto; text-align: center; }
 
@@ -166,8 +168,8 @@ dialog h2 { font: 500 1.3rem var(--font-heading); }
 .family .area { margin-left: auto; color: var(--muted-foreground); font-variant-numeric: tabular-nums; }
 .chosen { margin: 0.3rem 0 0; font: italic 0.95rem/1.3 var(--font-heading); }
 
-.news { flex: none; height: 7.7rem; overflow: hidden; font-size: 0.86rem; }
-.news ol { margin: 0; padding: 0; list-style: none; }
+.news { flex: none; display: flex; flex-direction: column; height: 7.7rem; font-size: 0.86rem; }
+.news ol { flex: 1; min-height: 0; overflow: hidden auto; margin: 0; padding: 0; list-style: none; }
 .news li { display: flex; align-items: center; gap: 0.5rem; margin: 0; white-space: nowrap; animation: fade-in 0.6s; }
 .news li + li { color: var(--muted-foreground); }
 

@@ -402,7 +402,7 @@ test "the family tree has each region's name, depth and area, and the news has t
 
   expect shown.sorted() == expected.sorted()
   sentences = family.chronicle.events.reversed().map(event => event.sentence())
-  expect tab.texts(css(".news li")) == sentences[..4]
+  expect tab.texts(css(".news li")) == sentences
 }
 
 test "a ring spreads from a new island, and fades" {
@@ -547,10 +547,10 @@ test "each spade can be dragged with the keys, and does just what that stroke sh
   var world = world_shown(tab)
   before = areas_of(world)
   tab.press("{Int(spade) + 2}")
-  steer(tab, 16, 1)
+  steer(tab, 0, 0)
   stroke_east(tab)
 
-  world.sculpt(Stroke { spade, from: vec2(76, 41), to: vec2(82, 41), radius: 4 })
+  world.sculpt(Stroke { spade, from: vec2(60, 40), to: vec2(66, 40), radius: 4 })
   world.settle()
   expect areas_shown(tab) == areas_of(world) and areas_of(world) != before
   expect tab.texts(css(".barrow")) == ["Barrow: {world.land.barrow / meter} m³"]

@@ -4,6 +4,7 @@ import extra/gestures { Motion, Placement }
 import ../rules/grid { columns, rows }
 
 const closest = 4.0
+const margin: F32 = 3
 
 // `size` is the canvas's, in CSS pixels. `placement` zooms and pans a picture of that size, which
 // has the whole map in its middle with open sea round it.
@@ -21,12 +22,26 @@ pub fn Camera.follow(edit self, motion: Motion) {
   @placement.y = @placement.y.clamp(-excess * F64(@size.y), 0.0)
 }
 
+// Pans just far enough to show a place, with a little room round it.
+pub fn Camera.bring_into_view(edit self, place: Vec2) {
+  shown = @shown()
+  nearest = place.max(shown.top_left + margin).min(shown.top_left + shown.size - margin)
+  pixels = (nearest - place) * @size / shown.size
+  @follow(Motion { x: 0.0, y: 0.0, dx: F64(pixels.x), dy: F64(pixels.y) })
+}
+
 // The place on the map that's shown at a pixel.
 pub fn Camera.place_at(self, x: F64, y: F64) -> Vec2 {
   map = vec2(columns, rows)
   cells_per_pixel = max(map.x / @size.x, map.y / @size.y)
   (across, down) = @placement.point_under(x, y)
   (vec2(F32(across), F32(down)) - @size / 2) * cells_per_pixel + map / 2
+}
+
+// How far across and down the canvas a place is shown, in percent.
+pub fn Camera.percent_at(self, place: Vec2) -> Vec2 {
+  shown = @shown()
+  (place - shown.top_left) / shown.size * 100
 }
 
 pub fn Camera.shown(self) -> Camera2d {

@@ -27,7 +27,7 @@ spec fn is_near(cubic_meters: Int, exact: Int) -> Bool {
   (cubic_meters * meter - exact).abs() < meter
 }
 
-// `news` has the latest events, with the newest first.
+// `news` has the events that the lineage shows, with the newest first.
 pub data Report {
   time: Size,
   entries: List<Entry>,
@@ -35,8 +35,6 @@ pub data Report {
   lineage: Lineage,
   books: Books,
 }
-
-const news_count = 4
 
 // `earlier` is the last report's entries, whose names stay where they were if they can.
 pub fn Report.new(world: World, earlier: [Entry]) -> Report {
@@ -57,7 +55,7 @@ pub fn Report.new(world: World, earlier: [Entry]) -> Report {
   Report {
     time: world.time,
     entries: census.take_census(world.family, earlier),
-    news: events[max(events.size - news_count, 0)..].reversed(),
+    news: events.filter(event => world.time - event.time < lineage.span).reversed(),
     lineage: world.lineage,
     books: Books {
       rained: water.rained,

@@ -55,7 +55,7 @@ pub view News() {
     if game.report.news.is_empty() {
       <p class="muted">"Nothing has split, spilled or merged yet."</p>
     }
-    <ol>
+    <ol tabindex="0" aria-label="Events, newest first">
       for event in game.report.news {
         <li><Swatch depth={event.who.depth}/><span>{event.sentence()}</span></li>
       }

@@ -48,6 +48,9 @@ pub view HelpButton() {
         "Water fills a hollow until it spills at the lowest gap. The rains raise every lake, and the sun lowers it, though never below the level of the sea."
       </p>
       <p>"Scroll or pinch to zoom. Drag with two fingers or the right button to pan."</p>
+      <p>
+        "Without a mouse, Tab to the map. The arrows move a cursor, faster with Shift. Hold Space to use the tool there. Zoom with + and -, and 0 shows the whole map."
+      </p>
       <shortcuts.Sheet commands={commands}/>
     </Dialog>
   }

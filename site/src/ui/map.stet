@@ -2,12 +2,13 @@
 import browser
 import gpu
 import graphics
-import shading { vec2 }
+import shading { Vec2, vec2 }
 import extra/gestures
 import ../draw/camera as cameras { Camera }
 import ../draw/marks { Brush }
 import ../draw/scene { Scene, Shot }
 import ../game
+import ../rules/grid { columns, rows }
 import ./labels { Labels }
 
 var screen: HTMLCanvasElement? = none
@@ -18,6 +19,10 @@ var pointers = gestures.Pointers.new()
 
 // A drag pans the map if it has two fingers, or any button but the main one.
 var is_panning = false
+
+// The keys move a cursor, which stands in for the pointer while they're steering.
+var cursor = vec2(columns, rows) / 2
+var is_steering = false
 
 // A browser may take its GPU away, as after a long sleep, and then have none for a while.
 task find_gpu {
@@ -61,12 +66,14 @@ task paint {
 }
 
 fn press(event: PointerEvent) {
+  stop_steering()
   @pointers.press(event)
   @is_panning = @pointers.count() > 1 or event.button != 0
   if @is_panning { game.cancel() } else { game.press(@camera.place_at(event.x, event.y)) }
 }
 
 fn move(event: PointerEvent) {
+  stop_steering()
   if @pointers.move(event) is some(motion) and @is_panning { @camera.follow(motion) }
   game.point(@camera.place_at(event.x, event.y))
 }
@@ -76,10 +83,48 @@ fn lift(event: PointerEvent) {
   game.release()
 }
 
+fn press_key(event: KeyEvent) {
+  if event.ctrl or event.meta or event.alt { return }
+  stride: F32 = if event.shift { 5 } else { 1 }
+  match event.key {
+    "ArrowLeft" => steer(vec2(-stride, 0))
+    "ArrowRight" => steer(vec2(stride, 0))
+    "ArrowUp" => steer(vec2(0, -stride))
+    "ArrowDown" => steer(vec2(0, stride))
+    " " => if not event.repeat {
+      steer(Vec2.zero())
+      game.press(@cursor)
+    }
+    else => {
+      @camera.follow(gestures.key(event, F64(@camera.size.x), F64(@camera.size.y)) else return)
+      steer(Vec2.zero())
+    }
+  }
+
+  event.prevent_default()
+}
+
+fn steer(step: Vec2) {
+  // The cursor takes over from wherever the mouse was left.
+  if not @is_steering { game.release() }
+  @cursor = ((game.pointer else @cursor) + step).max(Vec2.zero()).min(vec2(columns, rows))
+  @is_steering = true
+  @camera.bring_into_view(@cursor)
+  game.point(@cursor)
+}
+
+fn stop_steering() {
+  if not @is_steering { return }
+  game.release()
+  game.point(none)
+  @is_steering = false
+}
+
 pub view MapView() {
   <div class="map">
     <canvas
-      role="img"
+      role="application"
+      tabindex="0"
       aria-label="A map of islands and lakes, colored by how deeply each is nested"
       on.mount={@screen = element}
       on.pointerdown={press(event)}
@@ -88,10 +133,17 @@ pub view MapView() {
       on.pointercancel={lift(event)}
       on.wheel.prevent={@camera.follow(gestures.wheel(event, always_zooms: true))}
       on.contextmenu.prevent={}
-      on.pointerleave={game.point(none)}
+      on.pointerleave={if not @is_steering { game.point(none) }}
+      on.keydown={press_key(event)}
+      on.keyup={if event.key == " " { game.release() }}
+      on.blur={stop_steering()}
     ></canvas>
     if @has_gpu == true {
-      <Labels camera={@camera.shown()} width={@camera.size.x}/>
+      <Labels camera={@camera}/>
+    }
+    if @is_steering {
+      at = @camera.percent_at(@cursor)
+      <span class="cursor" style.left="{F64(at.x)}%" style.top="{F64(at.y)}%"></span>
     }
     if @camera.is_zoomed() {
       <button class="zoom-out small" on.click={@camera = Camera(@camera.size)}>"Whole map"</button>
