@@ -461,8 +461,7 @@ test "the wheel zooms in on the pointer, and a tool still lands where it's point
   expect not tab.is_visible("Whole map")
 }
 
-test "on a phone, a pinch zooms without digging" {
-  set_time_limit(8m)
+fn open_on_phone() -> BrowserTab {
   tab = open_blank_tab()
   tab.add_gpu()
   tab.add_touch_screen()
@@ -470,6 +469,22 @@ test "on a phone, a pinch zooms without digging" {
   tab.set_frame_rate(5)
   tab.set_gpu_drawing(false)
   tab.visit("/")
+  wait(400ms)
+  tab
+}
+
+// Puts down a second finger, spreads it from the first, and lifts them both.
+fn finish_pinch(tab: BrowserTab) {
+  tab.finger_down(canvas, 220.0, 150.0, finger: 2)
+  tab.finger_move(canvas, 280.0, 150.0, finger: 2)
+  wait(400ms)
+  tab.finger_up(2)
+  tab.finger_up()
+}
+
+test "on a phone, a pinch zooms without digging" {
+  set_time_limit(8m)
+  tab = open_on_phone()
   tab.tap("Dig")
   wait(400ms)
   expect not tab.overflows_horizontally(css("main"))
@@ -477,12 +492,30 @@ test "on a phone, a pinch zooms without digging" {
   tab.finger_down(canvas, 180.0, 150.0)
   wait(400ms)
   expect tab.texts(css(".barrow")) != ["Barrow: 300 m³"]
-  tab.finger_down(canvas, 220.0, 150.0, finger: 2)
-  tab.finger_move(canvas, 280.0, 150.0, finger: 2)
-  wait(400ms)
-  tab.finger_up(2)
-  tab.finger_up()
+  finish_pinch(tab)
   expect tab.is_visible("Whole map") and tab.texts(css(".barrow")) == ["Barrow: 300 m³"]
+}
+
+test "a pinch doesn't call a cloud" {
+  set_time_limit(8m)
+  tab = open_on_phone()
+  tab.finger_down(canvas, 180.0, 150.0)
+  wait(200ms)
+  finish_pinch(tab)
+  expect tab.is_visible("Whole map") and tab.is_disabled("Free the clouds")
+}
+
+test "a second finger that lands late ends a long stroke, and doesn't erase it" {
+  set_time_limit(8m)
+  tab = open_on_phone()
+  tab.tap("Dig")
+  tab.finger_down(canvas, 180.0, 150.0)
+  wait(2s)
+  finish_pinch(tab)
+  expect tab.texts(css(".barrow")) != ["Barrow: 300 m³"]
+
+  tab.tap("Undo")
+  expect tab.texts(css(".barrow")) == ["Barrow: 300 m³"]
 }
 
 test "the help lists the keys, and they choose the tools" {
@@ -582,6 +615,19 @@ test "all that the lineage tells a hovering mouse is in the news, which the keys
     .sum(sentence => tab.count(css(".tie[data-tip='{sentence}']")))
   expect told == ties > 4
   expect tab.attribute(css(".news ol"), "tabindex") == "0"
+}
+
+test "Undo brings back a map after Start over" {
+  set_time_limit(8m)
+  tab = open_paused()
+  tab.press("2")
+  steer(tab, 0, 0)
+  stroke_east(tab)
+  dug = tab.texts(css(".barrow"))
+  tab.click("Start over")
+  expect tab.texts(css(".barrow")) == ["Barrow: 300 m³"]
+  tab.press("ctrl+z")
+  expect tab.texts(css(".barrow")) == dug
 }
 
 test "a red flag flies on the deepest island, and gulls fly round it" {
