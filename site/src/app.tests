@@ -505,6 +505,30 @@ test "a pinch doesn't call a cloud" {
   expect tab.is_visible("Whole map") and tab.is_disabled("Free the clouds")
 }
 
+// What a person would miss if it went. Time has to be stopped.
+fn work_shown(tab: BrowserTab) -> List<Text> {
+  tab.press("1")
+  has_placed_cloud = not tab.is_disabled("Free the clouds")
+  tab.press("2")
+  areas_shown(tab) + tab.texts(css(".commission h2, .barrow, .ledger b")) + ["{has_placed_cloud}"]
+}
+
+test "a pinch changes nothing but the view, whatever the tool" {
+  set_time_limit(8m)
+  tab = open_on_phone()
+  tab.tap("Pause")
+  wait(400ms)
+  before = work_shown(tab)
+  for key in ["1", "2", "3", "4", "5"] {
+    tab.press(key)
+    tab.finger_down(canvas, 180.0, 150.0)
+    tab.finger_move(canvas, 200.0, 150.0)
+    wait(200ms)
+    finish_pinch(tab)
+    expect work_shown(tab) == before and tab.is_disabled("Undo")
+  }
+}
+
 test "a second finger that lands late ends a long stroke, and doesn't erase it" {
   set_time_limit(8m)
   tab = open_on_phone()
@@ -628,6 +652,39 @@ test "Undo brings back a map after Start over" {
   expect tab.texts(css(".barrow")) == ["Barrow: 300 m³"]
   tab.press("ctrl+z")
   expect tab.texts(css(".barrow")) == dug
+}
+
+// Digs a trench and places a cloud, on Castaway, while time is stopped.
+fn open_with_work() -> BrowserTab {
+  tab = open_paused()
+  tab.click("Maps")
+  tab.click("Castaway")
+  tab.press("p")
+  tab.focus(canvas)
+  tab.press("2")
+  stroke_east(tab)
+  tab.press("1")
+  stroke_east(tab)
+  tab
+}
+
+test "whichever control takes a person's work away, one key brings it all back" {
+  set_time_limit(8m)
+  tab = open_with_work()
+  work = work_shown(tab)
+  for (clicks, key) in [
+    ("Start over", "ctrl+z"),
+    ("Maps,Castaway", "ctrl+z"),
+    ("Maps,The Lagoon", "ctrl+z"),
+    ("Maps,Open water", "ctrl+z"),
+    ("Undo", "ctrl+shift+z"),
+  ] {
+    for label in clicks.split(',') { tab.click(label) }
+    expect work_shown(tab) != work
+    tab.press(key)
+    tab.click("Pause")
+    expect work_shown(tab) == work
+  }
 }
 
 test "a red flag flies on the deepest island, and gulls fly round it" {
