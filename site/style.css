@@ -89,8 +89,7 @@ canvas:focus-visible { outline: 2px solid white; outline-offset: -2px; }
   font-size: 0.8rem;
 }
 .tool svg { width: 20px; height: 20px; }
-.tool:disabled { opacity: 0.4; }
-.tool-options { display: grid; justify-items: center; width: 9rem; }
+.tool-options { display: grid; justify-items: center; width: 8.6rem; }
 .tool-options input { width: 8rem; }
 
 /* The family through time */

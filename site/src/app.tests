@@ -318,10 +318,12 @@ test "open water has no trial, and each visit is to another archipelago" {
   tab = open_tab("/")
   tab.click("Maps")
   tab.click("Open water")
-  expect tab.count(css("progress")) == 0 and tab.is_disabled("Undo")
+  expect tab.count(css("progress")) == 0
   areas = tab.texts(css(".family .area"))
   tab.click("Start over")
   expect tab.texts(css(".family .area")) != areas
+  tab.click("Undo")
+  expect tab.texts(css(".family .area")) == areas
 }
 
 fn figure(text: Str) -> Int {

@@ -28,7 +28,15 @@ pub table Speed | steps_per_tick: Int {
 pub type BrushRadius = Int where 2 <= it <= 9
 
 // What a pressed pointer has hold of. A spade was last applied at `from`.
-type Grip = cloud(Size) | spade(spade: Spade, from: Vec2)
+type Hold = cloud(Size) | spade(spade: Spade, from: Vec2)
+
+data Snapshot { commission: Commission?, world: World }
+
+// A press that has lasted for `ticks`, and how things were when it began.
+data Grip { hold: Hold, before: Snapshot, ticks: Int = 0 }
+
+// The two fingers of a pinch come down within this many ticks of each other.
+const pinch_ticks = seasons.steps_per_second * 2 / 3
 
 // There's no commission on open water.
 pub var commission: Commission? = :knoll
@@ -45,9 +53,10 @@ pub var selected: Size? = none
 // Where the pointer is on the map, if it's over it.
 pub var pointer: Vec2? = none
 var grip: Grip? = none
-var history = undo.History<World>.new(20)
+var history = undo.History<Snapshot>.new(20)
 
 pub live can_undo = @history.can_undo()
+pub live can_redo = @history.can_redo()
 pub live has_passed = @world.trial.is_passed()
 
 task play {
@@ -74,17 +83,19 @@ task keep_report {
 
 fn tick() {
   use_tool()
+  if edit @grip is some(held) { held.ticks += 1 }
   @world.glide_clouds()
   for _ in 0..@speed.steps_per_tick { @world.step() }
 }
 
 fn use_tool() {
   to = @pointer else return
-  match @grip else return {
+  edit held = @grip else return
+  match held.hold {
     :cloud(cloud) => @world.moor_cloud(cloud, to)
     :spade(spade, from) => {
       @world.sculpt(Stroke { spade, from, to, radius: F32(@brush_radius) })
-      @grip = :spade(spade, to)
+      held.hold = :spade(spade, to)
 
       // Even while time is stopped, water mustn't be left standing on top of a new hill.
       if @speed == :paused { @world.settle() }
@@ -92,49 +103,73 @@ fn use_tool() {
   }
 }
 
+fn snapshot() -> Snapshot { Snapshot { commission: @commission, world: @world } }
+
+// An id may mean someone else in another world, so nothing stays selected.
+fn switch_to(take other: Snapshot) {
+  (@commission, @world, @selected) = (other.commission, other.world, none)
+  @report = Report(@world, [])
+}
+
 // ## What a person can do
 
+// Undo goes back to the map that's left.
 pub fn begin(chosen: Commission?) {
-  @commission = chosen
-  @world = chosen?.world() else World(maps.archipelago(u16(Random.below(10_000))), 3)
-  @report = Report(@world, [])
-  (@selected, @grip, @speed) = (none, none, :normal)
-  @history.clear()
+  release()
+  @history.record(snapshot())
+  fresh = chosen?.world() else World(maps.archipelago(u16(Random.below(10_000))), 3)
+  switch_to(Snapshot { commission: chosen, world: fresh })
+  @speed = :normal
 }
 
 pub fn point(place: Vec2?) { @pointer = place }
 
 pub fn press(place: Vec2) {
+  release()
   @pointer = place
-  if @tool.spade is some(spade) {
-    @history.record(@world)
-    @grip = :spade(spade, place)
-  } else if @world.nearest_cloud(place) is some(cloud) {
-    @grip = :cloud(cloud)
+  hold: Hold = if @tool.spade is some(spade) {
+    :spade(spade, place)
+  } else {
+    :cloud(@world.nearest_cloud(place) else return)
   }
+
+  @grip = Grip { hold, before: snapshot() }
 }
 
 // The tool is used once more, so that a tap or a flick between two ticks still counts.
 pub fn release() {
   use_tool()
-  @grip = none
+  Grip { hold, before, .. } = @grip.take() else return
+  if hold is :spade(_, _) { @history.record(before) }
 }
 
-// Takes the world back to the moment before the last stroke, weather and all.
+// The first finger of a pinch wasn't meant to dig or to call a cloud. But one that has been down
+// for longer was at work, and what it did is kept.
+pub fn make_way_for_pinch() {
+  if @grip is some(held) and held.ticks < pinch_ticks {
+    @world = held.before.world
+    @grip = none
+  }
+
+  release()
+}
+
+// Takes the world back to the moment before the last stroke or change of map, weather and all.
 pub fn take_back() {
-  @grip = none
-  @history.undo(edit @world)
+  release()
+  var current = snapshot()
+  if @history.undo(edit current) { switch_to(current) }
+}
+
+pub fn redo() {
+  release()
+  var current = snapshot()
+  if @history.redo(edit current) { switch_to(current) }
 }
 
 // Choosing the same one again lets it go.
 pub fn select(id: Size) {
   @selected = if @selected == id { none } else { id }
-}
-
-// The first finger of a pinch wasn't meant to dig.
-pub fn cancel() {
-  if @grip is some(:spade(_, _)) { take_back() }
-  @grip = none
 }
 
 pub fn free_clouds() { @world.free_clouds() }

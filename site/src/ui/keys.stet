@@ -5,7 +5,7 @@ import widgets/shortcuts { Command }
 import ../game { Tool }
 import ../rules/arrangement
 
-type Shortcut = choose(Tool) | resize_brush(Int) | pause | hurry | take_back
+type Shortcut = choose(Tool) | resize_brush(Int) | pause | hurry | take_back | redo
 
 const commands: List<Command<Shortcut>> = [
   Command { id: :choose(:rain), label: "Rain", keys: "1" },
@@ -18,6 +18,7 @@ const commands: List<Command<Shortcut>> = [
   Command { id: :pause, label: "Pause or play", keys: "p" },
   Command { id: :hurry, label: "Fast forward or play", keys: "f" },
   Command { id: :take_back, label: "Undo", keys: "mod+z" },
+  Command { id: :redo, label: "Redo", keys: "mod+shift+z" },
 ]
 
 var listener = shortcuts.Listener()
@@ -29,6 +30,7 @@ pub fn press(event: KeyEvent) {
     :pause => game.set_speed(if game.speed == :paused { :normal } else { :paused })
     :hurry => game.set_speed(if game.speed == :fast { :normal } else { :fast })
     :take_back => game.take_back()
+    :redo => game.redo()
   }
 }
 

@@ -69,7 +69,11 @@ fn press(event: PointerEvent) {
   stop_steering()
   @pointers.press(event)
   @is_panning = @pointers.count() > 1 or event.button != 0
-  if @is_panning { game.cancel() } else { game.press(@camera.place_at(event.x, event.y)) }
+  if @is_panning {
+    game.make_way_for_pinch()
+  } else {
+    game.press(@camera.place_at(event.x, event.y))
+  }
 }
 
 fn move(event: PointerEvent) {

@@ -46,11 +46,23 @@ pub view Toolbar() {
         <Brush/>
       }
     </div>
-    <button class="tool plain" disabled={not game.can_undo} on.click={game.take_back()}>
-      <Icon name={icons.undo_2}/>
-      "Undo"
-    </button>
+    <StepButton
+      label="Undo"
+      icon={icons.undo_2}
+      disabled={not game.can_undo}
+      on.click={game.take_back()}
+    />
+    <StepButton
+      label="Redo"
+      icon={icons.redo_2}
+      disabled={not game.can_redo}
+      on.click={game.redo()}
+    />
   </div>
+}
+
+view StepButton(label: Str, icon: icons.Drawing, ...button) {
+  <button class="icon ghost" aria-label={label} data-tip={label} ...><Icon name={icon}/></button>
 }
 
 view Brush() {
