@@ -689,6 +689,19 @@ test "whichever control takes a person's work away, one key brings it all back" 
   }
 }
 
+fn reload_paused(tab: BrowserTab) {
+  tab.reload()
+  tab.press("p")
+}
+
+test "a reload keeps the map that a person was working on" {
+  set_time_limit(8m)
+  tab = open_with_work()
+  work = work_shown(tab)
+  reload_paused(tab)
+  expect work_shown(tab) == work
+}
+
 test "a red flag flies on the deepest island, and gulls fly round it" {
   set_time_limit(8m)
   tab = open_with_gpu()
