@@ -702,6 +702,16 @@ test "a reload keeps the map that a person was working on" {
   expect work_shown(tab) == work
 }
 
+test "whatever a person did last, a reload comes back to it" {
+  set_time_limit(8m)
+  clicks = each("Free the clouds", "Undo", "Undo,Redo", "Start over", "Maps,Open water")
+  tab = open_with_work()
+  for label in clicks.split(',') { tab.click(label) }
+  work = work_shown(tab)
+  reload_paused(tab)
+  expect work_shown(tab) == work
+}
+
 test "a red flag flies on the deepest island, and gulls fly round it" {
   set_time_limit(8m)
   tab = open_with_gpu()
