@@ -238,10 +238,10 @@ test "a cloud over the crater makes a coral island, which wins the first commiss
   tab.click("Fast forward")
   wait(9s)
   expect trial_progress(tab)[1] == "100" and not tab.is_visible("Next: Castaway")
-  expect tab.stored_keys(:local).is_empty()
+  expect tab.stored(:local, "atlas") is none
   expect becomes_true(6s, () => tab.is_visible("The Knoll has lasted a whole year."))
   tab.click("Next: Castaway")
-  expect tab.stored_keys(:local).size == 1
+  expect tab.stored(:local, "atlas") is not none
   expect tab.is_visible("An island in a lake on an island.")
   expect trial_progress(tab) == ["0", "0"]
 
@@ -710,6 +710,32 @@ test "whatever a person did last, a reload comes back to it" {
   work = work_shown(tab)
   reload_paused(tab)
   expect work_shown(tab) == work
+}
+
+test "a tab that's only watched doesn't overwrite the map that another has saved" {
+  set_time_limit(8m)
+  idle = open_tab("/")
+  idle.set_frame_rate(5)
+  tab = open_with_work()
+  work = work_shown(tab)
+  wait(1s)
+  idle.close()
+  reload_paused(tab)
+  expect work_shown(tab) == work
+}
+
+test "the game goes on if the saved map can't be read, or there's no room to save it" {
+  set_time_limit(8m)
+  tab = open_paused()
+  tab.store(:local, "map", `{"heights":[1]}`)
+  reload_paused(tab)
+  expect tab.texts(css(".commission h2")) == ["Commission 1 · The Knoll"]
+
+  tab.set_storage_full(true)
+  tab.press("2")
+  steer(tab, 0, 0)
+  stroke_east(tab)
+  expect tab.texts(css(".barrow")) == ["Barrow: 312 m³"] and not tab.is_disabled("Undo")
 }
 
 test "a red flag flies on the deepest island, and gulls fly round it" {

@@ -1,10 +1,12 @@
 // The game that's being played. It runs whether or not there's a GPU to draw it, so losing the GPU
 // loses nothing else.
 import shading { Vec2 }
+import storage
 import extra/undo
 import ./rules/commissions { Commission }
 import ./rules/maps
 import ./rules/report { Report }
+import ./rules/saved_map { SavedMap }
 import ./rules/seasons
 import ./rules/tools { Spade, Stroke }
 import ./rules/world { World }
@@ -38,9 +40,13 @@ data Grip { hold: Hold, before: Snapshot, ticks: Int = 0 }
 // The two fingers of a pinch come down within this many ticks of each other.
 const pinch_ticks = seasons.steps_per_second * 2 / 3
 
+// The map as it was when a person last changed it. The weather alone saves nothing, so a tab that's
+// left open can't overwrite the work that's done in another.
+live saved = storage.slot<SavedMap?>("map", none)
+
 // There's no commission on open water.
-pub var commission: Commission? = :knoll
-pub var world = Commission.knoll.world()
+pub var commission: Commission? = if @saved.value is some(map) { map.commission } else { :knoll }
+pub var world = @saved.value?.world() else Commission.knoll.world()
 pub var tool = Tool.rain
 pub var speed = Speed.normal
 pub var brush_radius: BrushRadius = 4
@@ -109,7 +115,10 @@ fn snapshot() -> Snapshot { Snapshot { commission: @commission, world: @world } 
 fn switch_to(take other: Snapshot) {
   (@commission, @world, @selected) = (other.commission, other.world, none)
   @report = Report(@world, [])
+  save()
 }
+
+fn save() { @saved.set(SavedMap(@commission, @world)) }
 
 // ## What a person can do
 
@@ -141,6 +150,7 @@ pub fn release() {
   use_tool()
   Grip { hold, before, .. } = @grip.take() else return
   if hold is :spade(_, _) { @history.record(before) }
+  save()
 }
 
 // The first finger of a pinch wasn't meant to dig or to call a cloud. But one that has been down
@@ -172,7 +182,11 @@ pub fn select(id: Size) {
   @selected = if @selected == id { none } else { id }
 }
 
-pub fn free_clouds() { @world.free_clouds() }
+pub fn free_clouds() {
+  @world.free_clouds()
+  save()
+}
+
 pub fn choose_tool(chosen: Tool) { @tool = chosen }
 pub fn set_speed(chosen: Speed) { @speed = chosen }
 

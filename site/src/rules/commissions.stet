@@ -1,10 +1,12 @@
 // The arrangements that map lovers have asked for, in order of difficulty.
+import json { Json }
 import ./arrangement { Arrangement }
 import ./landscape { Landscape }
 import ./maps
 import ./world { World }
 
 pub type Commission = knoll | castaway | lagoon | sisters | spillway | spectacles | dolls
+Commission is Json
 
 pub data Brief { title: Str, request: Str, hint: Str, counts: List<Size>, cloud_count: Size }
 
@@ -72,9 +74,10 @@ table landscape_for(commission: Commission) -> Landscape {
   :dolls      => maps.moated_hill()
 }
 
+pub fn Commission.goal(self) -> Arrangement { Arrangement { counts: @brief().counts } }
+
 pub fn Commission.world(self) -> World {
-  brief = @brief()
-  World(landscape_for(self), brief.cloud_count, goal: Arrangement { counts: brief.counts })
+  World(landscape_for(self), @brief().cloud_count, goal: @goal())
 }
 
 pub fn Commission.next(self) -> Commission? { Commission.all.get(Int(self) + 1) }

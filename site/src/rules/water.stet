@@ -18,6 +18,14 @@ pub type Water {
 // The map begins dry, so even the sea is counted as rain.
 pub fn Water.new() -> Water { Water { depths: List.filled(cell_count, 0), rained: 0 } }
 
+// Water that was saved. The rain is whatever balances its books.
+pub fn Water.restore(take depths: List<Int>, evaporated: Size, drained: Size) -> Water {
+  proved require depths.size == cell_count and every depth in depths { depth >= 0 }
+
+  rained = depths.sum() + evaporated + drained
+  Water { depths, rained, evaporated, drained }
+}
+
 pub fn Water.stored(self) -> Int {
   claim result == @rained - @evaporated - @drained
 

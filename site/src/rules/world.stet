@@ -63,6 +63,19 @@ pub fn World.new(landscape: Landscape, cloud_count: Size, take goal: Arrangement
   World { ..world, lineage: Lineage(family, start_time), family, clouds, goal }
 }
 
+// A world whose history begins at `time`, with land and water that were saved.
+pub fn World.resume(
+  take land: Land,
+  take water: Water,
+  were_wet: [Bool],
+  take clouds: List<Cloud>,
+  time: Size,
+  take goal: Arrangement?,
+) -> World {
+  family = Family(Survey(shores.wet_cells(land, water, were_wet)))
+  World { land, water, lineage: Lineage(family, time), family, clouds, time, goal }
+}
+
 pub fn World.step(edit self) {
   // Weather moves no earth.
   claim identical(@land, old @land)

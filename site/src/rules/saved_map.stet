@@ -1,0 +1,72 @@
+// What the browser keeps of a map between visits: its land, water, clouds and calendar. The names,
+// the lineage and the trial begin again from there.
+import json { Json }
+import shading { vec2 }
+import ./clouds { Cloud }
+import ./commissions { Commission }
+import ./grid { cell_count, meter }
+import ./land { Height, Land }
+import ./water { Water }
+import ./world { World }
+
+// Water runs off the map long before it's this deep, so more can only be a damaged save.
+pub type Depth = Int where 0 <= it <= 1000 * meter
+
+// A moored cloud is kept at its mooring.
+pub data SavedCloud { x: F32, y: F32, is_moored: Bool }
+SavedCloud is Json
+
+pub data SavedMap {
+  commission: Commission?,
+  heights: List<Height>,
+  barrow: Size,
+  depths: List<Depth>,
+  wet: List<Bool>,
+  evaporated: Size,
+  drained: Size,
+  clouds: List<SavedCloud>,
+  time: Size,
+} where heights.size == cell_count and depths.size == cell_count and wet.size == cell_count
+
+SavedMap is Json
+
+pub fn SavedMap.new(commission: Commission?, world: World) -> SavedMap {
+  claim result.commission == commission and result.matches(world)
+
+  SavedMap {
+    commission,
+    heights: world.land.heights,
+    barrow: world.land.barrow,
+    depths: world.water.depths.map(depth => Depth(depth)),
+    wet: world.family.survey.wet,
+    evaporated: world.water.evaporated,
+    drained: world.water.drained,
+    clouds: world.clouds.map(cloud => {
+      at = cloud.mooring else cloud.at
+      SavedCloud { x: at.x, y: at.y, is_moored: cloud.mooring is not none }
+    }),
+    time: world.time,
+  }
+}
+
+pub fn SavedMap.world(self) -> World {
+  claim @matches(result) and result.trial.steps() == 0
+
+  clouds = List.filled_by(@clouds.size, k => {
+    at = vec2(@clouds[k].x, @clouds[k].y)
+    Cloud { at, seed: F32(k), mooring: if @clouds[k].is_moored { at } else { none } }
+  })
+
+  water = Water.restore(@depths.map(depth => Int(depth)), @evaporated, @drained)
+  World.resume(Land(@heights, @barrow), water, @wet, clouds, @time, @commission?.goal())
+}
+
+// No earth or water is made or lost on the way in or out.
+spec fn SavedMap.matches(self, world: World) -> Bool {
+  @heights == world.land.heights
+    and @barrow == world.land.barrow
+    and (every cell in 0..cell_count { @depths[cell] == world.water.depths[cell] })
+    and @evaporated == world.water.evaporated
+    and @drained == world.water.drained
+    and @time == world.time
+}
