@@ -59,12 +59,7 @@ pub fn Lineage.catch_up(edit self, family: Family, time: Size) {
 
   for event in news {
     other = event.change.other() else continue
-    (own_lane, other_lane) = (@living.get(event.who.id)?.lane, @living.get(other.id)?.lane)
-    @ties.push(Tie {
-      event,
-      own_lane: own_lane else continue,
-      other_lane: other_lane else continue,
-    })
+    @ties.push(Tie { event, own_lane: @lane_of(event.who), other_lane: @lane_of(other) })
   }
 
   departed = @living.keys().filter(id => not family.ids.has(id))
@@ -78,6 +73,10 @@ pub fn Lineage.catch_up(edit self, family: Family, time: Size) {
 
   @ended.retain(strand => time - strand.until < span)
   @ties.retain(tie => time - tie.event.time < span)
+}
+
+fn Lineage.lane_of(self, member: Member) -> Int {
+  @living.get(member.id)?.lane else panic("the lineage has caught up with each earlier change")
 }
 
 // Brings one region's strand up to the present, or starts one beside its nearest relative.

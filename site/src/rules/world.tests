@@ -118,7 +118,7 @@ type Deed = sculpt(spade: tools.Spade, from: (u8, u8), to: (u8, u8), steps: u8) 
 fn place(at: (u8, u8)) -> Vec2 { vec2(F32(at.0) / 2, F32(at.1) / 3) }
 
 // An untidy player: a few long, heavy strokes anywhere, on and off the map.
-test "whatever is done to a world, its lineage has just the members that are on the map" (
+test "whatever is done to a world, its lineage has just those on the map, and each tie" (
   deeds: [Deed; 4],
 ) {
   set_time_limit(2m)
@@ -134,6 +134,9 @@ test "whatever is done to a world, its lineage has just the members that are on 
     }
 
     expect world.lineage.living.keys().sorted() == world.family.ids.sorted()
+    shared = world.family.chronicle.events.filter(event => event.change.other() is not none)
+    tied = world.lineage.ties.map(tie => tie.event)
+    expect tied.size >= shared.size and tied[tied.size - shared.size..] == shared
     expect world.water.depths.sum() + world.water.evaporated + world.water.drained
       == world.water.rained
   }
