@@ -234,6 +234,8 @@ pub fn Family.note_spills(edit self, current: [Spill], time: Size) {
   for done, spill in current {
     invariant @chronicle.spills().size >= (old @chronicle).spills().size
     invariant every k in 0..done { has_noted(old self, self, current[k].from, current[k].into) }
+
+    // A spill that's found in the list was there before, or was recorded as it was added.
     invariant every known in @overflows {
       is_noted(old self, @chronicle, known.from.id, known.into.id)
     }

@@ -69,13 +69,11 @@ fn outlets(land: Land, water: Water, survey: Survey) -> List<List<Cell>> {
 
   var found = List.filled(survey.regions.size, List<Cell>())
   for cell in 0..cell_count {
-    invariant found.size == survey.regions.size
     invariant every region, banks in found { are_outlets(land, water, survey, region, banks, cell) }
 
     if survey.wet[cell] { continue }
     sides = grid.sides_of(cell)
     for k, side in sides {
-      invariant found.size == survey.regions.size
       invariant every region, banks in found {
         are_outlets(land, water, survey, region, banks, cell)
       }
@@ -105,8 +103,11 @@ fn mouths(land: Land, water: Water, survey: Survey, from: Int, banks: [Cell]) ->
   var pending: List<Cell> = copy banks, followed = Set<Cell>(), found = List<Int>()
   proof streams_begin(land, water, survey, from, banks)
   while pending.pop() is some(cell) {
+    // The search only goes where a stream does.
     invariant every waiting in pending { has_stream(land, water, survey, from, waiting) }
     invariant every into in found { is_spilling(land, water, survey, from, into) }
+
+    // It loses no bank, and no branch of a stream that it has followed.
     invariant every bank in banks { followed.has(bank) or pending.has(bank) }
     invariant every done in followed {
       is_traced(land, water, survey, from, done, followed, pending, found)
