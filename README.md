@@ -7,17 +7,32 @@ spilling and merging as the seasons pass.
 
 - **Rain:** drag a cloud, or press the map to call the nearest. It stays where it's put.
 - **Dig** fills your barrow, and **Heap** empties it. **Push** plows earth along, and **Smooth**
-  evens it out. **Undo** takes the whole world back to before the last stroke.
+  evens it out. **Undo** takes the whole world back to before the last stroke or change of map, up
+  to 20 times, and **Redo** brings it forward again.
 - There are seven **commissions**, each asking for an arrangement that lasts one unbroken year. The
-  browser remembers those you've passed, but not the map you were working on. **Open water** has no
+  browser remembers those you've passed, and the map you were working on. **Open water** has no
   goal, and is a new archipelago each time.
-- Choose a name in the tree to pick it out on the map. Scroll or pinch to zoom. Help lists the keys.
+- Choose a name in the tree to pick it out on the map. Scroll or pinch to zoom.
+- Without a mouse, Tab to the map, move its cursor with the arrows, and hold Space to use the tool.
+  Help lists the other keys.
 
 It's written in Stet, and needs a browser that has WebGPU.
 
     stet run      # serves it at http://127.0.0.1:8080
     stet prove    # proves the claims
     stet test     # runs the tests, some of them in Chromium
+
+## Open questions
+
+- **Where is a spill whose lowest gap is dry?** It's recorded at the top of the lowest dry way, even
+  if the water is going by a higher one, and has no arrows while that gap is dry. That's about one
+  moment of spilling in 200. The alternative is the lowest way that has water running all along it.
+- **Should the sea be topped up?** The edge only drains, so heavy digging below sea level lowers the
+  whole sea until the rain refills it. Half a minute with the largest brush takes it down by 80 cm
+  for most of a year. Water that came in at the edge would need a new line in the ledger.
+- **Must the same lakes and islands last the year?** A trial only asks that the arrangement is there
+  after each step, so one lake may take over from another.
+- **Is one saved map enough?** If two tabs are both played in, the later change is the one kept.
 
 ## The rules it keeps
 
@@ -46,13 +61,19 @@ the world's functions, and draws what it's given, is only tested.
   (it appears or splits off), each one that goes has exactly one departure (it vanishes or merges),
   and none comes back. The latest 500 events are always kept. The lineage has a living strand for
   just those on the map. Which kind of event it was, and who else had a part, are only tested.
+- **Every spill is recorded, and no false one.** If a stream runs from one lake or the sea to
+  another after a step, by any branch, that step records it, unless the family already lists it as
+  going on. A centimeter of water with a centimeter to fall is always enough for a stream. That a
+  spill leaves the list two seconds after it stops, and so is recorded just once, is only tested.
 - **Each spill is recorded at the lowest gap.** There's a dry way between the two whose highest cell
-  is that gap, and none that stays lower. Noticing a spill, and recording it once, are only tested.
+  is that gap, and none that stays lower. The stream itself may go another way.
 - **An arrangement is recognized just when it's there,** counting only regions of 6 m² or more.
 - **A trial is passed by one unbroken year.** That may begin at any step, so it's often a dry season
   and parts of two wet ones. Each of the world's steps adds one to the trial if the arrangement then
   stands, and 1,800 in a row pass it for good. Until then, it starts over whenever the arrangement
   is down or a spade is used. Moving a cloud changes nothing but the clouds.
+- **Saving and resuming a map make or lose no earth or water,** in any cell, the barrow or the
+  ledger. Writing that record to the browser and reading it back are only tested.
 - **The palette's first ten colors are all well apart,** and so are those of any eight depths in a
   row.
 
@@ -61,10 +82,12 @@ the world's functions, and draws what it's given, is only tested.
 - Water levels out in a hollow, and overflows at the lowest gap. (It's proved only that the formula
   for two neighbors passes some on, whenever it stands a centimeter above both the neighbor and its
   own ground.)
+- On ground of any steepness, Dig only lowers, Heap only raises, Smooth never roughens, and Push
+  only moves earth the way it's going.
 - Each split or merger names those who shared cells, and the name goes with the largest part, as a
   slow count of the cells has it.
-- An overflow is a spill once its stream arrives. Through a year on each commission's map, each
-  spill is recorded once, and a slow flood agrees with its gap and with the place of its arrows.
+- Through a year on each commission's map, each spill is recorded once, a slow flood agrees with its
+  gap, and arrows stand only in water. The lineage has a tie for each split, merger and spill.
 - Each commission is judged on what its words ask for. None is won by waiting four years, and each
   is won by a script that follows its hint.
 - The picture has the colors of the sea and of all seven depths that a commission asks for, and
@@ -74,11 +97,15 @@ the world's functions, and draws what it's given, is only tested.
 - The ledger, the family tree and the news are read back, and compared with a world that has taken
   as many steps. On the page, a trial outlasts a moved cloud, starts over at a spade, comes back
   with Undo, and isn't entered in the atlas early.
+- The keys can use each tool, zoom, and read all that the lineage tells a mouse. Undo or Redo takes
+  back Start over, a change of map and each other. A pinch changes only the view. A reload comes
+  back to the last change, and the game goes on if the save is damaged or there's no room for it.
 
 ### Checked as it runs
 
-An index or a sum that isn't proved safe is checked each time, and so is that a stream which reaches
-another lake has a gap. The proofs say nothing about a step that stops at one of those checks.
+An index or a sum that isn't proved safe is checked each time. So is that a stream which reaches
+another lake has a gap, and that each tie in the lineage has its two lanes. The proofs say nothing
+about a step that stops at one of those checks.
 
 ### Choices where the brief is silent
 
@@ -89,11 +116,16 @@ another lake has a gap. The proofs say nothing about a step that stops at one of
   nothing from below sea level.
 - A year lasts a minute. A lake or an island counts toward a commission once it covers 6 m², and
   extra ones do no harm. Using a spade starts the trial over, but moving a cloud doesn't.
-- In a split or a merger, the name goes with the largest part. An overflow becomes a spill when its
-  stream reaches another lake or the sea. The lineage shows the last year and a half.
+- In a split or a merger, the name goes with the largest part. An overflow becomes a spill when any
+  branch of its stream reaches another lake or the sea, and the sea can spill too. The lineage and
+  the news show the last year and a half.
 - A spill's gap, where its arrows are drawn, is the highest cell of the lowest dry way between the
   two. Under a heavy cloud, the strongest stream may cross higher ground somewhere else. A spill
   that stops for less than two seconds is still the same spill.
+- A map is saved when a person changes it, and not as the weather passes. A reload brings back its
+  land, water, clouds and season. The names, the lineage, the trial and Undo begin again.
+- A second finger takes back what the first did if it lands within two thirds of a second. After
+  that, it just ends the stroke.
 
 ## The code
 
