@@ -26,10 +26,10 @@ It's written in Stet, and needs a browser that has WebGPU.
 
 - **Where is a spill whose lowest gap is dry?** It's recorded at the top of the lowest dry way, even
   if the water is going by a higher one, and has no arrows while that gap is dry. That's about one
-  moment of spilling in 200. The alternative is the lowest way that has water running all along it.
+  moment of spilling in 500. The alternative is the lowest way that has water running all along it.
 - **Should the sea be topped up?** The edge only drains, so heavy digging below sea level lowers the
-  whole sea until the rain refills it. Half a minute with the largest brush takes it down by 80 cm
-  for most of a year. Water that came in at the edge would need a new line in the ledger.
+  whole sea until the rain refills it. Half a minute with the largest brush takes it down by 80 cm,
+  which takes about a year to mend. Water that came in at the edge would need a line in the ledger.
 - **Must the same lakes and islands last the year?** A trial only asks that the arrangement is there
   after each step, so one lake may take over from another.
 - **Is one saved map enough?** If two tabs are both played in, the later change is the one kept.
