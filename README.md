@@ -22,17 +22,30 @@ It's written in Stet, and needs a browser that has WebGPU.
     stet prove    # proves the claims
     stet test     # runs the tests, some of them in Chromium
 
-## Open questions
+## Gauges
 
-- **Where is a spill whose lowest gap is dry?** It's recorded at the top of the lowest dry way, even
-  if the water is going by a higher one, and has no arrows while that gap is dry. That's about one
-  moment of spilling in 500. The alternative is the lowest way that has water running all along it.
-- **Should the sea be topped up?** The edge only drains, so heavy digging below sea level lowers the
-  whole sea until the rain refills it. Half a minute with the largest brush takes it down by 80 cm,
-  which takes about a year to mend. Water that came in at the edge would need a line in the ledger.
-- **Must the same lakes and islands last the year?** A trial only asks that the arrangement is there
-  after each step, so one lake may take over from another.
-- **Is one saved map enough?** If two tabs are both played in, the later change is the one kept.
+Choosing a name in the tree opens its gauge, which keeps up with the weather and the spades, even
+while time is stopped. Heights are in meters above sea level, to the centimeter.
+
+- A lake's **level** is the mean of its surface. Its **high and low water** are the highest and
+  lowest levels that it has had in this season and the two before. They go with its name, and a new
+  name starts its own. **They're a record, and no forecast:** a moved cloud, a new dam or a season
+  that the lake hasn't yet seen can take it past them.
+- Its **lowest gap** is the highest cell on the lowest way, by shared sides, to the sea or another
+  lake of 6 m² or more. A way may cross smaller puddles, at the height of their beds. The sea has
+  no gap.
+- An island's gauge gives its **summit**, and how much of it **stays clear** at the high water of
+  the lake or sea round it. Ground floods if it's lower than high water, and joined to that water by
+  shared sides through ground that is too.
+- The map marks the chosen lake's gap, **hatches** the ground on its islands that would flood, and
+  **stipples** the bed that's higher than its low water. For an island, it shows the same for the
+  water round it.
+
+When weather ends a trial, the commission's card says when, how long it had stood, and why. Of the
+lakes and islands that had a part in the arrangement a step before, it names the outermost that
+dropped out, or the oldest on a tie. That one went under, dried up, merged, shrank below 6 m², or is
+now enclosed by another. This stays until the next fall, a pass or a change of map, and a spade's
+restart isn't a fall. The tree marks whatever is too small to count.
 
 ## The rules it keeps
 
@@ -113,17 +126,21 @@ about a step that stops at one of those checks.
   Running water counts as land, or every lake that overflowed would be part of the sea.
 - The water that a map begins with counts as rain.
 - The edge of the map is always sea, and drains whatever stands above sea level. The sun takes
-  nothing from below sea level.
+  nothing from below sea level. The sea isn't topped up, so heavy digging below sea level lowers it
+  until the rain refills it.
 - A year lasts a minute. A lake or an island counts toward a commission once it covers 6 m², and
-  extra ones do no harm. Using a spade starts the trial over, but moving a cloud doesn't.
+  extra ones do no harm. Using a spade starts the trial over, but moving a cloud doesn't. A trial
+  only asks that the arrangement is there after each step, so one lake may take over from another.
 - In a split or a merger, the name goes with the largest part. An overflow becomes a spill when any
   branch of its stream reaches another lake or the sea, and the sea can spill too. The lineage and
   the news show the last year and a half.
 - A spill's gap, where its arrows are drawn, is the highest cell of the lowest dry way between the
-  two. Under a heavy cloud, the strongest stream may cross higher ground somewhere else. A spill
-  that stops for less than two seconds is still the same spill.
+  two, wherever its stream runs. It has no arrows while that gap is dry. A spill that stops for less
+  than two seconds is still the same spill.
 - A map is saved when a person changes it, and not as the weather passes. A reload brings back its
-  land, water, clouds and season. The names, the lineage, the trial and Undo begin again.
+  land, water, clouds and season. The names, the lineage, the trial, high and low water, the reason
+  for a fall and Undo begin again. There's one saved map, so if two tabs are both played in, the
+  later change is the one kept.
 - A second finger takes back what the first did if it lands within two thirds of a second. After
   that, it just ends the stroke.
 
