@@ -140,3 +140,31 @@ test "an archipelago always has some islands" (seed: u16) {
   (land, water) = maps.archipelago(seed).build()
   expect land.heights.count(height => height > grid.sea_level) > 1000 and water.stored() > 0
 }
+
+fn fold(edit print: u32, numbers: [Int]) {
+  for number in numbers { print = print *% 31 +% u32.wrap(number) }
+}
+
+// A digest of the earth, the water, the names and the trial, through a year that follows the hint.
+fn fingerprint(commission: Commission) -> u32 {
+  var world = commission.world(), print: u32 = 0
+  follow_hint(edit world, commission)
+  for _ in 0..year_steps {
+    world.step()
+    fold(edit print, [world.trial.wet_steps, world.trial.dry_steps, world.family.chronicle.count])
+    fold(edit print, world.family.ids.map(id => Int(id)))
+  }
+
+  fold(edit print, world.land.heights.map(height => Int(height)))
+  fold(edit print, world.water.depths)
+  print
+}
+
+// These were taken before there were any gauges. Only a change to the world's own rules may alter
+// them.
+test "earth, water, names and trials run exactly as they always have" {
+  set_time_limit(3m)
+  k = each(0..7)
+  expect fingerprint(Commission.all[k])
+    == [2205126174, 2705499985, 2068886001, 2130134531, 625719483, 627892999, 1738893933][k]
+}
