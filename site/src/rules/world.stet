@@ -8,6 +8,7 @@ import ./gaps
 import ./grid { cell_count }
 import ./land { Land }
 import ./landscape { Landscape }
+import ./levels { Levels }
 import ./lineage { Lineage }
 import ./seasons { year_steps }
 import ./shores
@@ -22,6 +23,7 @@ pub type World {
   pub readonly water: Water,
   pub readonly family: Family,
   pub readonly lineage: Lineage,
+  pub readonly levels: Levels,
   pub readonly clouds: List<Cloud>,
   pub readonly time: Size = 0,
   pub readonly goal: Arrangement?,
@@ -44,6 +46,7 @@ pub fn World.new(landscape: Landscape, cloud_count: Size, take goal: Arrangement
   (land, water) = landscape.build()
   first = Family(Survey(shores.wet_cells(land, water, List.filled(cell_count, false))))
   var world = World {
+    levels: Levels(land, water, first, 0),
     land,
     water,
     lineage: Lineage(first, 0),
@@ -60,7 +63,8 @@ pub fn World.new(landscape: Landscape, cloud_count: Size, take goal: Arrangement
     Cloud { at: vec2(12 + F32(k) * 41, if k % 2 == 0 { 19 } else { 70 }), seed: F32(k) }
   })
 
-  World { ..world, lineage: Lineage(family, start_time), family, clouds, goal }
+  levels = Levels(world.land, world.water, family, start_time)
+  World { ..world, lineage: Lineage(family, start_time), levels, family, clouds, goal }
 }
 
 // A world whose history begins at `time`, with land and water that were saved.
@@ -73,7 +77,8 @@ pub fn World.resume(
   take goal: Arrangement?,
 ) -> World {
   family = Family(Survey(shores.wet_cells(land, water, were_wet)))
-  World { land, water, lineage: Lineage(family, time), family, clouds, time, goal }
+  levels = Levels(land, water, family, time)
+  World { land, water, lineage: Lineage(family, time), levels, family, clouds, time, goal }
 }
 
 pub fn World.step(edit self) {
@@ -104,6 +109,7 @@ pub fn World.step(edit self) {
   @water.evaporate(@land, seasons.evaporation(@time))
   run_off(edit @water, edit @family, @land, @time)
   @lineage.catch_up(@family, @time)
+  @levels.catch_up(@land, @water, @family, @time)
   @trial.count(@time, is_met(@goal, @family))
 }
 
@@ -122,6 +128,7 @@ pub fn World.settle(edit self) {
 
   run_off(edit @water, edit @family, @land, @time)
   @lineage.catch_up(@family, @time)
+  @levels.catch_up(@land, @water, @family, @time)
   if not is_met(@goal, @family) { @trial.start_over() }
 }
 
@@ -138,6 +145,7 @@ pub fn World.sculpt(edit self, stroke: Stroke) {
   @trial.start_over()
   resurvey(edit @family, @land, @water, @time)
   @lineage.catch_up(@family, @time)
+  @levels.catch_up(@land, @water, @family, @time)
 }
 
 // The position in `clouds` of the one that's nearest to a place.

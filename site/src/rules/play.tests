@@ -1,0 +1,39 @@
+// Ways to play a map, for tests.
+import shading { vec2 }
+import ./commissions { Commission }
+import ./tools { Spade, Stroke }
+import ./world { World }
+
+pub fn run_until(edit world: World, time: Size) {
+  while world.time < time { world.step() }
+}
+
+// Holds a spade still while time runs.
+pub fn hold(edit world: World, spade: Spade, x: F32, y: F32, radius: F32, steps: Int) {
+  for _ in 0..steps {
+    world.sculpt(Stroke { spade, from: vec2(x, y), to: vec2(x, y), radius })
+    world.step()
+  }
+}
+
+// Puts a cloud straight onto a place.
+pub fn put_cloud(edit world: World, cloud: Size, x: F32, y: F32) {
+  world.moor_cloud(cloud, vec2(x, y))
+  for _ in 0..60 { world.glide_clouds() }
+}
+
+// The id of whoever on the map has this name.
+pub fn id_of(world: World, name: Str) -> Size {
+  members = List.filled_by(world.family.ids.size, region => world.family.member(region))
+  members.first_where(member => member.name() == name)?.id else panic("{name} isn't on the map")
+}
+
+// Castaway, with an island that's heaped for this many steps late in the first dry season.
+pub fn castaway_with_island(steps: Int) -> World {
+  var world = Commission.castaway.world()
+  run_until(edit world, 1650)
+  hold(edit world, :dig, 28, 24, 6, 25)
+  hold(edit world, :heap, 60, 41, 5, steps)
+  run_until(edit world, world.time + 10)
+  world
+}
