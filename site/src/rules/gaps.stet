@@ -1,74 +1,118 @@
-// Finds the lowest gap between two bodies of water. Of all the ways over dry land from one to the
-// other, take the one that climbs least high. The gap is its highest cell.
+// Finds the lowest gap between two bodies of water. Of all the ways from one to the other, take the
+// one that climbs least high. The gap is its highest cell.
+import ./arrangement { least_area }
 import ./grid { Cell, cell_count, columns }
 import ./land { Height, Land, max_height }
 import ./survey { Survey }
 
 part proofs/frontier
 
-// A dry cell that has been reached, and the highest one on the way there.
+// Which ways to try from the region `from`. Those that lead `into` a given region keep to dry land.
+// With none given, they lead to the sea or any other lake that counts, and may cross the rest.
+data Search { from: Int, into: Int? }
+
+// The highest cell of a way, and the region that the way leads into.
+pub data Gap { cell: Cell, into: Int }
+
+// A cell that has been reached, and the highest one on the way there.
 data Lead { cell: Cell, height: Height, gap: Cell }
 
 fn is_lower(a: Lead, b: Lead) -> Bool { a.height < b.height }
 
-// It spreads out from the banks of `from` as a rising flood would, always to the lowest cell next.
 // There's no gap if no land joins the two regions.
 pub fn lowest_between(land: Land, survey: Survey, from: Int, into: Int) -> Cell? {
   claim match result {
     some(gap) => is_lowest_gap(land, survey, from, into, gap)
-    none => every_way_climbs_to(land, survey, from, into, max_height + 1)
+    none => every_way_climbs_to(land, survey, Search { from, into }, max_height + 1)
+  }
+
+  lowest(land, survey, Search { from, into })?.cell
+}
+
+// Where a lake would overflow into the sea, or into another lake that's large enough to count.
+pub fn lowest_way_out(land: Land, survey: Survey, lake: Int) -> Gap {
+  claim is_lowest_way_out(land, survey, lake, result)
+
+  lowest(land, survey, Search { from: lake, into: none }) else panic("the sea surrounds every lake")
+}
+
+// It spreads out from the banks as a rising flood would, always to the lowest cell next.
+fn lowest(land: Land, survey: Survey, search: Search) -> Gap? {
+  claim match result {
+    some(gap) => is_answer(land, survey, search, gap)
+    none => every_way_climbs_to(land, survey, search, max_height + 1)
   }
 
   var leads = Heap<Lead>(), is_reached = List.filled(cell_count, false)
   for cell in 0..cell_count {
     invariant is_reached.size == cell_count and is_heap(leads.items(), is_lower)
-    invariant every lead in leads.items() { is_sound(land, survey, from, lead, 0) }
+    invariant every lead in leads.items() { is_sound(land, survey, search, lead, 0) }
     invariant every other in 0..cell {
-      if is_bank(survey, other, from) { is_reached[other] }
+      if is_start(survey, search, other) { is_reached[other] }
     }
 
-    invariant is_frontier(survey, into, is_reached, leads.items(), -1)
+    invariant is_frontier(survey, search, is_reached, leads.items(), -1)
 
-    if not is_bank(survey, cell, from) { continue }
+    if not is_bank(survey, cell, search.from) { continue }
     is_reached[cell] = true
-    proof way_begins(land, survey, from, cell)
+    proof way_begins(land, survey, search, cell)
     leads.push(Lead { cell, height: land.heights[cell], gap: cell }, is_lower)
   }
 
   spec var level = 0
   while leads.peek() is not none {
     invariant is_reached.size == cell_count and is_heap(leads.items(), is_lower)
-    invariant every lead in leads.items() { is_sound(land, survey, from, lead, level) }
+    invariant every lead in leads.items() { is_sound(land, survey, search, lead, level) }
 
     // No way can stay below `level`, the highest ground that the flood has had to cover.
-    invariant every_way_climbs_to(land, survey, from, into, level)
+    invariant every_way_climbs_to(land, survey, search, level)
 
     spec waiting = leads.items()
     spec reached = is_reached
     lead = leads.pop(is_lower) else break
-    proof ways_cross_frontier(land, survey, from, into, reached, waiting, lead.height)
+    proof ways_cross_frontier(land, survey, search, reached, waiting, lead.height)
     spec level = max(level, lead.height)
-    if is_bank(survey, lead.cell, into) {
-      proof way_arrives(land, survey, from, into, lead, level)
-      return lead.gap
+    sides = grid.sides_of(lead.cell)
+    if sides.first_where(side => search.ends_in(survey, survey.labels[side])) is some(mouth) {
+      proof way_arrives(land, survey, search, lead, survey.labels[mouth], level)
+      return Gap { cell: lead.gap, into: survey.labels[mouth] }
     }
 
-    sides = grid.sides_of(lead.cell)
     for k, cell in sides {
-      invariant is_frontier(survey, into, is_reached, leads.items(), lead.cell)
-      invariant every j in 0..k { survey.wet[sides[j]] or is_reached[sides[j]] }
+      invariant is_frontier(survey, search, is_reached, leads.items(), lead.cell)
+      invariant every j in 0..k {
+        is_reached[sides[j]] or not is_open(survey, search, sides[j])
+      }
 
-      if survey.wet[cell] or is_reached[cell] { continue }
+      if is_reached[cell] or not search.may_cross(survey, cell) { continue }
       is_reached[cell] = true
       height = land.heights[cell]
       gap = if height > land.heights[lead.gap] { cell } else { lead.gap }
-      proof way_goes_on(land, survey, from, lead, Lead { cell, height, gap })
+      proof way_goes_on(land, survey, search, lead, Lead { cell, height, gap })
       leads.push(Lead { cell, height, gap }, is_lower)
     }
   }
 
-  proof ways_cross_frontier(land, survey, from, into, is_reached, leads.items(), max_height + 1)
+  proof ways_cross_frontier(land, survey, search, is_reached, leads.items(), max_height + 1)
   none
+}
+
+fn Search.ends_in(self, survey: Survey, region: Int) -> Bool {
+  claim result == is_goal(survey, self, region)
+
+  if @into is some(into) { return region == into }
+  region != @from and survey.regions[region].is_water() and not is_puddle(survey, region)
+}
+
+fn Search.may_cross(self, survey: Survey, cell: Cell) -> Bool {
+  claim result == is_open(survey, self, cell)
+
+  region = survey.labels[cell]
+  not survey.wet[cell] or (@into is none and region != @from and is_puddle(survey, region))
+}
+
+fn is_puddle(survey: Survey, water: Int) -> Bool {
+  water != 0 and survey.regions[water].area < least_area
 }
 
 fn is_bank(survey: Survey, cell: Cell, region: Int) -> Bool {
@@ -84,29 +128,68 @@ fn is_bank(survey: Survey, cell: Cell, region: Int) -> Bool {
 
 // There's a dry way between the regions whose highest cell is `gap`, and none that's lower.
 pub spec fn is_lowest_gap(land: Land, survey: Survey, from: Int, into: Int, gap: Cell) -> Bool {
-  every_way_climbs_to(land, survey, from, into, land.heights[gap])
-    and any way: Way { way.joins(survey, from, into) and way.peaks_at(land, gap) }
+  is_answer(land, survey, Search { from, into }, Gap { cell: gap, into })
 }
 
-spec fn every_way_climbs_to(land: Land, survey: Survey, from: Int, into: Int, height: Int) -> Bool {
+// There's a way out of the lake by this gap and into that water, and no way out stays lower.
+pub spec fn is_lowest_way_out(land: Land, survey: Survey, lake: Int, gap: Gap) -> Bool {
+  is_answer(land, survey, Search { from: lake, into: none }, gap)
+}
+
+spec fn is_answer(land: Land, survey: Survey, search: Search, gap: Gap) -> Bool {
+  is_goal(survey, search, gap.into)
+    and every_way_climbs_to(land, survey, search, land.heights[gap.cell])
+    and any way: Way {
+      way.leaves(survey, search)
+        and is_beside(survey, way.cells[way.cells.size - 1], gap.into)
+        and way.peaks_at(land, gap.cell)
+    }
+}
+
+spec fn every_way_climbs_to(land: Land, survey: Survey, search: Search, height: Int) -> Bool {
   every way: Way {
-    if way.joins(survey, from, into) {
+    if way.leaves(survey, search) and is_end(survey, search, way.cells[way.cells.size - 1]) {
       any cell in way.cells { land.heights[cell] >= height }
     }
   }
 }
 
-spec data Way { cells: List<Cell> }
-
-spec fn Way.joins(self, survey: Survey, from: Int, into: Int) -> Bool {
-  @leaves(survey, from) and is_beside(survey, @cells[@cells.size - 1], into)
+// Whether a way may lead into this region.
+spec fn is_goal(survey: Survey, search: Search, region: Int) -> Bool {
+  match search.into {
+    some(into) => region == into
+    none => region != search.from
+      and survey.regions.get(region) is some(other)
+      and other.is_water()
+      and (region == 0 or other.area >= 6)
+  }
 }
 
-// Whether it starts beside a region, and goes over dry cells from side to side, as water would.
-spec fn Way.leaves(self, survey: Survey, from: Int) -> Bool {
+// Whether a way may cross this cell.
+spec fn is_open(survey: Survey, search: Search, cell: Cell) -> Bool {
+  not survey.wet[cell]
+    or (search.into is none
+      and survey.labels[cell] != search.from
+      and not is_goal(survey, search, survey.labels[cell]))
+}
+
+spec fn is_start(survey: Survey, search: Search, cell: Cell) -> Bool {
+  not survey.wet[cell] and is_beside(survey, cell, search.from)
+}
+
+spec fn is_end(survey: Survey, search: Search, cell: Int) -> Bool {
+  any side in 0..cell_count {
+    are_side_by_side(cell, side) and is_goal(survey, search, survey.labels[side])
+  }
+}
+
+spec data Way { cells: List<Cell> }
+
+// Whether it starts on a bank, and goes over open cells from side to side, as water would.
+spec fn Way.leaves(self, survey: Survey, search: Search) -> Bool {
   @cells.size > 0
-    and is_beside(survey, @cells[0], from)
-    and (every cell in @cells { not survey.wet[cell] })
+    and is_start(survey, search, @cells[0])
+    and (every cell in @cells { is_open(survey, search, cell) })
     and every k in 1..@cells.size { are_side_by_side(@cells[k - 1], @cells[k]) }
 }
 

@@ -25,21 +25,31 @@ pub fn is_lowest(land: Land, survey: Survey, from: Int, into: Int, gap: Cell) ->
     and not floods(land, survey, from, into, land.heights[gap] - 1)
 }
 
-// The gap from `a` to `b` as a column and row, in a picture whose digits are heights of dry ground.
-fn gap_in(picture: Str) -> (Int, Int)? {
+// A picture whose digits are heights of dry ground. The rest is water, over a bed at 0, except that
+// the bed of a `~` is at 4.
+data Picture { land: Land, survey: Survey, a: Int, b: Int }
+
+fn Picture.new(picture: Str) -> Picture {
   var heights: List<Height> = List.filled(cell_count, 0), wet = List.filled(cell_count, true)
-  var from: Cell = 0, into: Cell = 0
+  var a: Cell = 0, b: Cell = 0
   for row, line in picture.lines() {
     for column, mark in line.bytes {
       cell = cell_at(column + 1, row + 1)
-      if mark == 'a' { from = cell }
-      if mark == 'b' { into = cell }
+      if mark == 'a' { a = cell }
+      if mark == 'b' { b = cell }
+      if mark == '~' { heights[cell] = 4 }
       if mark.is_digit() { (heights[cell], wet[cell]) = (Int(mark - '0'), false) }
     }
   }
 
   survey = Survey(wet)
-  gap = try lowest_between(Land(heights, 0), survey, survey.labels[from], survey.labels[into])
+  Picture { land: Land(heights, 0), a: survey.labels[a], b: survey.labels[b], survey }
+}
+
+// The gap from `a` to `b`, as a column and row.
+fn gap_in(picture: Str) -> (Int, Int)? {
+  Picture { land, survey, a, b } = Picture(picture)
+  gap = try lowest_between(land, survey, a, b)
   (grid.column_of(gap) - 1, grid.row_of(gap) - 1)
 }
 
@@ -73,5 +83,67 @@ test "it agrees with a flood, on rough ground that has many ties" (seed: u32) {
       some(gap) => is_lowest(land, survey, from, 0, gap)
       none => not floods(land, survey, from, 0, max_height)
     }
+  }
+}
+
+// The column and row of the gap on the lowest way out of `a`, and where it leads.
+fn way_out_in(picture: Str) -> (Int, Int, Text) {
+  Picture { land, survey, a, b } = Picture(picture)
+  Gap { cell, into } = lowest_way_out(land, survey, a)
+  mouth = if into == 0 { "sea" } else if into == b { "b" } else { "another" }
+  (grid.column_of(cell) - 1, grid.row_of(cell) - 1, mouth)
+}
+
+test "a way out ends at a lake of 6 m², and goes on through one of 5" {
+  expect way_out_in("9999999999\n9a2b.....3\n9999999999") == (2, 1, "b")
+  expect way_out_in("999999999\n9a2b....3\n999999999") == (8, 1, "sea")
+}
+
+test "a way out crosses a puddle at the height of its bed, which may be the gap" {
+  expect way_out_in("99999\n5a2~3\n99999") == (3, 1, "sea")
+}
+
+test "a way out may lead inward, to a lake on one of the lake's islands" {
+  rows = ["999999999", "9a......9", "9.88888.9", "9.3b..8.9", "9.8...8.9", "9.88888.9", "9.......9"]
+  expect way_out_in(rows.join("\n") + "\n999999999") == (2, 3, "b")
+}
+
+// The waters of 6 m² or more that a flood from a lake gets to, over ground no higher than `limit`.
+fn waters_reached(land: Land, survey: Survey, lake: Int, limit: Int) -> Set<Int> {
+  var is_flooded = survey.labels.map(label => label == lake), reached = Set<Int>()
+  var pending = List.filled_by(cell_count, cell => cell).filter(cell => is_flooded[cell])
+  while pending.pop() is some(cell) {
+    for side in [cell - 1, cell + 1, cell - columns, cell + columns] {
+      if is_flooded[side] { continue }
+      if survey.wet[side] and survey.region_at(side).area >= 6 {
+        reached.add(survey.labels[side])
+      } else if land.heights[side] <= limit {
+        is_flooded[side] = true
+        pending.push(side)
+      }
+    }
+  }
+
+  reached
+}
+
+// The slow and obvious check: a flood gets to that water at the gap's height, and to none at less.
+pub fn is_way_out(land: Land, survey: Survey, lake: Int, gap: Gap) -> Bool {
+  waters_reached(land, survey, lake, land.heights[gap.cell]).has(gap.into)
+    and waters_reached(land, survey, lake, land.heights[gap.cell] - 1).size == 0
+}
+
+test "each way out agrees with a flood, among lakes and puddles of all sizes" (seed: u32) {
+  var chance = random.new(seed)
+  var heights: List<Height> = List.filled(cell_count, 0), wet = List.filled(cell_count, true)
+  for k in 0..196 {
+    cell = cell_at(1 + k % 14, 1 + k / 14)
+    (heights[cell], wet[cell]) = (chance.below(9), chance.below(5) < 2)
+  }
+
+  (land, survey) = (Land(heights, 0), Survey(wet))
+  for lake, region in survey.regions {
+    if lake == 0 or not region.is_water() { continue }
+    expect is_way_out(land, survey, lake, lowest_way_out(land, survey, lake))
   }
 }

@@ -2,16 +2,16 @@
 // frontier that every way has to cross.
 part of gaps
 
-spec fn is_sound(land: Land, survey: Survey, from: Int, lead: Lead, level: Int) -> Bool {
-  not survey.wet[lead.cell]
+spec fn is_sound(land: Land, survey: Survey, search: Search, lead: Lead, level: Int) -> Bool {
+  is_open(survey, search, lead.cell)
     and lead.height == land.heights[lead.cell]
     and land.heights[lead.gap] <= max(level, lead.height)
-    and has_way(land, survey, from, lead.cell, lead.gap)
+    and has_way(land, survey, search, lead.cell, lead.gap)
 }
 
-spec fn has_way(land: Land, survey: Survey, from: Int, to: Cell, gap: Cell) -> Bool {
+spec fn has_way(land: Land, survey: Survey, search: Search, to: Cell, gap: Cell) -> Bool {
   any way: Way {
-    way.leaves(survey, from) and way.cells[way.cells.size - 1] == to and way.peaks_at(land, gap)
+    way.leaves(survey, search) and way.cells[way.cells.size - 1] == to and way.peaks_at(land, gap)
   }
 }
 
@@ -19,50 +19,50 @@ spec fn has_way(land: Land, survey: Survey, from: Int, to: Cell, gap: Cell) -> B
 // offer.
 spec fn is_frontier(
   survey: Survey,
-  into: Int,
+  search: Search,
   is_reached: [Bool],
   leads: [Lead],
   in_hand: Int,
 ) -> Bool {
   is_reached.size == cell_count and every cell in 0..cell_count {
     if is_reached[cell] and cell != in_hand {
-      (any lead in leads { lead.cell == cell }) or is_spent(survey, into, is_reached, cell)
+      (any lead in leads { lead.cell == cell }) or is_spent(survey, search, is_reached, cell)
     }
   }
 }
 
-spec fn is_spent(survey: Survey, into: Int, is_reached: [Bool], cell: Int) -> Bool {
+spec fn is_spent(survey: Survey, search: Search, is_reached: [Bool], cell: Int) -> Bool {
   is_reached.size == cell_count
-    and not is_beside(survey, cell, into)
+    and not is_end(survey, search, cell)
     and every side in 0..cell_count {
-      if are_side_by_side(cell, side) { survey.wet[side] or is_reached[side] }
+      if are_side_by_side(cell, side) { is_reached[side] or not is_open(survey, search, side) }
     }
 }
 
-proof fn way_begins(land: Land, survey: Survey, from: Int, bank: Cell) {
-  require not survey.wet[bank] and is_beside(survey, bank, from)
-  claim has_way(land, survey, from, bank, bank)
+proof fn way_begins(land: Land, survey: Survey, search: Search, bank: Cell) {
+  require is_start(survey, search, bank)
+  claim has_way(land, survey, search, bank, bank)
 
   way = Way { cells: [bank] }
-  prove way.leaves(survey, from) and way.peaks_at(land, bank)
+  prove way.leaves(survey, search) and way.peaks_at(land, bank)
 }
 
-proof fn way_goes_on(land: Land, survey: Survey, from: Int, lead: Lead, next: Lead) {
-  require has_way(land, survey, from, lead.cell, lead.gap)
-  require not survey.wet[next.cell] and are_side_by_side(lead.cell, next.cell)
+proof fn way_goes_on(land: Land, survey: Survey, search: Search, lead: Lead, next: Lead) {
+  require has_way(land, survey, search, lead.cell, lead.gap)
+  require is_open(survey, search, next.cell) and are_side_by_side(lead.cell, next.cell)
   require next.gap
     == if land.heights[next.cell] > land.heights[lead.gap] { next.cell } else { lead.gap }
-  claim has_way(land, survey, from, next.cell, next.gap)
+  claim has_way(land, survey, search, next.cell, next.gap)
 
   prove every way: Way {
-    if way.leaves(survey, from)
+    if way.leaves(survey, search)
         and way.cells[way.cells.size - 1] == lead.cell
         and way.peaks_at(land, lead.gap) {
-      has_way(land, survey, from, next.cell, next.gap)
+      has_way(land, survey, search, next.cell, next.gap)
     }
   } by {
     longer = Way { cells: way.cells + [next.cell] }
-    prove longer.leaves(survey, from) and longer.peaks_at(land, next.gap)
+    prove longer.leaves(survey, search) and longer.peaks_at(land, next.gap)
   }
 }
 
@@ -70,23 +70,30 @@ proof fn way_goes_on(land: Land, survey: Survey, from: Int, lead: Lead, next: Le
 proof fn ways_cross_frontier(
   land: Land,
   survey: Survey,
-  from: Int,
-  into: Int,
+  search: Search,
   is_reached: [Bool],
   leads: [Lead],
   height: Int,
 ) {
-  require is_frontier(survey, into, is_reached, leads, -1)
+  require is_frontier(survey, search, is_reached, leads, -1)
   require every cell in 0..cell_count {
-    if not survey.wet[cell] and is_beside(survey, cell, from) { is_reached[cell] }
+    if is_start(survey, search, cell) { is_reached[cell] }
   }
 
   require every lead in leads { land.heights[lead.cell] >= height }
-  claim every_way_climbs_to(land, survey, from, into, height)
+  claim every_way_climbs_to(land, survey, search, height)
 }
 
-proof fn way_arrives(land: Land, survey: Survey, from: Int, into: Int, lead: Lead, level: Int) {
-  require has_way(land, survey, from, lead.cell, lead.gap) and is_beside(survey, lead.cell, into)
-  require every_way_climbs_to(land, survey, from, into, level) and land.heights[lead.gap] <= level
-  claim is_lowest_gap(land, survey, from, into, lead.gap)
+proof fn way_arrives(
+  land: Land,
+  survey: Survey,
+  search: Search,
+  lead: Lead,
+  into: Int,
+  level: Int,
+) {
+  require has_way(land, survey, search, lead.cell, lead.gap) and is_beside(survey, lead.cell, into)
+  require every_way_climbs_to(land, survey, search, level) and land.heights[lead.gap] <= level
+  require is_goal(survey, search, into)
+  claim is_answer(land, survey, search, Gap { cell: lead.gap, into })
 }
