@@ -29,7 +29,8 @@ pub fn lowest_between(land: Land, survey: Survey, from: Int, into: Int) -> Cell?
   lowest(land, survey, Search { from, into })?.cell
 }
 
-// Where a lake would overflow into the sea, or into another lake that's large enough to count.
+// A lake's lowest way to the sea, or to another lake that's large enough to count. If ways to both
+// are equally low, it's the one to the lake.
 pub fn lowest_way_out(land: Land, survey: Survey, lake: Int) -> Gap {
   claim is_lowest_way_out(land, survey, lake, result)
 
@@ -59,6 +60,7 @@ fn lowest(land: Land, survey: Survey, search: Search) -> Gap? {
     leads.push(Lead { cell, height: land.heights[cell], gap: cell }, is_lower)
   }
 
+  var to_sea: Gap? = none
   spec var level = 0
   while leads.peek() is not none {
     invariant is_reached.size == cell_count and is_heap(leads.items(), is_lower)
@@ -66,22 +68,39 @@ fn lowest(land: Land, survey: Survey, search: Search) -> Gap? {
 
     // No way can stay below `level`, the highest ground that the flood has had to cover.
     invariant every_way_climbs_to(land, survey, search, level)
+    invariant match to_sea {
+      some(gap) => is_answer(land, survey, search, gap) and land.heights[gap.cell] == level
+      none => is_frontier(survey, search, is_reached, leads.items(), -1)
+    }
 
     spec waiting = leads.items()
     spec reached = is_reached
     lead = leads.pop(is_lower) else break
-    proof ways_cross_frontier(land, survey, search, reached, waiting, lead.height)
-    spec level = max(level, lead.height)
-    sides = grid.sides_of(lead.cell)
-    if sides.first_where(side => search.ends_in(survey, survey.labels[side])) is some(mouth) {
-      proof way_arrives(land, survey, search, lead, survey.labels[mouth], level)
-      return Gap { cell: lead.gap, into: survey.labels[mouth] }
+    if to_sea is some(gap) and lead.height > land.heights[gap.cell] { return gap }
+    prove if to_sea is none { every_way_climbs_to(land, survey, search, lead.height) } by {
+      ways_cross_frontier(land, survey, search, reached, waiting, lead.height)
     }
 
+    spec level = max(level, lead.height)
+    sides = grid.sides_of(lead.cell)
     for k, cell in sides {
-      invariant is_frontier(survey, search, is_reached, leads.items(), lead.cell)
+      invariant match to_sea {
+        some(gap) => is_answer(land, survey, search, gap) and land.heights[gap.cell] == level
+        none => is_frontier(survey, search, is_reached, leads.items(), lead.cell)
+          and every j in 0..k { not is_goal(survey, search, survey.labels[sides[j]]) }
+      }
+
       invariant every j in 0..k {
         is_reached[sides[j]] or not is_open(survey, search, sides[j])
+      }
+
+      into = survey.labels[cell]
+      if search.ends_in(survey, into) {
+        proof way_arrives(land, survey, search, lead, into, level)
+        if into != 0 or search.into == 0 { return Gap { cell: lead.gap, into } }
+
+        // The search goes on at this height, in case a lake can be reached too.
+        to_sea = to_sea else Gap { cell: lead.gap, into }
       }
 
       if is_reached[cell] or not search.may_cross(survey, cell) { continue }
@@ -93,6 +112,7 @@ fn lowest(land: Land, survey: Survey, search: Search) -> Gap? {
     }
   }
 
+  if to_sea is some(gap) { return gap }
   proof ways_cross_frontier(land, survey, search, is_reached, leads.items(), max_height + 1)
   none
 }

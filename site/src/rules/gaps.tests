@@ -103,6 +103,11 @@ test "a way out crosses a puddle at the height of its bed, which may be the gap"
   expect way_out_in("99999\n5a2~3\n99999") == (3, 1, "sea")
 }
 
+test "of ways that are equally low, one to a lake comes before one to the sea" {
+  expect way_out_in("9991999999\n9a513b...9\n99999....9\n9999999999") == (2, 1, "b")
+  expect way_out_in("9991999999\n9a516b...9\n99999....9\n9999999999") == (2, 1, "sea")
+}
+
 test "a way out may lead inward, to a lake on one of the lake's islands" {
   rows = ["999999999", "9a......9", "9.88888.9", "9.3b..8.9", "9.8...8.9", "9.88888.9", "9.......9"]
   expect way_out_in(rows.join("\n") + "\n999999999") == (2, 3, "b")
