@@ -165,7 +165,18 @@ dialog h2 { font: 500 1.3rem var(--font-heading); }
 .family [role="treeitem"] { animation: fade-in 0.5s; }
 .family .name { margin-left: 0.4rem; }
 .family .area { margin-left: auto; color: var(--muted-foreground); font-variant-numeric: tabular-nums; }
-.chosen { margin: 0.3rem 0 0; font: italic 0.95rem/1.3 var(--font-heading); }
+.family .too-small { min-width: 0; overflow: hidden; text-overflow: ellipsis; margin-left: 0.4rem; font-size: 0.72rem; color: var(--dry); }
+
+/* The gauge stays in sight, wherever its column is scrolled to. */
+.gauge { flex: none; position: sticky; top: var(--map-height, 0); bottom: 0; padding-block: 0.3rem 0.5rem; background: #16293f; }
+aside:has(.gauge), main:has(.gauge) { scroll-padding-bottom: 10rem; }
+.gauge header { display: flex; align-items: center; }
+.chosen { flex: 1; margin: 0; font: italic 0.95rem/1.3 var(--font-heading); }
+.gauge dl { display: flex; justify-content: space-between; gap: 0.5rem; margin: 0; line-height: 1.3; }
+.gauge dt { font-size: 0.78rem; color: var(--muted-foreground); }
+.gauge dd { margin: 0; font-weight: 500; font-variant-numeric: tabular-nums; }
+.outlet { margin: 0.3rem 0 0; font-size: 0.86rem; line-height: 1.35; font-variant-numeric: tabular-nums; }
+.outlet b { font-weight: 500; white-space: nowrap; }
 
 .news { flex: none; display: flex; flex-direction: column; height: 7.7rem; font-size: 0.86rem; }
 .news ol { flex: 1; min-height: 0; overflow: hidden auto; margin: 0; padding: 0; list-style: none; }
@@ -180,7 +191,8 @@ dialog h2 { font: 500 1.3rem var(--font-heading); }
 
 @media (max-width: 860px) and (orientation: portrait), (max-width: 600px) {
   main {
-    grid-template: "map" min(78vw, 50vh) "controls" auto "side" auto "timeline" 9rem / minmax(0, 1fr);
+    --map-height: min(78vw, 50vh);
+    grid-template: "map" var(--map-height) "controls" auto "side" auto "timeline" 9rem / minmax(0, 1fr);
     overflow-y: auto;
   }
   .map { position: sticky; top: 0; z-index: 1; }

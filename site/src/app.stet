@@ -4,6 +4,7 @@ import widgets/tooltips { Tooltips }
 import ./ui/calendar { Calendar }
 import ./ui/commission { CommissionCard, Title }
 import ./ui/family_tree { FamilyTree, News }
+import ./ui/gauge_panel { GaugePanel }
 import ./ui/keys
 import ./ui/ledger { Ledger }
 import ./ui/map { MapView }
@@ -19,6 +20,7 @@ view Page() {
       <Title/>
       <CommissionCard/>
       <FamilyTree/>
+      <GaugePanel/>
       <News/>
       <Ledger/>
     </aside>

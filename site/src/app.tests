@@ -757,6 +757,125 @@ test "a red flag flies on the deepest island, and gulls fly round it" {
   expect spots.any(((across, down)) => tab.color_at(canvas, across, down).b > 252)
 }
 
+fn choose_name(tab: BrowserTab, name: Str) { tab.click(css(".name", text: name)) }
+
+// Each of the gauge's figures with its label, and then what it says of the gap.
+fn gauge_shown(tab: BrowserTab) -> List<Text> {
+  (labels, figures) = (tab.texts(css(".gauge dt")), tab.texts(css(".gauge dd")))
+  List.filled_by(labels.size, k => "{labels[k]} {figures[k]}") + tab.texts(css(".outlet"))
+}
+
+// Opens another map, and stops time before its first step.
+fn begin_paused(tab: BrowserTab, title: Str) {
+  tab.click("Maps")
+  tab.click(title)
+  tab.press("p")
+}
+
+// Fast forwards to a little short of a step, and then plays to within a frame past it.
+fn play_until(tab: BrowserTab, step: Int) {
+  tab.press("f")
+  while step_shown(tab) < step - 100 { wait(200ms) }
+  tab.click("Play")
+  while step_shown(tab) < step { wait(200ms) }
+  tab.click("Pause")
+  wait(400ms)
+}
+
+test "choosing a name opens its gauge, which closes again" {
+  set_time_limit(8m)
+  tab = open_paused()
+  expect gauge_shown(tab) == []
+  choose_name(tab, "Bramble Water")
+  expect gauge_shown(tab) == [
+    "Level 2.67 m",
+    "Low water 2.67 m",
+    "High water 2.67 m",
+    "Bramble Water's lowest gap is 3.43 m, 0.76 m above its level, and leads to Otter Pool.",
+  ]
+
+  choose_name(tab, "Otter Pool")
+  expect gauge_shown(tab)[3]
+    == "Otter Pool's lowest gap is 1.95 m, 0.11 m below its level, and leads to The Sea."
+  choose_name(tab, "The Sea")
+  expect gauge_shown(tab)[3] == "The Sea has no gap."
+  tab.click("Close the gauge")
+  expect gauge_shown(tab) == []
+}
+
+test "the tree marks just those that are too small to count" {
+  set_time_limit(8m)
+  tab = open_paused()
+  expect tab.texts(css("[role=treeitem]:has(.too-small) :is(.name, small)"))
+    == ["Curlew Isle", "too small to count", "1 m²"]
+  expect tab.has_text(css("[role=treeitem]", showing: "Plover Water"), "7 m²")
+}
+
+test "high and low water are kept unseen, come back with Undo and Redo, and begin again on reload" {
+  set_time_limit(8m)
+  tab = open_paused()
+  begin_paused(tab, "Castaway")
+  play_until(tab, 1800)
+  choose_name(tab, "Quill Loch")
+  aged = gauge_shown(tab)
+  expect aged[..3] == ["Level 2.01 m", "Low water 2.01 m", "High water 2.89 m"]
+  expect aged[3]
+    == "Quill Loch's lowest gap is 3.71 m, 1.70 m above its level, and leads to The Sea."
+
+  tab.click("Start over")
+  choose_name(tab, "Quill Loch")
+  expect gauge_shown(tab)[..3] == ["Level 2.05 m", "Low water 2.05 m", "High water 2.05 m"]
+  for label in ["Undo", "Redo", "Undo"] {
+    tab.click(label)
+    choose_name(tab, "Quill Loch")
+    expect gauge_shown(tab)[2] == if label == "Undo" { aged[2] } else { "High water 2.05 m" }
+  }
+
+  reload_paused(tab)
+  tab.click(css("[role=treeitem][aria-level='3']"))
+  expect gauge_shown(tab)[..3] == ["Level 2.01 m", "Low water 2.01 m", "High water 2.01 m"]
+}
+
+test "the keys can open an island's gauge and go to the map, and it follows a spade while paused" {
+  set_time_limit(8m)
+  tab = open_paused()
+  tab.press("3")
+  tab.focus(css("[role=tree]"))
+  for key in ["home", "down", "down", "down", "enter", "tab"] { tab.press(key) }
+  before = gauge_shown(tab)
+  expect before[..3] == ["Summit 8.37 m", "Stays clear 1,125 of 1,151 m²", "High water 2.67 m"]
+
+  expect tab.is_focused(css("[aria-label='Go to the map']"))
+  tab.press("enter")
+  expect tab.is_focused(canvas)
+  tab.key_down("space")
+  wait(1s)
+  expect gauge_shown(tab)[0] != before[0] and tab.has_text(css(".gauge"), "Quill Ait")
+}
+
+// Whether all of the gauge is on a screen of this height, and is clear of the map.
+fn is_beside_map(tab: BrowserTab, height: F64) -> Bool {
+  (gauge, map) = (tab.bounding_box(css(".gauge")), tab.bounding_box(canvas))
+  map.y >= 0.0
+    and 0.0 <= gauge.y <= height + 1.0 - gauge.height
+    and (gauge.y >= map.y + map.height - 1.0 or gauge.x >= map.x + map.width - 1.0)
+}
+
+test "on a phone, the gauge and the map are in sight together, however it's scrolled or held" {
+  set_time_limit(8m)
+  tab = open_on_phone()
+  tab.tap(css(".name", text: "Bramble Water"))
+  for distance in [2000.0, -300.0, -2000.0] {
+    tab.scroll_by(css(".gauge"), 0.0, distance)
+    wait(400ms)
+    expect is_beside_map(tab, 800.0) and not tab.overflows_horizontally(css("main"))
+  }
+
+  tab.resize(800, 390)
+  wait(400ms)
+  expect is_beside_map(tab, 390.0)
+}
+
 test "nothing that's clicked at random makes the page panic" {
   set_time_limit(8m)
   tab = open_tab("/")

@@ -4,6 +4,7 @@ import shading { Vec2 }
 import storage
 import extra/undo
 import ./rules/commissions { Commission }
+import ./rules/gauge as gauges
 import ./rules/maps
 import ./rules/report { Report }
 import ./rules/saved_map { SavedMap }
@@ -55,6 +56,9 @@ pub var report = Report(@world, [])
 
 // The id of the lake or island that's picked out on the map.
 pub var selected: Size? = none
+
+// This is read from the world and not the report, so that the map's marks keep up with a spade.
+pub live gauge = if @selected is some(id) { gauges.read(@world, id) } else { none }
 
 // Where the pointer is on the map, if it's over it.
 pub var pointer: Vec2? = none

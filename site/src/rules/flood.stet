@@ -6,9 +6,8 @@ import ./survey { Survey }
 // For each cell, whether it's in the lake, or is lower than `level` and joined to the lake by
 // shared sides through cells that are too. The bed of another lake is ground like any other.
 pub fn extent(land: Land, survey: Survey, lake: Int, level: Int) -> List<Bool> {
-  claim result.size == cell_count and every cell in 0..cell_count {
-    result[cell] == reaches(land, survey, lake, level, cell)
-  }
+  claim result.size == cell_count
+    and every cell in 0..cell_count { result[cell] == reaches(land, survey, lake, level, cell) }
 
   var is_covered = survey.labels.map(label => label == lake), pending = List<Cell>()
   for cell in 0..cell_count {
@@ -31,7 +30,9 @@ pub fn extent(land: Land, survey: Survey, lake: Int, level: Int) -> List<Bool> {
 // ## What the claims mean
 
 pub spec fn reaches(land: Land, survey: Survey, lake: Int, level: Int, cell: Int) -> Bool {
-  any channel: Channel { channel.runs(land, survey, lake, level) and channel.cells.last() == cell }
+  any channel: Channel {
+    channel.runs(land, survey, lake, level) and channel.cells.last() == cell
+  }
 }
 
 spec data Channel { cells: List<Cell> }

@@ -2,6 +2,7 @@
 import extra/tree_view
 import extra/viewers/trees
 import ../game
+import ../rules/arrangement { least_area }
 import ../rules/census { Entry }
 import ./swatch { Swatch }
 
@@ -9,6 +10,10 @@ live outline = trees.from_records(
   game.report.entries,
   entry => item_for(entry),
   entry => entry.parent.map(id => "{id}"),
+)
+
+live too_small = Set.of(
+  game.report.entries.filter(entry => entry.area < least_area).map(entry => "{entry.member.id}")
 )
 
 live selected_key: Text? = game.selected.map(id => "{id}")
@@ -30,8 +35,6 @@ fn item_for(entry: Entry) -> trees.Item {
 }
 
 pub view FamilyTree() {
-  live chosen = game.report.entries.first_where(entry => entry.member.id == game.selected)
-
   <section class="family">
     <h2>"Family tree"</h2>
     <tree_view.Rows tree={@tree} label="Lakes and islands">
@@ -39,13 +42,11 @@ pub view FamilyTree() {
         <tree_view.TreeRow tree={@tree} row={it}>
           <Swatch depth={it.depth}/>
           <span class="name">{it.label}</span>
+          if @too_small.has(it.id) { <small class="too-small">"too small to count"</small> }
           <small class="area">{it.detail}</small>
         </tree_view.TreeRow>
       }
     </tree_view.Rows>
-    if @chosen is some(entry) {
-      <p class="chosen">"{entry.member.name()} is {census.describe(entry.member.depth)}."</p>
-    }
   </section>
 }
 

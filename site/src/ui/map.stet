@@ -127,6 +127,7 @@ fn stop_steering() {
 pub view MapView() {
   <div class="map">
     <canvas
+      id="map"
       role="application"
       tabindex="0"
       aria-label="A map of islands and lakes, colored by how deeply each is nested"
