@@ -46,6 +46,8 @@ canvas:focus-visible { outline: 2px solid white; outline-offset: -2px; }
   color: white;
   text-shadow: 0 0 2px #0b2a48, 0 0 5px #0b2a48, 0 1px 2px #0b2a48;
 }
+.gap-mark { width: 9px; height: 9px; border: 2px solid white; rotate: 45deg; background: #e8283c; box-shadow: 0 0 0 1px #0b2a48; }
+.labels .gap-mark { position: absolute; width: 12px; height: 12px; translate: -50% -50%; }
 @keyframes fade-in { from { opacity: 0; } }
 
 /* The controls under it */
@@ -177,6 +179,11 @@ aside:has(.gauge), main:has(.gauge) { scroll-padding-bottom: 10rem; }
 .gauge dd { margin: 0; font-weight: 500; font-variant-numeric: tabular-nums; }
 .outlet { margin: 0.3rem 0 0; font-size: 0.86rem; line-height: 1.35; font-variant-numeric: tabular-nums; }
 .outlet b { font-weight: 500; white-space: nowrap; }
+.key { display: flex; flex-wrap: wrap; gap: 0 0.7rem; margin: 0.25rem 0 0; font-size: 0.74rem; color: var(--muted-foreground); }
+.key span { display: flex; align-items: center; gap: 0.3rem; }
+.key .hatch, .key .stipple { width: 12px; height: 12px; }
+.key .hatch { background: repeating-linear-gradient(135deg, #14283c 0 1.4px, #f0c24b 0 4.2px); }
+.key .stipple { background: radial-gradient(#14283c 1.4px, #2fd0c8 1.8px) 0 0 / 6px 6px; }
 
 .news { flex: none; display: flex; flex-direction: column; height: 7.7rem; font-size: 0.86rem; }
 .news ol { flex: 1; min-height: 0; overflow: hidden auto; margin: 0; padding: 0; list-style: none; }

@@ -1,7 +1,9 @@
 import shading { vec2 }
 import test_tabs { BrowserTab, TestColor, becomes_true, css, open_blank_tab, open_tab, wait }
 import ./rules/commissions { Commission }
+import ./rules/gauge as gauges
 import ./rules/grid { columns, meter, rows }
+import ./rules/play { id_of }
 import ./rules/tools { Spade, Stroke }
 import ./rules/world { World }
 
@@ -874,6 +876,47 @@ test "on a phone, the gauge and the map are in sight together, however it's scro
   tab.resize(800, 390)
   wait(400ms)
   expect is_beside_map(tab, 390.0)
+}
+
+// Whether there's ink in the middle of a cell, where its stroke or its dot would be.
+fn is_inked(tab: BrowserTab, cell: grid.Cell) -> Bool {
+  middle = grid.center_of(cell)
+  TestColor { r, g, b, .. } = color_of(tab, F64(middle.x), F64(middle.y))
+  max(r, max(g, b)) < 130 and b > g
+}
+
+test "a lake's gap is marked, its islands hatched and its bed stippled, and so for an island in it" {
+  set_time_limit(8m)
+  tab = open_with_gpu()
+  play_until(tab, 1200)
+  world = world_shown(tab)
+  gauge = gauges.read(world, id_of(world, "Bramble Water")) else panic("the lake has gone")
+
+  // Marrow Holm and the water round it have marks of both kinds, and cells that have none.
+  cells = List.filled_by(14 * 10, k => grid.cell_at(23 + k % 10, 31 + k / 10))
+  marked = cells.filter(cell => gauge.flooding.has(cell) or gauge.drying.has(cell))
+  expect cells.count(cell => gauge.flooding.has(cell)) > 5
+  expect cells.count(cell => gauge.drying.has(cell)) > 5
+  for name in ["Bramble Water", "Marrow Holm"] {
+    choose_name(tab, name)
+    draw(tab)
+    expect cells.filter(cell => is_inked(tab, cell)) == marked
+    expect [hue_at(tab, 87.0, 41.0), hue_at(tab, 76.0, 41.0)] == [:turquoise, :gold]
+
+    (mark, (x, y)) = (tab.bounding_box(css(".labels .gap-mark")), pixel_of(tab, 100.5, 40.5))
+    expect (mark.x + mark.width / 2.0 - x).abs() < 1.0
+    expect (mark.y + mark.height / 2.0 - y).abs() < 1.0
+  }
+
+  // Heaping clears the hatching, though time is stopped.
+  shore = gauge.flooding.first_where(cell => cells.has(cell)) else panic("nothing floods")
+  hold(tab, "Heap", F64(grid.center_of(shore).x), F64(grid.center_of(shore).y), 600ms)
+  draw(tab)
+  expect not is_inked(tab, shore) and cells.any(cell => is_inked(tab, cell))
+
+  tab.click("Close the gauge")
+  draw(tab)
+  expect not cells.any(cell => is_inked(tab, cell)) and tab.count(css(".gap-mark")) == 0
 }
 
 test "nothing that's clicked at random makes the page panic" {

@@ -2,10 +2,11 @@
 import gpu
 import graphics { RenderPass }
 import shading { Quad, Rgb, Rgba, Vec2, abs, fract, smoothstep, sqrt, white }
+import ../rules/gauge { Gauge }
 import ../rules/grid { Cell }
 import ../rules/world { World }
 import ./palette
-import ./surface { Mood }
+import ./surface { Mood, ink }
 
 pub data Brush { at: Vec2, radius: F32 }
 
@@ -23,6 +24,32 @@ pub fn Brush.draw(self, edit pass: RenderPass, mood: Mood) {
 // A white line with a dark edge, which shows on any color.
 fn outlined(pixels_away: F32, opacity: F32) -> Rgba {
   (white * smoothstep(2, 1, pixels_away)).with_alpha(smoothstep(3.5, 1, pixels_away) * opacity)
+}
+
+// ## Hatching on ground that would flood, and stipple on a bed that would dry
+
+data Tile { at: Vec2, is_hatched: Bool }
+
+// Each cell has a stroke or a dot of its own, in thin ink that leaves its color showing.
+pub fn draw_gauge(edit pass: RenderPass, gauge: Gauge, mood: Mood) {
+  hatched = gauge.flooding.map(cell => Tile { at: grid.center_of(cell), is_hatched: true })
+  stippled = gauge.drying.map(cell => Tile { at: grid.center_of(cell), is_hatched: false })
+  pass.draw_quads(
+    gpu.Buffer.of(hatched + stippled),
+    :alpha,
+    tile => Quad.square(tile.at, 0.5),
+    (pixel, tile) => {
+      offset = pixel.position_2d() - tile.at
+      outside = if tile.is_hatched {
+        // The strokes of a diagonal row of cells join up, so a cell has its neighbors' corners too.
+        abs(fract(offset.x + offset.y + 0.5) - 0.5) * 0.707 - 0.13
+      } else {
+        offset.length() - 0.23
+      }
+
+      ink.with_alpha(smoothstep(0.6, -0.6, outside / mood.pixel))
+    },
+  )
 }
 
 // ## Rings that spread from each event

@@ -3,6 +3,7 @@ import browser
 import graphics { Frame }
 import shading { Camera2d, black, mix }
 import ../rules/census { Entry }
+import ../rules/gauge { Gauge }
 import ../rules/seasons
 import ../rules/world { World }
 import ./chart { Chart }
@@ -31,6 +32,7 @@ pub fn Scene.draw(
   canvas: HTMLCanvasElement,
   world: World,
   entries: [Entry],
+  gauge: Gauge?,
   shot: Shot,
 ) {
   var frame = Frame.new(canvas)
@@ -49,6 +51,7 @@ pub fn Scene.draw(
     pass.camera = shot.camera
     pass.fill(pixel => surface.color_at(pixel, chart, mood))
     @woods.draw(edit pass, chart, mood)
+    if gauge is some(reading) { marks.draw_gauge(edit pass, reading, mood) }
     marks.draw_spills(edit pass, world, mood)
     @rings.draw(edit pass, mood)
     @landmark.draw(edit pass, mood)

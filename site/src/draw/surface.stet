@@ -15,7 +15,7 @@ const sand = srgb(0xf3e3b5)
 const straw = srgb(0xd9b877)
 const foam = srgb(0xf4fbff)
 const shallows = srgb(0xa8f5e6)
-const ink = srgb(0x14283c)
+pub const ink = srgb(0x14283c)
 const shade = rgb(0.42, 0.5, 0.72)
 
 pub fn color_at(pixel: Fragment, chart: Chart, mood: Mood) -> Rgb {
@@ -31,9 +31,10 @@ pub fn color_at(pixel: Fragment, chart: Chart, mood: Mood) -> Rgb {
     .mix(ink, 0.55 * smoothstep(1.3, 0.2, abs(offshore + 0.6)))
     .mix(shallows, border(flat, mood) * 0.14)
 
-  // Whatever is selected is paler, and is hatched with moving stripes.
-  stripes = smoothstep(0.3, 0.7, sin((flat.x + flat.y) / mood.pixel * 0.35 - mood.time * 3))
-  inked.mix(foam, smoothstep(0.3, 0.7, spot.selection) * (0.16 + stripes * 0.26))
+  // What's selected is paler, with a bright rim. Stripes would look like a gauge's hatching.
+  pale = spot.land_tint.mix(spot.water_tint, saturate(offshore + 0.5)).mix(foam, 0.4)
+  rim = smoothstep(4.5, 2.5, abs(offshore)) * smoothstep(1, 2, abs(offshore))
+  inked.mix(inked.mix(pale, 0.45).mix(foam, rim * 0.8), smoothstep(0.3, 0.7, spot.selection))
 }
 
 // A dashed line shows how far the tools reach.

@@ -64,6 +64,11 @@ pub view GaugePanel() {
           "{reading.water.name()} has no gap."
         }
       </p>
+      <p class="key">
+        if reading.outlet is not none { <span><i class="gap-mark"></i>"gap"</span> }
+        <span><i class="hatch"></i>"floods at high water"</span>
+        <span><i class="stipple"></i>"dry at low water"</span>
+      </p>
     </section>
   }
 }

@@ -60,7 +60,7 @@ task paint {
       elapsed: F32((now - last_frame) / 1000.0),
     }
 
-    scenery.draw(canvas, game.world, game.report.entries, shot)
+    scenery.draw(canvas, game.world, game.report.entries, game.gauge, shot)
     last_frame = now
   }
 }
