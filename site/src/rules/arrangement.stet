@@ -28,15 +28,46 @@ pub fn Arrangement.depths_met(self, regions: [Region]) -> Int {
   depth
 }
 
-// A child always comes after its parent, so going backward settles each region's children first.
+// For each region, whether it has a part in the arrangement. If there are more than enough to
+// choose from, they all do.
+pub fn Arrangement.parts(self, regions: [Region]) -> List<Bool> {
+  proved require survey.is_tree(regions)
+  claim result.size == regions.size
+  claim every at, is_part in result { is_part == has_part(regions, at, @counts) }
+
+  are_good = @good_regions(@counts.size, regions)
+  var parts = List<Bool>()
+  for at, region in regions {
+    is_held = if region.parent is some(parent) { parts[parent] } else { true }
+    parts.push(is_held and region.depth <= @counts.size and are_good[at])
+  }
+
+  parts
+}
+
 fn Arrangement.is_met_down_to(self, deepest: Int, regions: [Region]) -> Bool {
   proved require survey.is_tree(regions) and 0 <= deepest <= @counts.size
   claim result == encloses(regions, 0, @counts[..deepest])
 
+  @good_regions(deepest, regions).first() == true
+}
+
+// For each region, whether it's large enough and encloses all that one at its depth should. A child
+// always comes after its parent, so going backward settles each region's children first.
+fn Arrangement.good_regions(self, deepest: Int, regions: [Region]) -> List<Bool> {
+  proved require survey.is_tree(regions) and 0 <= deepest <= @counts.size
   spec counts = @counts[..deepest]
-  var good_children = List.filled(regions.size, 0)
+  claim result.size == regions.size and every at, region in regions {
+    result[at] == encloses(regions, at, counts[min(region.depth, deepest)..])
+  }
+
+  var good_children = List.filled(regions.size, 0), are_good = List.filled(regions.size, false)
   for at, region in reverse regions {
-    invariant good_children.size == regions.size and (at > 0 or regions.is_empty())
+    invariant good_children.size == regions.size and are_good.size == regions.size
+    invariant every k in at..regions.size {
+      are_good[k] == encloses(regions, k, counts[min(regions[k].depth, deepest)..])
+    }
+
     invariant every k, outer in regions {
       good_children[k]
         == children_enclosing(regions, k, counts[min(outer.depth + 1, deepest)..], at)
@@ -47,11 +78,11 @@ fn Arrangement.is_met_down_to(self, deepest: Int, regions: [Region]) -> Bool {
 
     // All of its children have been counted by now.
     prove is_good == encloses(regions, at, counts[min(region.depth, deepest)..])
-    parent = region.parent else return is_good
-    if is_good { good_children[parent] += 1 }
+    are_good[at] = is_good
+    if is_good and region.parent is some(parent) { good_children[parent] += 1 }
   }
 
-  false
+  are_good
 }
 
 // Nothing passes for an arrangement without a region of a fair size at its full depth.
@@ -85,6 +116,16 @@ pub spec fn encloses(regions: [Region], at: Int, counts: [Size]) -> Bool {
   0 <= at < regions.size
     and regions[at].area >= least_area
     and (counts.is_empty() or children_enclosing(regions, at, counts[1..], at + 1) >= counts[0])
+}
+
+// Whether a region stands for one of those that are asked for, as do all that enclose it.
+pub spec fn has_part(regions: [Region], at: Int, counts: [Size]) -> Bool {
+  decreases max(at, 0)
+
+  region = regions.get(at) else return false
+  region.depth <= counts.size
+    and encloses(regions, at, counts[region.depth..])
+    and if region.parent is some(parent) { parent < at and has_part(regions, parent, counts) }
 }
 
 // How many of the regions from `from` on are children of `parent`, and enclose `counts`.

@@ -2,6 +2,7 @@
 import shading { Vec2, vec2 }
 import ./arrangement { Arrangement }
 import ./clouds { Cloud }
+import ./falls { Fall }
 import ./family { Family, has_noted, tells_of }
 import ./flow
 import ./gaps
@@ -18,6 +19,7 @@ import ./tools { Stroke }
 import ./trial { Trial }
 import ./water { Water }
 
+// `fall` is the last time that the weather ended a trial, until one is passed.
 pub type World {
   pub readonly land: Land,
   pub readonly water: Water,
@@ -28,6 +30,7 @@ pub type World {
   pub readonly time: Size = 0,
   pub readonly goal: Arrangement?,
   pub readonly trial: Trial = Trial(),
+  pub readonly fall: Fall? = none,
 }
   // The family's shores are those of the land and water as they are now.
   claim shores.are_current(@land, @water, @family.survey.wet)
@@ -98,6 +101,10 @@ pub fn World.step(edit self) {
       0
     }
 
+  // Only a trial that's running can fall, and then the reason lies in how things were.
+  stood = @trial.wet_steps + @trial.dry_steps
+  before: Family? = if 0 < stood < year_steps { @family } else { none }
+
   @time += 1
   for edit cloud in @clouds {
     cloud.drift(@time)
@@ -110,7 +117,14 @@ pub fn World.step(edit self) {
   run_off(edit @water, edit @family, @land, @time)
   @lineage.catch_up(@family, @time)
   @levels.catch_up(@land, @water, @family, @time)
-  @trial.count(@time, is_met(@goal, @family))
+  is_standing = is_met(@goal, @family)
+  @trial.count(@time, is_standing)
+  if @trial.is_passed() {
+    @fall = none
+  } else if not is_standing and before is some(earlier) and @goal is some(goal) {
+    reason = falls.find_reason(goal, earlier, @family)
+    @fall = reason.map(found => Fall { time: @time, steps: stood, reason: found })
+  }
 }
 
 // Lets the water run for a moment, with no weather. No time passes, so the trial can't gain by it.
