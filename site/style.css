@@ -144,6 +144,7 @@ section h2 {
 .emblem .missing { fill-opacity: 0.12; stroke: white; stroke-width: 1.2; stroke-dasharray: 3 2; }
 .hint { margin: 0.5rem 0; font-size: 0.86rem; line-height: 1.35; color: var(--muted-foreground); }
 .hint.passed { color: #9be8a8; }
+.hint.fall { margin-bottom: 0; color: #ffc9a3; }
 .trial { display: flex; gap: 1rem; font-size: 0.8rem; }
 .trial label { flex: 1; display: flex; align-items: center; gap: 0.5rem; }
 .trial progress { flex: 1; width: 0; }

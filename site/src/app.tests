@@ -553,6 +553,7 @@ test "the help lists the keys, and they choose the tools" {
   expect tab.texts(css(".tool[aria-pressed=true]")) == ["Push"]
   tab.click("Help")
   expect tab.has_text(css("dialog"), "covers 6 m²") and tab.has_text(css("dialog"), "Larger brush")
+  expect tab.has_text(css("dialog"), "its gauge") and tab.has_text(css("dialog"), "no forecast")
 }
 
 // Tabs to the map, which is the page's first stop, and moves the cursor from its middle.
@@ -917,6 +918,30 @@ test "a lake's gap is marked, its islands hatched and its bed stippled, and so f
   tab.click("Close the gauge")
   draw(tab)
   expect not cells.any(cell => is_inked(tab, cell)) and tab.count(css(".gap-mark")) == 0
+}
+
+test "the card says why a trial fell, through a spade and Undo, but not a new map or a reload" {
+  set_time_limit(8m)
+  tab = open_paused()
+  play_until(tab, 1440)
+  expect tab.texts(css(".fall")) == [] and trial_progress(tab) != ["0", "0"]
+  play_until(tab, 1468)
+  fall: List<Text> = [
+    "The trial fell in the dry season of year 1, after 25 seconds, since Grebe Ait merged into Quill Ait.",
+  ]
+  expect tab.texts(css(".fall")) == fall
+
+  tab.focus(canvas)
+  tab.press("2")
+  stroke_east(tab)
+  expect tab.texts(css(".fall")) == fall and not tab.is_disabled("Undo")
+  for label in ["Start over", "Undo", "Redo", "Undo"] {
+    tab.click(label)
+    expect tab.texts(css(".fall")) == if label == "Undo" { fall } else { [] }
+  }
+
+  reload_paused(tab)
+  expect tab.texts(css(".fall")) == [] and tab.texts(css(".date strong")) == ["Dry season"]
 }
 
 test "nothing that's clicked at random makes the page panic" {

@@ -13,6 +13,7 @@ var is_choosing = false
 live depths_met = game.world.goal?.depths_met(game.world.family.survey.regions) else 0
 live wet_percent = game.world.trial.wet_steps * 100 / season_steps
 live dry_percent = game.world.trial.dry_steps * 100 / season_steps
+live fall = game.world.fall?.sentence()
 
 pub view Title() {
   <header>
@@ -63,6 +64,9 @@ view Progress(hint: Str, depth: Size) {
   <div class="trial">
     <label class="wet">"Wet" <progress max="100" value={@wet_percent}></progress></label>
     <label class="dry">"Dry" <progress max="100" value={@dry_percent}></progress></label>
+  </div>
+  <div role="status">
+    if @fall is some(sentence) { <p class="hint fall">{sentence}</p> }
   </div>
 }
 

@@ -49,9 +49,15 @@ pub view HelpButton() {
       <p>
         "Water fills a hollow until it spills at the lowest gap. The rains raise every lake, and the sun lowers it, though never below the level of the sea."
       </p>
+      <p>
+        "Choose a name in the tree to open its gauge, whose heights are above sea level. A lake's has its level, its high and low water, and the lowest gap on the way to other water. An island's has its summit, and how much stays clear at high water. The map marks the gap, hatches the ground that would flood, and stipples the bed that would dry."
+      </p>
+      <p>
+        "High and low water are the highest and lowest levels of this season and the two before. They're a record and no forecast, so a lake may yet go past them."
+      </p>
       <p>"Scroll or pinch to zoom. Drag with two fingers or the right button to pan."</p>
       <p>
-        "Without a mouse, Tab to the map. The arrows move a cursor, faster with Shift. Hold Space to use the tool there. Zoom with + and -, and 0 shows the whole map."
+        "Without a mouse, Tab to the map. The arrows move a cursor, faster with Shift. Hold Space to use the tool there. Zoom with + and -, and 0 shows the whole map. In the tree, Enter opens a gauge, whose first button goes back to the map."
       </p>
       <shortcuts.Sheet commands={commands}/>
     </Dialog>
