@@ -53,22 +53,37 @@ pub fn Record.low_water(self) -> Int { @ranges[2].low }
 pub fn Record.high_water(self) -> Int { @ranges[2].high }
 
 // The records are keyed by id, so each goes wherever its name does.
-pub type Levels { records: Map<Size, Record> }
+pub type Levels { season: Size, records: Map<Size, Record> }
+  claim every _, record in @records { record.season == @season }
 
 pub fn Levels.new(land: Land, water: Water, family: Family, time: Size) -> Levels {
-  var fresh = Levels { records: Map() }
+  claim result.are_current(land, water, family, time) and result.have_just_begun(family)
+
+  var fresh = Levels { season: time / season_steps, records: Map() }
   fresh.catch_up(land, water, family, time)
   fresh
 }
 
 // Call this after each change to the land, the water or the family.
 pub fn Levels.catch_up(edit self, land: Land, water: Water, family: Family, time: Size) {
-  totals = surface_totals(land, water, family.survey)
+  proved require @keep_up_with(time)
+  claim @are_current(land, water, family, time) and @carry_on(old self, family)
+
+  (season, totals) = (time / season_steps, surface_totals(land, water, family.survey))
   var records = Map<Size, Record>()
   for at, region in family.survey.regions {
+    invariant every id, record in records { record.season == season and family.ids.has(id) }
+    invariant every done in 0..at {
+      if family.survey.regions[done].is_water() {
+        records.get(family.ids[done]) is some(record)
+          and record.level == mean_surface(land, water, family.survey, done)
+          and record.history == @history_of(family.ids[done]) + [record.latest()]
+      }
+    }
+
     if not region.is_water() { continue }
     id = family.ids[at]
-    reading = Reading { season: time / season_steps, level: totals[at] / region.area }
+    reading = Reading { season, level: totals[at] / region.area }
     if @records.get(id) is some(earlier) {
       var record = earlier
       record.add(reading)
@@ -78,7 +93,7 @@ pub fn Levels.catch_up(edit self, land: Land, water: Water, family: Family, time
     }
   }
 
-  @records = records
+  (@season, @records) = (season, records)
 }
 
 // An island has no record.
@@ -86,15 +101,75 @@ pub fn Levels.of(self, id: Size) -> Record? { @records.get(id) }
 
 // For each region, the sum of the heights of its surface.
 fn surface_totals(land: Land, water: Water, survey: Survey) -> List<Int> {
+  claim result.size == survey.regions.size
+  claim every at, total in result { total == surface_sum(land, water, survey, at, cell_count) }
+
   var totals = List.filled(survey.regions.size, 0)
-  for cell in 0..cell_count { totals[survey.labels[cell]] += water.surface(land, cell) }
+  for cell in 0..cell_count {
+    invariant totals.size == survey.regions.size
+    invariant every at, total in totals { total == surface_sum(land, water, survey, at, cell) }
+
+    totals[survey.labels[cell]] += water.surface(land, cell)
+  }
+
   totals
 }
 
 // ## What the claims mean
 
+// Whether each lake and the sea has a record whose level is the one that it has now, and nobody
+// who has gone still has one.
+pub spec fn Levels.are_current(self, land: Land, water: Water, family: Family, time: Int) -> Bool {
+  @season == time / season_steps
+    and (every id, _ in @records { family.ids.has(id) })
+    and every at, region in family.survey.regions {
+      if region.is_water() {
+        @records.get(family.ids[at])?.level == mean_surface(land, water, family.survey, at)
+      }
+    }
+}
+
+// Whether no whole season has gone by without a reading.
+pub spec fn Levels.keep_up_with(self, time: Int) -> Bool {
+  @season <= time / season_steps <= @season + 1
+}
+
+// Whether each name's history is what it was, if it had any, with its present level added.
+pub spec fn Levels.carry_on(self, before: Levels, family: Family) -> Bool {
+  every at, id in family.ids {
+    if family.survey.regions[at].is_water() {
+      @records.get(id) is some(record)
+        and record.history == before.history_of(id) + [record.latest()]
+    }
+  }
+}
+
+pub spec fn Levels.have_just_begun(self, family: Family) -> Bool {
+  @carry_on(Levels { season: @season, records: Map() }, family)
+}
+
+pub spec fn Levels.history_of(self, id: Size) -> [Reading] {
+  if @records.get(id) is some(record) { record.history } else { [] }
+}
+
+spec fn Record.latest(self) -> Reading { Reading { season: @season, level: @level } }
+
+pub spec fn mean_surface(land: Land, water: Water, survey: Survey, region: Int) -> Int {
+  surface_sum(land, water, survey, region, cell_count) / survey.regions[region].area
+}
+
+// The sum of the heights of a region's surface, in the cells before `end`.
+spec fn surface_sum(land: Land, water: Water, survey: Survey, region: Int, end: Int) -> Int {
+  decreases max(end, 0)
+
+  if not 0 < end <= cell_count { return 0 }
+  cell = end - 1
+  surface_sum(land, water, survey, region, cell)
+    + if survey.labels[cell] == region { land.heights[cell] + water.depths[cell] } else { 0 }
+}
+
 // Whether these are the lowest and highest of the levels that were read in `season` or later.
-spec fn spans(low: Int, high: Int, history: [Reading], season: Int) -> Bool {
+pub spec fn spans(low: Int, high: Int, history: [Reading], season: Int) -> Bool {
   (every reading in history { reading.season < season or low <= reading.level <= high })
     and (any reading in history { reading.season >= season and reading.level == low })
     and any reading in history { reading.season >= season and reading.level == high }

@@ -36,6 +36,8 @@ pub type World {
   claim shores.are_current(@land, @water, @family.survey.wet)
   // The lineage has a living strand for each member that's on the map, and for no other.
   claim every id: Size { @lineage.living.has(id) == @family.ids.has(id) }
+  // The levels have been read since anything last changed.
+  claim @levels.are_current(@land, @water, @family, @time)
   // A trial only runs while the goal stands, and follows the calendar.
   claim if 0 < @trial.steps() < year_steps { stands(@goal, @family) }
   claim @trial.runs_up_to(@time)
@@ -45,6 +47,7 @@ const start_time = seasons.season_steps / 6
 
 pub fn World.new(landscape: Landscape, cloud_count: Size, take goal: Arrangement? = none) -> World {
   claim result.trial.steps() == 0 and result.goal == old goal
+  claim result.levels.have_just_begun(result.family) and result.fall is none
 
   (land, water) = landscape.build()
   first = Family(Survey(shores.wet_cells(land, water, List.filled(cell_count, false))))
@@ -58,7 +61,11 @@ pub fn World.new(landscape: Landscape, cloud_count: Size, take goal: Arrangement
     goal: none,
   }
 
-  for _ in 0..start_time { world.step() }
+  for _ in 0..start_time {
+    invariant world.trial.steps() == 0 and world.goal is none and world.fall is none
+
+    world.step()
+  }
 
   // History begins now, with no record of those first puddles forming.
   family = Family(world.family.survey)
@@ -79,6 +86,8 @@ pub fn World.resume(
   time: Size,
   take goal: Arrangement?,
 ) -> World {
+  claim result.levels.have_just_begun(result.family) and result.fall is none
+
   family = Family(Survey(shores.wet_cells(land, water, were_wet)))
   levels = Levels(land, water, family, time)
   World { land, water, lineage: Lineage(family, time), levels, family, clouds, time, goal }
@@ -90,6 +99,7 @@ pub fn World.step(edit self) {
   claim @time == old @time + 1 and identical(@goal, old @goal)
   claim spills_are_true(@land, @water, old @family, @family)
   claim misses_no_spill(@land, @water, old @family, @family)
+  claim @levels.carry_on(old @levels, @family)
 
   // The trial counts the steps in a row after which the goal has stood, and a year of them passes.
   claim @trial.steps()
@@ -100,6 +110,13 @@ pub fn World.step(edit self) {
     } else {
       0
     }
+
+  // A fall is kept until the next one or a pass.
+  claim if @trial.is_passed() {
+    @fall is none
+  } else if (old @trial).steps() == 0 or @trial.steps() > 0 {
+    @fall == old @fall
+  }
 
   // Only a trial that's running can fall, and then the reason lies in how things were.
   stood = @trial.wet_steps + @trial.dry_steps
@@ -134,6 +151,7 @@ pub fn World.settle(edit self) {
   claim flow.stays_in(@land.heights, old @water.depths, @water.depths)
   claim spills_are_true(@land, @water, old @family, @family)
   claim misses_no_spill(@land, @water, old @family, @family)
+  claim @levels.carry_on(old @levels, @family) and @fall == old @fall
   claim if stands(@goal, @family) or (old @trial).is_passed() {
     @trial == old @trial
   } else {
@@ -154,6 +172,9 @@ pub fn World.sculpt(edit self, stroke: Stroke) {
   // A spade starts the trial over, unless it has been passed.
   claim @trial.steps() == if (old @trial).is_passed() { year_steps } else { 0 }
   claim @time == old @time and identical(@goal, old @goal)
+
+  // That isn't a fall, and it clears no record.
+  claim @fall == old @fall and @levels.carry_on(old @levels, @family)
 
   stroke.apply(edit @land)
   @trial.start_over()
