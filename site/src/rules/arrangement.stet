@@ -1,6 +1,8 @@
 // An arrangement of lakes and islands that can be asked for, and whether a map has it.
 import ./survey { Region }
 
+part proofs/survival
+
 // A region has to cover this many cells to count, so that a puddle won't pass for a lake.
 pub const least_area = 6
 
@@ -106,7 +108,42 @@ pub proof fn reaches_full_depth(regions: [Region], at: Int, counts: [Size]) {
   }
 }
 
+// An arrangement can't fall unless one of its parts drops out. `places` says where each region of
+// `before` is in `after`, and is -1 for one that has gone.
+pub proof fn stands_while_parts_stay(
+  before: [Region],
+  after: [Region],
+  places: [Int],
+  counts: [Size],
+) {
+  require all_parts_stay(before, after, places, counts)
+  require encloses(before, 0, counts) and places[0] == 0
+  claim encloses(after, 0, counts)
+
+  part_survives(before, after, places, counts, 0)
+}
+
 // ## What the claims mean
+
+// Whether each region that has a part keeps a place of its own, a fair size and its parent.
+pub spec fn all_parts_stay(
+  before: [Region],
+  after: [Region],
+  places: [Int],
+  counts: [Size],
+) -> Bool {
+  survey.is_tree(before)
+    and survey.is_tree(after)
+    and places.size == before.size
+    and every at, place in places {
+      if has_part(before, at, counts) {
+        0 <= place < after.size
+          and (every later in at + 1..places.size { places[later] != place })
+          and after[place].area >= least_area
+          and if before[at].parent is some(parent) { after[place].parent == places[parent] }
+      }
+    }
+}
 
 // Whether the region `at` is large enough to count, and has at least `counts[0]` children that each
 // enclose the rest of `counts`.

@@ -13,12 +13,35 @@ pub fn overlaps(before: Survey, after: Survey) -> List<Overlap> {
   claim result.size > 0 and result[0].before == 0 and result[0].after == 0
   claim every overlap in result { is_between(overlap, before, after) }
 
+  // There's an overlap for just those pairs that share a cell.
+  claim every overlap in result {
+    any cell in 0..grid.cell_count { holds(overlap, before, after, cell) }
+  }
+
+  claim every cell in 0..grid.cell_count {
+    before.wet[cell] != after.wet[cell]
+      or any overlap in result { holds(overlap, before, after, cell) }
+  }
+
   var found = List<Overlap>(), positions = Map<(Int, Int), Size>(), at: Size = 0
   for cell in 0..grid.cell_count {
     invariant if cell == 0 {
       found.is_empty()
     } else {
       found.size > 0 and found[0].before == 0 and found[0].after == 0
+    }
+
+    invariant every pair, k in positions {
+      k < found.size and found[k].before == pair.0 and found[k].after == pair.1
+    }
+
+    invariant every overlap in found {
+      any shared in 0..cell { holds(overlap, before, after, shared) }
+    }
+
+    invariant every done in 0..cell {
+      before.wet[done] != after.wet[done]
+        or any k in 0..found.size { holds(found[k], before, after, done) }
     }
 
     if before.wet[cell] != after.wet[cell] { continue }
@@ -36,7 +59,10 @@ pub fn overlaps(before: Survey, after: Survey) -> List<Overlap> {
     overlap.rows += grid.row_of(cell)
   }
 
+  spec unsorted = found
   found[1..].sort_by(overlap => -overlap.area)
+  prove every k in 1..unsorted.size { found[1..].has(unsorted[1..][k - 1]) }
+  prove every overlap in unsorted { found.has(overlap) }
   found
 }
 
@@ -89,6 +115,11 @@ pub spec fn is_between(overlap: Overlap, before: Survey, after: Survey) -> Bool 
   0 <= overlap.before < before.regions.size
     and 0 <= overlap.after < after.regions.size
     and before.regions[overlap.before].is_water() == after.regions[overlap.after].is_water()
+}
+
+// Whether this is one of the cells that the overlap's two regions share.
+pub spec fn holds(overlap: Overlap, before: Survey, after: Survey, cell: Cell) -> Bool {
+  before.labels[cell] == overlap.before and after.labels[cell] == overlap.after
 }
 
 // Whether this bond says what became of the old region.

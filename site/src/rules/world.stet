@@ -111,10 +111,16 @@ pub fn World.step(edit self) {
       0
     }
 
-  // A fall is kept until the next one or a pass.
+  // Every fall has a true reason, which is kept until the next fall or a pass.
   claim if @trial.is_passed() {
     @fall is none
-  } else if (old @trial).steps() == 0 or @trial.steps() > 0 {
+  } else if (old @trial).steps() > 0 and @trial.steps() == 0 {
+    @fall is some(fall)
+      and fall.time == @time
+      and fall.steps == (old @trial).steps()
+      and @goal is some(goal)
+      and falls.explains(fall.reason, goal, old @family, @family)
+  } else {
     @fall == old @fall
   }
 
