@@ -65,11 +65,6 @@ fn Arrangement.good_regions(self, deepest: Int, regions: [Region]) -> List<Bool>
 
   var good_children = List.filled(regions.size, 0), are_good = List.filled(regions.size, false)
   for at, region in reverse regions {
-    invariant good_children.size == regions.size and are_good.size == regions.size
-    invariant every k in at..regions.size {
-      are_good[k] == encloses(regions, k, counts[min(regions[k].depth, deepest)..])
-    }
-
     invariant every k, outer in regions {
       good_children[k]
         == children_enclosing(regions, k, counts[min(outer.depth + 1, deepest)..], at)

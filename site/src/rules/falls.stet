@@ -96,6 +96,7 @@ pub fn Fall.sentence(self) -> Text {
   "The trial fell in the {date}, after {seconds}, since {@reason.sentence()}."
 }
 
+// Each region is followed to its new place by its id.
 proof fn stands_unless_one_drops_out(goal: Arrangement, before: Family, after: Family) {
   require every region in 0..before.ids.size { not has_dropped_out(goal, before, after, region) }
   claim if encloses(before.survey.regions, 0, goal.counts) {

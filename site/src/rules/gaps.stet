@@ -46,12 +46,6 @@ fn lowest(land: Land, survey: Survey, search: Search) -> Gap? {
 
   var leads = Heap<Lead>(), is_reached = List.filled(cell_count, false)
   for cell in 0..cell_count {
-    invariant is_reached.size == cell_count and is_heap(leads.items(), is_lower)
-    invariant every lead in leads.items() { is_sound(land, survey, search, lead, 0) }
-    invariant every other in 0..cell {
-      if is_start(survey, search, other) { is_reached[other] }
-    }
-
     invariant is_frontier(survey, search, is_reached, leads.items(), -1)
 
     if not is_bank(survey, cell, search.from) { continue }
@@ -68,6 +62,8 @@ fn lowest(land: Land, survey: Survey, search: Search) -> Gap? {
 
     // No way can stay below `level`, the highest ground that the flood has had to cover.
     invariant every_way_climbs_to(land, survey, search, level)
+
+    // Once it has got to the sea, the flood rises no more.
     invariant match to_sea {
       some(gap) => is_answer(land, survey, search, gap) and land.heights[gap.cell] == level
       none => is_frontier(survey, search, is_reached, leads.items(), -1)
@@ -113,6 +109,8 @@ fn lowest(land: Land, survey: Survey, search: Search) -> Gap? {
   }
 
   if to_sea is some(gap) { return gap }
+
+  // No lead is left, so no way gets through at any height.
   proof ways_cross_frontier(land, survey, search, is_reached, leads.items(), max_height + 1)
   none
 }

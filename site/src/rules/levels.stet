@@ -105,13 +105,7 @@ fn surface_totals(land: Land, water: Water, survey: Survey) -> List<Int> {
   claim every at, total in result { total == surface_sum(land, water, survey, at, cell_count) }
 
   var totals = List.filled(survey.regions.size, 0)
-  for cell in 0..cell_count {
-    invariant totals.size == survey.regions.size
-    invariant every at, total in totals { total == surface_sum(land, water, survey, at, cell) }
-
-    totals[survey.labels[cell]] += water.surface(land, cell)
-  }
-
+  for cell in 0..cell_count { totals[survey.labels[cell]] += water.surface(land, cell) }
   totals
 }
 

@@ -78,6 +78,7 @@ proof fn channels_are_covered(
     if reaches(land, survey, lake, level, cell) { is_covered[cell] }
   }
 
+  // A channel starts in the lake, and each of its cells covers the next.
   prove every channel: Channel {
     if channel.runs(land, survey, lake, level) {
       every k in 0..channel.cells.size { is_covered[channel.cells[k]] }

@@ -15,13 +15,11 @@ proof fn part_survives(before: [Region], after: [Region], places: [Int], counts:
       has_part(before, child, counts) and is_good_child(after, places[at], rest, places[child])
     }
   } by {
-    prove has_part(before, child, counts)
     part_survives(before, after, places, counts, child)
   }
 
   children_move(before, after, places, rest, at, at + 1)
   moved_are_children(after, places[at], rest, places[at + 1..], places[at] + 1)
-  prove counts[depth..][1..] == rest
 }
 
 spec fn is_good_child(regions: [Region], parent: Int, counts: [Size], at: Int) -> Bool {
@@ -100,5 +98,4 @@ proof fn children_move(
   if from == before.size { return }
   children_move(before, after, places, counts, parent, from + 1)
   first_place_counts(after, places[parent], counts, places[from..], places[parent] + 1)
-  prove places[from..][1..] == places[from + 1..]
 }
