@@ -32,9 +32,8 @@ pub fn find_reason(goal: Arrangement, before: Family, after: Family) -> Reason? 
       }
     }
 
-    if not is_part or cause_for(before, after, region) is none { continue }
     if first is some(other) and rank(before, other) <= rank(before, region) { continue }
-    first = region
+    if is_part and cause_for(before, after, region) is not none { first = region }
   }
 
   region = first else {
