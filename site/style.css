@@ -166,12 +166,13 @@ dialog h2 { font: 500 1.3rem var(--font-heading); }
 .family { flex: 1; display: flex; flex-direction: column; min-height: 10rem; }
 .family [role="tree"] { flex: 1 1 0; min-height: 0; border: none; background: none; }
 .family [role="treeitem"] { animation: fade-in 0.5s; }
-.family .name { margin-left: 0.4rem; }
-.family .area { margin-left: auto; color: var(--muted-foreground); font-variant-numeric: tabular-nums; }
-.family .too-small { min-width: 0; overflow: hidden; text-overflow: ellipsis; margin-left: 0.4rem; font-size: 0.72rem; color: var(--dry); }
+.family .name { margin-left: 0.4rem; overflow: hidden; text-overflow: ellipsis; white-space: nowrap; }
+.family .area { flex: none; margin-left: auto; color: var(--muted-foreground); font-variant-numeric: tabular-nums; }
+.family .too-small { flex: none; width: 4.6em; margin-left: auto; font-size: 0.68rem; line-height: 1.1; text-align: right; color: var(--dry); }
+.family .too-small + .area { margin-left: 0.2rem; }
 
 /* The gauge stays in sight, wherever its column is scrolled to. */
-.gauge { flex: none; position: sticky; top: var(--map-height, 0); bottom: 0; padding-block: 0.3rem 0.5rem; background: #16293f; }
+.gauge { flex: none; position: sticky; top: var(--map-height, 0); bottom: 0; z-index: 1; padding-block: 0.3rem 0.5rem; background: #16293f; }
 aside:has(.gauge), main:has(.gauge) { scroll-padding-bottom: 10rem; }
 .gauge header { display: flex; align-items: center; }
 .chosen { flex: 1; margin: 0; font: italic 0.95rem/1.3 var(--font-heading); }
@@ -203,7 +204,7 @@ aside:has(.gauge), main:has(.gauge) { scroll-padding-bottom: 10rem; }
     grid-template: "map" var(--map-height) "controls" auto "side" auto "timeline" 9rem / minmax(0, 1fr);
     overflow-y: auto;
   }
-  .map { position: sticky; top: 0; z-index: 1; }
+  .map { position: sticky; top: 0; z-index: 2; }
   .controls { justify-content: center; padding-inline: 0.3rem; }
   .toolbar { flex-wrap: wrap; justify-content: center; }
   .tool-options { order: 1; }

@@ -814,6 +814,19 @@ test "the tree marks just those that are too small to count" {
   expect tab.has_text(css("[role=treeitem]", showing: "Plover Water"), "7 m²")
 }
 
+test "that mark leaves a deep row's name and area on one line" {
+  set_time_limit(8m)
+  tab = open_paused()
+  begin_paused(tab, "The Spillway")
+  play_until(tab, 581)
+  row = "[role=treeitem][aria-level='4']:has(.too-small)"
+  expect tab.texts(css("{row} .name")) == ["Marrow Holm"]
+  height = tab.bounding_box(css(row)).height
+  for part in ["name", "too-small", "area"] {
+    expect tab.bounding_box(css("{row} .{part}")).height <= height
+  }
+}
+
 test "high and low water are kept unseen, come back with Undo and Redo, and begin again on reload" {
   set_time_limit(8m)
   tab = open_paused()
