@@ -12,15 +12,22 @@ spilling and merging as the seasons pass.
 - There are seven **commissions**, each asking for an arrangement that lasts one unbroken year. The
   browser remembers those you've passed, and the map you were working on. **Open water** has no
   goal, and is a new archipelago each time.
-- Choose a name in the tree to pick it out on the map. Scroll or pinch to zoom.
+- Choose a name in the tree to pick it out on the map and open its gauge. Scroll or pinch to zoom.
 - Without a mouse, Tab to the map, move its cursor with the arrows, and hold Space to use the tool.
-  Help lists the other keys.
+  In the tree, Enter opens a gauge, whose first button goes back to the map. Help lists the rest.
 
 It's written in Stet, and needs a browser that has WebGPU.
 
     stet run      # serves it at http://127.0.0.1:8080
     stet prove    # proves the claims
     stet test     # runs the tests, some of them in Chromium
+
+## Open question
+
+- **Where does a gap lead, if the ways beyond it to the sea and to a lake are equally low?** The
+  gauge names the lake, since Bramble Water's gap on The Knoll has to lead to Otter Pool. But that's
+  a long way round by the coast, and the water itself runs straight down to the sea, as the news
+  then says. The alternative is the water that lies downhill of the gap.
 
 ## Gauges
 
@@ -85,6 +92,19 @@ the world's functions, and draws what it's given, is only tested.
   and parts of two wet ones. Each of the world's steps adds one to the trial if the arrangement then
   stands, and 1,800 in a row pass it for good. Until then, it starts over whenever the arrangement
   is down or a spade is used. Moving a cloud changes nothing but the clouds.
+- **A gauge's level is the mean of the surface as it is now, and lies between its low and high
+  water.** Those are exactly the lowest and highest levels that were read under that name in this
+  season and the two before. One is read as the map opens, and after each step or use of a spade.
+- **No way out of a lake stays lower than its gap,** and there's a way whose highest cell is that
+  gap, into the water that the gauge names. Only the sea has no gap. Which way a tie goes is only
+  tested.
+- **A gauge lists just the ground that would flood and the bed that would dry.** An island's summit
+  is its highest cell, and what stays clear is the rest of its area.
+- **Every fall has a reason, and the reason is true.** Whenever a step ends a running trial, the
+  world records that step, how long the trial had stood, and the outermost, oldest part that dropped
+  out. One that merged shares a cell with the one that's named, and one that went under or dried up
+  shares none with any of its kind. Only the next fall or a pass changes that record. That a merger
+  names the same heir as the news, and the card's wording, are only tested.
 - **Saving and resuming a map make or lose no earth or water,** in any cell, the barrow or the
   ledger. Writing that record to the browser and reading it back are only tested.
 - **The palette's first ten colors are all well apart,** and so are those of any eight depths in a
@@ -103,6 +123,11 @@ the world's functions, and draws what it's given, is only tested.
   gap, and arrows stand only in water. The lineage has a tie for each split, merger and spill.
 - Each commission is judged on what its words ask for. None is won by waiting four years, and each
   is won by a script that follows its hint.
+- Gauges change nothing: through a year on each commission's map, the earth, water, names and trial
+  are exactly what they were before there were gauges.
+- Gauges and the card are read back from the page, and follow Undo, Redo and a reload. Hatching,
+  stipple and the gap's mark are on the right cells, and follow a spade while time is stopped. A
+  gauge can be used by the keys, and stays in sight with the map on a phone.
 - The picture has the colors of the sea and of all seven depths that a commission asks for, and
   clouds, rain, streams, woods, rings, spill arrows, the flag and the gulls where they should be.
   The formula for a shore never opens a corner. All of that ran on a software GPU, and none on a
@@ -117,8 +142,8 @@ the world's functions, and draws what it's given, is only tested.
 ### Checked as it runs
 
 An index or a sum that isn't proved safe is checked each time. So is that a stream which reaches
-another lake has a gap, and that each tie in the lineage has its two lanes. The proofs say nothing
-about a step that stops at one of those checks.
+another lake has a gap, that a chosen lake has a way out, and that each tie in the lineage has its
+two lanes. The proofs say nothing about a step or a reading that stops at one of those checks.
 
 ### Choices where the brief is silent
 
@@ -141,6 +166,13 @@ about a step that stops at one of those checks.
   land, water, clouds and season. The names, the lineage, the trial, high and low water, the reason
   for a fall and Undo begin again. There's one saved map, so if two tabs are both played in, the
   later change is the one kept.
+- A way out may lead to a lake on one of the lake's own islands. A flood goes on through an island's
+  ponds, but only the lake's own islands are hatched, and not those in the ponds.
+- If there are more lakes or islands than an arrangement needs, each that could serve has a part in
+  it. One that has both shrunk and changed its parent is said to have shrunk. Water that runs on
+  after a spade is lifted counts as weather, so a trial can fall after 0 seconds.
+- What's chosen is paler and has a bright rim, and no stripes, which would look like hatching. Its
+  gauge closes when it goes from the map.
 - A second finger takes back what the first did if it lands within two thirds of a second. After
   that, it just ends the stroke.
 
