@@ -794,7 +794,7 @@ test "choosing a name opens its gauge, which closes again" {
     "Level 2.67 m",
     "Low water 2.67 m",
     "High water 2.67 m",
-    "Bramble Water's lowest gap is 3.43 m, 0.76 m above its level, and leads to Otter Pool.",
+    "Bramble Water's lowest gap is 3.43 m, 0.76 m above its level, and leads to The Sea.",
   ]
 
   choose_name(tab, "Otter Pool")

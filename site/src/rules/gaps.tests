@@ -26,7 +26,7 @@ pub fn is_lowest(land: Land, survey: Survey, from: Int, into: Int, gap: Cell) ->
 }
 
 // A picture whose digits are heights of dry ground. The rest is water, over a bed at 0, except that
-// the bed of a `~` is at 4.
+// the bed of a `-` is at 1, and that of a `~` is at 4.
 data Picture { land: Land, survey: Survey, a: Int, b: Int }
 
 fn Picture.new(picture: Str) -> Picture {
@@ -37,6 +37,7 @@ fn Picture.new(picture: Str) -> Picture {
       cell = cell_at(column + 1, row + 1)
       if mark == 'a' { a = cell }
       if mark == 'b' { b = cell }
+      if mark == '-' { heights[cell] = 1 }
       if mark == '~' { heights[cell] = 4 }
       if mark.is_digit() { (heights[cell], wet[cell]) = (Int(mark - '0'), false) }
     }
@@ -103,9 +104,20 @@ test "a way out crosses a puddle at the height of its bed, which may be the gap"
   expect way_out_in("99999\n5a2~3\n99999") == (3, 1, "sea")
 }
 
-test "of ways that are equally low, one to a lake comes before one to the sea" {
-  expect way_out_in("9991999999\n9a513b...9\n99999....9\n9999999999") == (2, 1, "b")
+test "a gap leads downhill to the sea, whether or not a way to a lake goes any higher" {
+  expect way_out_in("9991999999\n9a513b...9\n99999....9\n9999999999") == (2, 1, "sea")
   expect way_out_in("9991999999\n9a516b...9\n99999....9\n9999999999") == (2, 1, "sea")
+}
+
+test "where a way out forks, the gap leads down the lower branch, to a lake or to the sea" {
+  picture = "999999999\n9a542b..9\n99939...9\n999.9...9\n999.99999"
+  expect way_out_in(picture) == (2, 1, "b")
+  expect way_out_in(picture.replace("3", "1")) == (2, 1, "sea")
+}
+
+test "an overflow fills a puddle of 5 m² and takes the other branch, but ends at a lake of 6" {
+  expect way_out_in("999999999\n9a542---9\n99939--99\n999.99999") == (2, 1, "sea")
+  expect way_out_in("999999999\n9a542---9\n99939---9\n999.99999") == (2, 1, "another")
 }
 
 test "a way out may lead inward, to a lake on one of the lake's islands" {

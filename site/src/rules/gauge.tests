@@ -16,6 +16,11 @@ fn gap_of(world: World, name: Str) -> (Int, Int, Int, Text)? {
   (centimeters(height), grid.column_of(cell), grid.row_of(cell), into.name())
 }
 
+// The waters that a lake is spilling into.
+fn spills_of(world: World, name: Str) -> List<Text> {
+  world.family.overflows.filter(it => it.from.name() == name).map(it => it.into.name())
+}
+
 // Its area, its summit in centimeters, and how much stays clear.
 fn island_of(world: World, name: Str) -> (Int, Int, Int)? {
   Island { summit, area, clear } = try gauge_of(world, name).island
@@ -38,10 +43,36 @@ test "Quill Loch's gap leads to the sea, which has none, and stays put as the se
   expect gap_of(world, "Quill Loch") == (371, 82, 62, "The Sea")
 }
 
-test "a gap may lead to another lake, and may be under a lake's level" {
-  world = Commission.knoll.world()
+test "Bramble Water's gap leads to the sea, as its island's gauge says too, and it spills there" {
+  set_time_limit(1m)
+  var world = Commission.knoll.world()
   expect centimeters(gauge_of(world, "Bramble Water").level) == 267
-  expect gap_of(world, "Bramble Water") == (343, 100, 40, "Otter Pool")
+  for time in [150, 687] {
+    run_until(edit world, time)
+    expect gap_of(world, "Bramble Water") == (343, 100, 40, "The Sea")
+    expect gap_of(world, "Quill Ait") == (343, 100, 40, "The Sea")
+  }
+
+  expect spills_of(world, "Bramble Water") == []
+  world.step()
+  expect spills_of(world, "Bramble Water") == ["The Sea"]
+}
+
+test "a gap leads to the sea below it, though a way round the coast to a lake goes no higher" {
+  expect gap_of(Commission.knoll.world(), "Willow Tarn") == (236, 14, 68, "The Sea")
+  expect gap_of(Commission.castaway.world(), "Bramble Water") == (508, 16, 26, "The Sea")
+}
+
+test "a gap leads to the lake below it, though ways to other water go no higher" {
+  set_time_limit(1m)
+  var world = Commission.castaway.world()
+  run_until(edit world, 600)
+  expect gap_of(world, "Fennel Pool") == (531, 23, 22, "Bramble Water")
+  expect gap_of(Commission.dolls.world(), "Marrow Tarn") == (531, 76, 44, "Heron Tarn")
+}
+
+test "a gap may be under a lake's level" {
+  world = Commission.knoll.world()
   expect centimeters(gauge_of(world, "Otter Pool").level) == 206
   expect gap_of(world, "Otter Pool") == (195, 105, 16, "The Sea")
 }
