@@ -33,6 +33,7 @@ pub fn lowest_between(land: Land, survey: Survey, from: Int, into: Int) -> Cell?
 // are equally low, it's the one to the lake.
 pub fn lowest_way_out(land: Land, survey: Survey, lake: Int) -> Gap {
   claim is_lowest_way_out(land, survey, lake, result)
+  claim overflows_into(land, survey, lake, result.into)
 
   lowest(land, survey, Search { from: lake, into: none }) else panic("the sea surrounds every lake")
 }
@@ -43,6 +44,8 @@ fn lowest(land: Land, survey: Survey, search: Search) -> Gap? {
     some(gap) => is_answer(land, survey, search, gap)
     none => every_way_climbs_to(land, survey, search, max_height + 1)
   }
+
+  claim if result is some(gap) { is_first_touched(land, survey, search, gap.into) }
 
   var leads = Heap<Lead>(), is_reached = List.filled(cell_count, false)
   for cell in 0..cell_count {
@@ -154,6 +157,12 @@ pub spec fn is_lowest_way_out(land: Land, survey: Survey, lake: Int, gap: Gap) -
   is_answer(land, survey, Search { from: lake, into: none }, gap)
 }
 
+// An overflow from the lake touches that water before any other that counts. If cells are equally
+// low, or one touches two waters, this may be true of several.
+pub spec fn overflows_into(land: Land, survey: Survey, lake: Int, into: Int) -> Bool {
+  is_first_touched(land, survey, Search { from: lake, into: none }, into)
+}
+
 spec fn is_answer(land: Land, survey: Survey, search: Search, gap: Gap) -> Bool {
   is_goal(survey, search, gap.into)
     and every_way_climbs_to(land, survey, search, land.heights[gap.cell])
@@ -169,6 +178,15 @@ spec fn every_way_climbs_to(land: Land, survey: Survey, search: Search, height: 
     if way.leaves(survey, search) and is_end(survey, search, way.cells[way.cells.size - 1]) {
       any cell in way.cells { land.heights[cell] >= height }
     }
+  }
+}
+
+spec fn is_first_touched(land: Land, survey: Survey, search: Search, into: Int) -> Bool {
+  is_goal(survey, search, into) and any overflow: Overflow {
+    overflow.cells.size > 0
+      and overflow.spreads(land, survey, search)
+      and is_beside(survey, overflow.cells[overflow.cells.size - 1], into)
+      and every k in 0..overflow.cells.size - 1 { not is_end(survey, search, overflow.cells[k]) }
   }
 }
 
@@ -213,6 +231,27 @@ spec fn Way.leaves(self, survey: Survey, search: Search) -> Bool {
 
 spec fn Way.peaks_at(self, land: Land, gap: Cell) -> Bool {
   @cells.has(gap) and every cell in @cells { land.heights[cell] <= land.heights[gap] }
+}
+
+// The cells that an overflow covers, in order.
+spec data Overflow { cells: List<Cell> }
+
+// Whether each cell is beside what's been covered, and no uncovered one that's beside it is lower.
+spec fn Overflow.spreads(self, land: Land, survey: Survey, search: Search) -> Bool {
+  every k, cell in @cells { is_next(land, survey, search, @cells[..k], cell) }
+}
+
+spec fn is_next(land: Land, survey: Survey, search: Search, covered: [Cell], cell: Cell) -> Bool {
+  borders(survey, search, covered, cell) and every other in 0..cell_count {
+    if borders(survey, search, covered, other) and not covered.has(other) {
+      land.heights[cell] <= land.heights[other]
+    }
+  }
+}
+
+spec fn borders(survey: Survey, search: Search, covered: [Cell], cell: Cell) -> Bool {
+  is_open(survey, search, cell)
+    and (is_start(survey, search, cell) or any done in covered { are_side_by_side(done, cell) })
 }
 
 spec fn is_beside(survey: Survey, cell: Int, region: Int) -> Bool {

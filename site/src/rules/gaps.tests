@@ -164,3 +164,39 @@ test "each way out agrees with a flood, among lakes and puddles of all sizes" (s
     expect is_way_out(land, survey, lake, lowest_way_out(land, survey, lake))
   }
 }
+
+// The slow and obvious overflow, which returns the waters beside the first cell that touches any.
+// Of cells that are equally low it tries just one, so it's for ground where that doesn't matter.
+pub fn waters_first_touched(land: Land, survey: Survey, lake: Int) -> List<Int> {
+  var is_covered = survey.labels.map(label => label == lake)
+  var beside = List
+    .filled_by(cell_count, cell => Cell(cell))
+    .filter(cell => is_covered[cell])
+    .flat_map(cell => grid.sides_of(cell))
+  loop {
+    beside.retain(cell => not is_covered[cell])
+    waters = beside.filter(cell => survey.wet[cell] and survey.region_at(cell).area >= 6)
+    if not waters.is_empty() { return waters.map(cell => survey.labels[cell]) }
+    next = beside.min_by(cell => land.heights[cell]) else panic("it has nowhere to go")
+    is_covered[next] = true
+    beside.extend(grid.sides_of(next))
+  }
+}
+
+test "each gap leads where a slow overflow does, on ground where no two cells are level" (
+  seed: u32,
+) {
+  var chance = random.new(seed), shuffled = List.filled_by(196, k => Height(k))
+  chance.shuffle(edit shuffled)
+  var heights: List<Height> = List.filled(cell_count, 0), wet = List.filled(cell_count, true)
+  for k, height in shuffled {
+    cell = cell_at(1 + k % 14, 1 + k / 14)
+    (heights[cell], wet[cell]) = (height, chance.below(5) < 2)
+  }
+
+  (land, survey) = (Land(heights, 0), Survey(wet))
+  for lake, region in survey.regions {
+    if lake == 0 or not region.is_water() { continue }
+    expect waters_first_touched(land, survey, lake).has(lowest_way_out(land, survey, lake).into)
+  }
+}

@@ -133,6 +133,7 @@ spec fn has_true_levels(gauge: Gauge, world: World, lake: Int) -> Bool {
 spec fn is_true_outlet(outlet: Outlet, world: World, lake: Int) -> Bool {
   outlet.height == world.land.heights[outlet.cell] and any into in 0..world.family.ids.size {
     outlet.into == world.family.member(into)
+      and gaps.overflows_into(world.land, world.family.survey, lake, into)
       and gaps.is_lowest_way_out(world.land, world.family.survey, lake, gaps.Gap {
         cell: outlet.cell,
         into,

@@ -194,6 +194,7 @@ test "through a year on each map, every gauge agrees with slow floods" {
       if gauge.outlet is some(outlet) {
         into = world.family.ids.find(outlet.into.id) else panic("it leads nowhere")
         expect gaps.is_way_out(world.land, survey, lake, gaps.Gap { cell: outlet.cell, into })
+        expect gaps.waters_first_touched(world.land, survey, lake).has(into)
       }
 
       if gauge.island is some(island) {
