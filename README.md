@@ -22,13 +22,6 @@ It's written in Stet, and needs a browser that has WebGPU.
     stet prove    # proves the claims
     stet test     # runs the tests, some of them in Chromium
 
-## Open question
-
-- **Where does a gap lead, if the ways beyond it to the sea and to a lake are equally low?** The
-  gauge names the lake, since Bramble Water's gap on The Knoll has to lead to Otter Pool. But that's
-  a long way round by the coast, and the water itself runs straight down to the sea, as the news
-  then says. The alternative is the water that lies downhill of the gap.
-
 ## Gauges
 
 Choosing a name in the tree opens its gauge, which keeps up with the weather and the spades, even
@@ -39,7 +32,8 @@ while time is stopped. Heights are in meters above sea level, to the centimeter.
   name starts its own. **They're a record, and no forecast:** a moved cloud, a new dam or a season
   that the lake hasn't yet seen can take it past them.
 - Its **lowest gap** is the highest cell on the lowest way, by shared sides, to the sea or another
-  lake of 6 m² or more. A way may cross smaller puddles, at the height of their beds. The sea has
+  lake of 6 m² or more. A way may cross smaller puddles, at the height of their beds. The gauge
+  names the water that's downhill of the gap, by a rule that's among the choices below. The sea has
   no gap.
 - An island's gauge gives its **summit**, and how much of it **stays clear** at the high water of
   the lake or sea round it. Ground floods if it's lower than high water, and joined to that water by
@@ -96,8 +90,10 @@ the world's functions, and draws what it's given, is only tested.
   water.** Those are exactly the lowest and highest levels that were read under that name in this
   season and the two before. One is read as the map opens, and after each step or use of a spade.
 - **No way out of a lake stays lower than its gap,** and there's a way whose highest cell is that
-  gap, into the water that the gauge names. Only the sea has no gap. Which way a tie goes is only
-  tested.
+  gap, into the water that the gauge names. Only the sea has no gap.
+- **A gap leads to the first water that an overflow would touch,** spreading as the choices below
+  say. That holds for an island's gauge too, of the lake round it. It isn't proved, and isn't always
+  so, that the running water gets there first.
 - **A gauge lists just the ground that would flood and the bed that would dry.** An island's summit
   is its highest cell, and what stays clear is the rest of its area.
 - **Every fall has a reason, and the reason is true.** Whenever a step ends a running trial, the
@@ -166,6 +162,12 @@ two lanes. The proofs say nothing about a step or a reading that stops at one of
   land, water, clouds and season. The names, the lineage, the trial, high and low water, the reason
   for a fall and Undo begin again. There's one saved map, so if two tabs are both played in, the
   later change is the one kept.
+- A gap leads to the water that's downhill. Picture an overflow that spreads from the lake by shared
+  sides, always onto the lowest cell beside what it has covered, and crosses puddles under 6 m² at
+  the height of their beds. The gauge names the first water that it touches, of the sea and the
+  other lakes of 6 m² or more. Neither the sea nor a lake is preferred, and where cells are equally
+  low, or one cell touches two waters, it may name either. **Running water can branch, so the news
+  may still name other water.**
 - A way out may lead to a lake on one of the lake's own islands. A flood goes on through an island's
   ponds, but only the lake's own islands are hatched, and not those in the ponds.
 - If there are more lakes or islands than an arrangement needs, each that could serve has a part in

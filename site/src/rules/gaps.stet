@@ -29,8 +29,8 @@ pub fn lowest_between(land: Land, survey: Survey, from: Int, into: Int) -> Cell?
   lowest(land, survey, Search { from, into })?.cell
 }
 
-// A lake's lowest way to the sea, or to another lake that's large enough to count. If ways to both
-// are equally low, it's the one to the lake.
+// A lake's lowest way to the sea, or to another lake that's large enough to count. Past the gap,
+// ways to several may go no higher, and it's the one that an overflow would take.
 pub fn lowest_way_out(land: Land, survey: Survey, lake: Int) -> Gap {
   claim is_lowest_way_out(land, survey, lake, result)
   claim overflows_into(land, survey, lake, result.into)
@@ -49,7 +49,7 @@ fn lowest(land: Land, survey: Survey, search: Search) -> Gap? {
 
   var leads = Heap<Lead>(), is_reached = List.filled(cell_count, false)
   for cell in 0..cell_count {
-    invariant is_frontier(survey, search, is_reached, leads.items(), -1)
+    invariant is_frontier(survey, search, is_reached, leads.items(), [])
 
     if not is_bank(survey, cell, search.from) { continue }
     is_reached[cell] = true
@@ -57,8 +57,8 @@ fn lowest(land: Land, survey: Survey, search: Search) -> Gap? {
     leads.push(Lead { cell, height: land.heights[cell], gap: cell }, is_lower)
   }
 
-  var to_sea: Gap? = none
   spec var level = 0
+  spec var overflow = Overflow { cells: [] }
   while leads.peek() is not none {
     invariant is_reached.size == cell_count and is_heap(leads.items(), is_lower)
     invariant every lead in leads.items() { is_sound(land, survey, search, lead, level) }
@@ -66,29 +66,23 @@ fn lowest(land: Land, survey: Survey, search: Search) -> Gap? {
     // No way can stay below `level`, the highest ground that the flood has had to cover.
     invariant every_way_climbs_to(land, survey, search, level)
 
-    // Once it has got to the sea, the flood rises no more.
-    invariant match to_sea {
-      some(gap) => is_answer(land, survey, search, gap) and land.heights[gap.cell] == level
-      none => is_frontier(survey, search, is_reached, leads.items(), -1)
-    }
+    // The cells that have been taken are an overflow that has yet to touch water.
+    invariant overflow.spreads(land, survey, search)
+    invariant is_frontier(survey, search, is_reached, leads.items(), overflow.cells)
+    invariant every done in overflow.cells { is_spent(survey, search, is_reached, done) }
 
     spec waiting = leads.items()
-    spec reached = is_reached
+    spec before = overflow
     lead = leads.pop(is_lower) else break
-    if to_sea is some(gap) and lead.height > land.heights[gap.cell] { return gap }
-    prove if to_sea is none { every_way_climbs_to(land, survey, search, lead.height) } by {
-      ways_cross_frontier(land, survey, search, reached, waiting, lead.height)
-    }
-
+    proof ways_cross_frontier(land, survey, search, is_reached, waiting, before.cells, lead.height)
     spec level = max(level, lead.height)
+    spec overflow = Overflow { cells: before.cells + [lead.cell] }
+    proof overflow_goes_on(land, survey, search, is_reached, waiting, before, lead.cell)
     sides = grid.sides_of(lead.cell)
     for k, cell in sides {
-      invariant match to_sea {
-        some(gap) => is_answer(land, survey, search, gap) and land.heights[gap.cell] == level
-        none => is_frontier(survey, search, is_reached, leads.items(), lead.cell)
-          and every j in 0..k { not is_goal(survey, search, survey.labels[sides[j]]) }
-      }
-
+      invariant is_frontier(survey, search, is_reached, leads.items(), overflow.cells)
+      invariant every done in before.cells { is_spent(survey, search, is_reached, done) }
+      invariant every j in 0..k { not is_goal(survey, search, survey.labels[sides[j]]) }
       invariant every j in 0..k {
         is_reached[sides[j]] or not is_open(survey, search, sides[j])
       }
@@ -96,10 +90,8 @@ fn lowest(land: Land, survey: Survey, search: Search) -> Gap? {
       into = survey.labels[cell]
       if search.ends_in(survey, into) {
         proof way_arrives(land, survey, search, lead, into, level)
-        if into != 0 or search.into == 0 { return Gap { cell: lead.gap, into } }
-
-        // The search goes on at this height, in case a lake can be reached too.
-        to_sea = to_sea else Gap { cell: lead.gap, into }
+        proof overflow_arrives(land, survey, search, overflow, into)
+        return Gap { cell: lead.gap, into }
       }
 
       if is_reached[cell] or not search.may_cross(survey, cell) { continue }
@@ -111,10 +103,16 @@ fn lowest(land: Land, survey: Survey, search: Search) -> Gap? {
     }
   }
 
-  if to_sea is some(gap) { return gap }
-
   // No lead is left, so no way gets through at any height.
-  proof ways_cross_frontier(land, survey, search, is_reached, leads.items(), max_height + 1)
+  proof ways_cross_frontier(
+    land,
+    survey,
+    search,
+    is_reached,
+    leads.items(),
+    overflow.cells,
+    max_height + 1,
+  )
   none
 }
 

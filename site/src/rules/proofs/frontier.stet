@@ -1,5 +1,6 @@
 // Why the search in gaps.stet finds the lowest gap. Each lead has a way to it, and the leads make a
-// frontier that every way has to cross.
+// frontier that every way has to cross. They're also just the cells that an overflow could cover
+// next, so taking the lowest each time is following one.
 part of gaps
 
 spec fn is_sound(land: Land, survey: Survey, search: Search, lead: Lead, level: Int) -> Bool {
@@ -15,20 +16,22 @@ spec fn has_way(land: Land, survey: Survey, search: Search, to: Cell, gap: Cell)
   }
 }
 
-// Each cell that has been reached is still a lead, is the one in hand, or has nothing more to
-// offer.
+// Each cell that has been reached is still a lead or has been covered, and each lead is beside what
+// has been covered.
 spec fn is_frontier(
   survey: Survey,
   search: Search,
   is_reached: [Bool],
   leads: [Lead],
-  in_hand: Int,
+  covered: [Cell],
 ) -> Bool {
-  is_reached.size == cell_count and every cell in 0..cell_count {
-    if is_reached[cell] and cell != in_hand {
-      (any lead in leads { lead.cell == cell }) or is_spent(survey, search, is_reached, cell)
+  is_reached.size == cell_count
+    and (every lead in leads { borders(survey, search, covered, lead.cell) })
+    and every cell in 0..cell_count {
+      if is_reached[cell] {
+        (any lead in leads { lead.cell == cell }) or covered.has(cell)
+      }
     }
-  }
 }
 
 spec fn is_spent(survey: Survey, search: Search, is_reached: [Bool], cell: Int) -> Bool {
@@ -73,9 +76,11 @@ proof fn ways_cross_frontier(
   search: Search,
   is_reached: [Bool],
   leads: [Lead],
+  covered: [Cell],
   height: Int,
 ) {
-  require is_frontier(survey, search, is_reached, leads, -1)
+  require is_frontier(survey, search, is_reached, leads, covered)
+  require every done in covered { is_spent(survey, search, is_reached, done) }
   require every cell in 0..cell_count {
     if is_start(survey, search, cell) { is_reached[cell] }
   }
@@ -96,4 +101,44 @@ proof fn way_arrives(
   require every_way_climbs_to(land, survey, search, level) and land.heights[lead.gap] <= level
   require is_goal(survey, search, into)
   claim is_answer(land, survey, search, Gap { cell: lead.gap, into })
+}
+
+// Any uncovered cell beside the overflow is a lead, so the lowest lead may be covered next.
+proof fn overflow_goes_on(
+  land: Land,
+  survey: Survey,
+  search: Search,
+  is_reached: [Bool],
+  leads: [Lead],
+  overflow: Overflow,
+  next: Cell,
+) {
+  require overflow.spreads(land, survey, search) and borders(survey, search, overflow.cells, next)
+  require is_frontier(survey, search, is_reached, leads, overflow.cells)
+  require every done in overflow.cells { is_spent(survey, search, is_reached, done) }
+  require every cell in 0..cell_count {
+    if is_start(survey, search, cell) { is_reached[cell] }
+  }
+
+  require every lead in leads { land.heights[lead.cell] >= land.heights[next] }
+  claim Overflow { cells: overflow.cells + [next] }.spreads(land, survey, search)
+
+  prove is_next(land, survey, search, overflow.cells, next)
+
+  cells = overflow.cells + [next]
+  prove every k in 0..cells.size { cells[..k] == overflow.cells[..k] }
+}
+
+proof fn overflow_arrives(
+  land: Land,
+  survey: Survey,
+  search: Search,
+  overflow: Overflow,
+  into: Int,
+) {
+  require overflow.cells.size > 0 and overflow.spreads(land, survey, search)
+  require is_goal(survey, search, into)
+  require is_beside(survey, overflow.cells[overflow.cells.size - 1], into)
+  require every k in 0..overflow.cells.size - 1 { not is_end(survey, search, overflow.cells[k]) }
+  claim is_first_touched(land, survey, search, into)
 }
