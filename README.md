@@ -122,8 +122,9 @@ the world's functions, and draws what it's given, is only tested.
 - Gauges change nothing: through a year on each commission's map, the earth, water, names and trial
   are exactly what they were before there were gauges.
 - Gauges and the card are read back from the page, and follow Undo, Redo and a reload. Hatching,
-  stipple and the gap's mark are on the right cells, and follow a spade while time is stopped. A
-  gauge can be used by the keys, and stays in sight with the map on a phone.
+  stipple and the gap's mark are on the right cells, and follow a spade while time is stopped, as
+  does the water that the gap leads to. A gauge can be used by the keys, and stays in sight with the
+  map on a phone.
 - The picture has the colors of the sea and of all seven depths that a commission asks for, and
   clouds, rain, streams, woods, rings, spill arrows, the flag and the gulls where they should be.
   The formula for a shore never opens a corner. All of that ran on a software GPU, and none on a

@@ -869,6 +869,18 @@ test "the keys can open an island's gauge and go to the map, and it follows a sp
   expect gauge_shown(tab)[0] != before[0] and tab.has_text(css(".gauge"), "Quill Ait")
 }
 
+test "digging below a gap changes where it leads, and not its height, while time is stopped" {
+  set_time_limit(8m)
+  tab = open_with_gpu()
+  begin_paused(tab, "Castaway")
+  choose_name(tab, "Marrow Tarn")
+  before = gauge_shown(tab)[3]
+  expect before.contains("gap is 5.31 m,") and before.ends_with("leads to Bramble Water.")
+  hold(tab, "Dig", 20.5, 18.5, 600ms)
+  after = gauge_shown(tab)[3]
+  expect after.contains("gap is 5.31 m,") and after.ends_with("leads to The Sea.")
+}
+
 // Whether all of the gauge is on a screen of this height, and is clear of the map.
 fn is_beside_map(tab: BrowserTab, height: F64) -> Bool {
   (gauge, map) = (tab.bounding_box(css(".gauge")), tab.bounding_box(canvas))
