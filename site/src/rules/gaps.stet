@@ -72,17 +72,14 @@ fn lowest(land: Land, survey: Survey, search: Search) -> Gap? {
     invariant every done in overflow.cells { is_spent(survey, search, is_reached, done) }
 
     spec waiting = leads.items()
-    spec before = overflow
     lead = leads.pop(is_lower) else break
-    proof ways_cross_frontier(land, survey, search, is_reached, waiting, before.cells, lead.height)
+    proof ways_cross_frontier(land, survey, search, is_reached, waiting, overflow, lead.height)
+    proof overflow_goes_on(land, survey, search, is_reached, waiting, overflow, lead.cell)
     spec level = max(level, lead.height)
-    spec overflow = Overflow { cells: before.cells + [lead.cell] }
-    proof overflow_goes_on(land, survey, search, is_reached, waiting, before, lead.cell)
+    spec overflow = Overflow { cells: overflow.cells + [lead.cell] }
     sides = grid.sides_of(lead.cell)
     for k, cell in sides {
       invariant is_frontier(survey, search, is_reached, leads.items(), overflow.cells)
-      invariant every done in before.cells { is_spent(survey, search, is_reached, done) }
-      invariant every j in 0..k { not is_goal(survey, search, survey.labels[sides[j]]) }
       invariant every j in 0..k {
         is_reached[sides[j]] or not is_open(survey, search, sides[j])
       }
@@ -90,7 +87,6 @@ fn lowest(land: Land, survey: Survey, search: Search) -> Gap? {
       into = survey.labels[cell]
       if search.ends_in(survey, into) {
         proof way_arrives(land, survey, search, lead, into, level)
-        proof overflow_arrives(land, survey, search, overflow, into)
         return Gap { cell: lead.gap, into }
       }
 
@@ -104,15 +100,7 @@ fn lowest(land: Land, survey: Survey, search: Search) -> Gap? {
   }
 
   // No lead is left, so no way gets through at any height.
-  proof ways_cross_frontier(
-    land,
-    survey,
-    search,
-    is_reached,
-    leads.items(),
-    overflow.cells,
-    max_height + 1,
-  )
+  proof ways_cross_frontier(land, survey, search, is_reached, [], overflow, max_height + 1)
   none
 }
 

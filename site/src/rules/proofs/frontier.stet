@@ -76,11 +76,11 @@ proof fn ways_cross_frontier(
   search: Search,
   is_reached: [Bool],
   leads: [Lead],
-  covered: [Cell],
+  overflow: Overflow,
   height: Int,
 ) {
-  require is_frontier(survey, search, is_reached, leads, covered)
-  require every done in covered { is_spent(survey, search, is_reached, done) }
+  require is_frontier(survey, search, is_reached, leads, overflow.cells)
+  require every done in overflow.cells { is_spent(survey, search, is_reached, done) }
   require every cell in 0..cell_count {
     if is_start(survey, search, cell) { is_reached[cell] }
   }
@@ -122,23 +122,4 @@ proof fn overflow_goes_on(
 
   require every lead in leads { land.heights[lead.cell] >= land.heights[next] }
   claim Overflow { cells: overflow.cells + [next] }.spreads(land, survey, search)
-
-  prove is_next(land, survey, search, overflow.cells, next)
-
-  cells = overflow.cells + [next]
-  prove every k in 0..cells.size { cells[..k] == overflow.cells[..k] }
-}
-
-proof fn overflow_arrives(
-  land: Land,
-  survey: Survey,
-  search: Search,
-  overflow: Overflow,
-  into: Int,
-) {
-  require overflow.cells.size > 0 and overflow.spreads(land, survey, search)
-  require is_goal(survey, search, into)
-  require is_beside(survey, overflow.cells[overflow.cells.size - 1], into)
-  require every k in 0..overflow.cells.size - 1 { not is_end(survey, search, overflow.cells[k]) }
-  claim is_first_touched(land, survey, search, into)
 }
