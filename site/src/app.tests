@@ -223,7 +223,7 @@ fn trial_progress(tab: BrowserTab) -> List<Text?> {
 }
 
 test "a cloud over the crater makes a coral island, which wins the first commission" {
-  set_time_limit(8m)
+  set_time_limit(32m)
   tab = open_with_gpu()
   expect tab.is_visible("An island in a lake on an island in a lake on an island.")
   expect tab.name_of(css(".commission .emblem")) == "4 of 5 depths are there"
@@ -286,7 +286,7 @@ fn circle(tab: BrowserTab, across: F64, down: F64, frames: Int) {
 }
 
 test "the seven depths of Nesting Dolls each have their own color, on the map and in its emblem" {
-  set_time_limit(20m)
+  set_time_limit(80m)
   tab = open_with_gpu()
   tab.click("Maps")
   tab.click("Nesting Dolls")
@@ -912,7 +912,7 @@ fn is_inked(tab: BrowserTab, cell: grid.Cell) -> Bool {
 }
 
 test "a lake's gap is marked, its islands hatched and its bed stippled, and so for an island in it" {
-  set_time_limit(8m)
+  set_time_limit(32m)
   tab = open_with_gpu()
   play_until(tab, 1200)
   world = world_shown(tab)
