@@ -7,8 +7,9 @@ spilling and merging as the seasons pass.
 
 - **Rain:** drag a cloud, or press the map to call the nearest. It stays where it's put.
 - **Dig** fills your barrow, and **Heap** empties it. **Push** plows earth along, and **Smooth**
-  evens it out. **Undo** takes the whole world back to before the last stroke or change of map, up
-  to 20 times, and **Redo** brings it forward again.
+  evens it out. **Restore** puts the ground back as the map began.
+- **Undo** takes the whole world back to before the last stroke or change of map, up to 20 times,
+  and **Redo** brings it forward again.
 - There are seven **commissions**, each asking for an arrangement that lasts one unbroken year. The
   browser remembers those you've passed, and the map you were working on. **Open water** has no
   goal, and is a new archipelago each time.
@@ -21,6 +22,27 @@ It's written in Stet, and needs a browser that has WebGPU.
     stet run      # serves it at http://127.0.0.1:8080
     stet prove    # proves the claims
     stet test     # runs the tests, some of them in Chromium
+
+## Open question
+
+- **Should Restore fill a pit when the barrow is empty?** Its ticket says that each cell under the
+  brush moves toward its first height, but the brief says that earth is never created, and that
+  rule is kept. So if a pit's earth has been heaped somewhere else, the pit waits until you restore
+  that heap or dig. The toolbar says "Barrow empty: dig first", as it does for Heap.
+
+## Restore
+
+Restore, on key 6, moves each cell under the brush toward its **first height**, the one that it had
+as the map began. It has the pace of Dig and Heap, 14 cm a step at the middle of the brush and
+nothing at the rim, and a cell stops exactly at its first height. It never takes a cell farther from
+that or past it, and changes no ground outside the brush. In all else it's a spade like the others.
+
+- **It works through the barrow.** What it takes off mounds and banks goes in first, and pits and
+  furrows are then filled from there. If there's too little, they share it in proportion to what
+  each would have had.
+- **A map's first heights never change.** They're saved with it, and go with it through Undo and
+  Redo. If a map was saved before there was Restore, a commission has those that it always begins
+  with, and Open water has the ground as it was saved.
 
 ## Gauges
 
