@@ -1,6 +1,7 @@
 // The arrangements that map lovers have asked for, in order of difficulty.
 import json { Json }
 import ./arrangement { Arrangement }
+import ./land { Height }
 import ./landscape { Landscape }
 import ./maps
 import ./world { World }
@@ -79,5 +80,7 @@ pub fn Commission.goal(self) -> Arrangement { Arrangement { counts: @brief().cou
 pub fn Commission.world(self) -> World {
   World(landscape_for(self), @brief().cloud_count, goal: @goal())
 }
+
+pub fn Commission.first_heights(self) -> List<Height> { landscape_for(self).build().0.heights }
 
 pub fn Commission.next(self) -> Commission? { Commission.all.get(Int(self) + 1) }

@@ -5,23 +5,36 @@ pub const max_height = 16 * meter
 
 pub type Height = Int where 0 <= it <= max_height
 
-// `earth` is how much there was to begin with. Other modules can't write these fields, so every
-// tool has to work through `dig` and `heap`.
+// `first_heights` is the ground as the map began, and `earth` is how much there was to begin with.
+// Other modules can't write these fields, so every tool has to work through `dig` and `heap`.
 pub type Land {
+  pub readonly first_heights: List<Height>,
   pub readonly heights: List<Height>,
   pub readonly barrow: Int,
   pub readonly earth: Int,
 }
-  claim @heights.size == cell_count
+  claim @heights.size == cell_count and @first_heights.size == cell_count
   claim @barrow >= 0
   // All of the earth is in the ground or in the barrow.
   claim @heights.sum() + @barrow == @earth
 
 pub fn Land.new(take heights: List<Height>, barrow: Size) -> Land {
   require heights.size == cell_count
+  claim result.first_heights == result.heights
+
+  Land.resume(heights, heights, barrow)
+}
+
+// Land that may have been worked since its map began.
+pub fn Land.resume(
+  take first_heights: List<Height>,
+  take heights: List<Height>,
+  barrow: Size,
+) -> Land {
+  require first_heights.size == cell_count and heights.size == cell_count
 
   earth = heights.sum() + barrow
-  Land { heights, barrow, earth }
+  Land { first_heights, heights, barrow, earth }
 }
 
 // Moves earth from a cell to the barrow, as far down as the bedrock, and returns how much.

@@ -22,6 +22,13 @@ pub fn put_cloud(edit world: World, cloud: Size, x: F32, y: F32) {
   for _ in 0..60 { world.glide_clouds() }
 }
 
+// A save's text as it was written before there were first heights.
+pub fn without_first_heights(text: Str) -> Text {
+  (before, some(rest)) = text.cut_text(`"first_heights":[`) else panic("the save has none")
+  (_, some(after)) = rest.cut_text("],") else panic("they have no end")
+  before + after
+}
+
 // The id of whoever on the map has this name.
 pub fn id_of(world: World, name: Str) -> Size {
   members = List.filled_by(world.family.ids.size, region => world.family.member(region))

@@ -16,8 +16,10 @@ pub type Depth = Int where 0 <= it <= 1000 * meter
 pub data SavedCloud { x: F32, y: F32, is_moored: Bool }
 SavedCloud is Json
 
+// A map that was saved before there was Restore has no `first_heights`.
 pub data SavedMap {
   commission: Commission?,
+  first_heights: List<Height>? = none,
   heights: List<Height>,
   barrow: Size,
   depths: List<Depth>,
@@ -26,7 +28,11 @@ pub data SavedMap {
   drained: Size,
   clouds: List<SavedCloud>,
   time: Size,
-} where heights.size == cell_count and depths.size == cell_count and wet.size == cell_count
+}
+  where heights.size == cell_count
+    and depths.size == cell_count
+    and wet.size == cell_count
+    and (first_heights?.size else cell_count) == cell_count
 
 SavedMap is Json
 
@@ -35,6 +41,7 @@ pub fn SavedMap.new(commission: Commission?, world: World) -> SavedMap {
 
   SavedMap {
     commission,
+    first_heights: world.land.first_heights,
     heights: world.land.heights,
     barrow: world.land.barrow,
     depths: world.water.depths.map(depth => Depth(depth)),
@@ -58,7 +65,9 @@ pub fn SavedMap.world(self) -> World {
   })
 
   water = Water.restore(@depths.map(depth => Int(depth)), @evaporated, @drained)
-  World.resume(Land(@heights, @barrow), water, @wet, clouds, @time, @commission?.goal())
+  first_heights = @first_heights else (@commission?.first_heights() else @heights)
+  land = Land.resume(first_heights, @heights, @barrow)
+  World.resume(land, water, @wet, clouds, @time, @commission?.goal())
 }
 
 // No earth or water is made or lost on the way in or out.
