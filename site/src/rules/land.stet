@@ -37,6 +37,10 @@ pub fn Land.resume(
   Land { first_heights, heights, barrow, earth }
 }
 
+// How far a cell is above its first height, and how far below.
+pub fn Land.excess(self, cell: Cell) -> Size { max(@heights[cell] - @first_heights[cell], 0) }
+pub fn Land.shortfall(self, cell: Cell) -> Size { max(@first_heights[cell] - @heights[cell], 0) }
+
 // Moves earth from a cell to the barrow, as far down as the bedrock, and returns how much.
 pub fn Land.dig(edit self, cell: Cell, wanted: Size) -> ignorable Size {
   claim @earth == old @earth

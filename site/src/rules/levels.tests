@@ -69,7 +69,9 @@ test "records agree with a diary of every level, through splits, mergers, spades
   while world.time < 3700 {
     if chance.below(60) == 0 {
       at = vec2(F32(chance.below(120)), F32(chance.below(80)))
-      world.sculpt(Stroke { spade: Spade.all[chance.below(4)], from: at, to: at + 9, radius: 5 })
+      spade = Spade.all[chance.below(Spade.all.size)]
+      world.sculpt(Stroke { spade, from: at, to: at + 9, radius: 5 })
+
       compare(edit diary, world)
       world.settle()
       compare(edit diary, world)

@@ -3,12 +3,12 @@ import shading { Vec2 }
 import ./grid { Cell, meter }
 import ./land { Land }
 
-pub type Spade = dig | heap | push | smooth
+pub type Spade = dig | heap | push | smooth | restore
 
 // One step's use of a spade, which has moved `from` one place `to` another since the last step.
 pub data Stroke { spade: Spade, from: Vec2, to: Vec2, radius: F32 }
 
-// The height that's dug or heaped in a step at the middle of the brush.
+// The height that's dug, heaped or restored in a step at the middle of the brush.
 const bite = meter * 14 / 100
 
 // A quick sweep is broken into dabs that are no farther apart than this, so it leaves no gaps.
@@ -27,6 +27,7 @@ pub fn Stroke.apply(self, edit land: Land) {
       :heap => heap(edit land, patch)
       :push => push(edit land, patch, travel / F32(dabs))
       :smooth => smooth(edit land, patch)
+      :restore => restore(edit land, patch)
     }
   }
 }
@@ -73,4 +74,23 @@ fn smooth(edit land: Land, patch: [(Cell, F32)]) {
       land.shift(cell, side, share(land.heights[cell] - land.heights[side], weight * 0.2))
     }
   }
+}
+
+// Mounds sink first, so that their earth can fill the pits beside them. If the barrow then has too
+// little, each pit gets the same part of what it's due.
+fn restore(edit land: Land, patch: [(Cell, F32)]) {
+  claim land.earth == (old land).earth
+
+  for (cell, weight) in patch { land.dig(cell, min(share(bite, weight), land.excess(cell))) }
+
+  barrow = land.barrow
+  wanted = patch.sum(((cell, weight)) => refill(land, cell, weight))
+  for (cell, weight) in patch {
+    due = refill(land, cell, weight)
+    land.heap(cell, if barrow < wanted { (due * barrow).ceil_div(wanted) } else { due })
+  }
+}
+
+fn refill(land: Land, cell: Cell, weight: F32) -> Size {
+  min(share(bite, weight), land.shortfall(cell))
 }

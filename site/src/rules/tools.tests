@@ -61,7 +61,8 @@ test "smoothing wears a spike down" {
 }
 
 test "no stroke changes the edge of the map" (spade: Spade, from: (i8, i8), to: (i8, i8)) {
-  var land = plain(900 * meter)
+  var land =
+    Land.resume(List.filled(cell_count, meter), List.filled(cell_count, level), 900 * meter)
   (start, end) = (vec2(F32(from.0), F32(from.1)), vec2(F32(to.0), F32(to.1)))
   Stroke { spade, from: start, to: end, radius: 6 }.apply(edit land)
   for cell, height in land.heights { expect height == level or not grid.is_on_edge(cell) }
@@ -80,7 +81,8 @@ test "on ground of any steepness, each spade moves earth only its own way" (
 ) {
   var chance = random.new(seed)
   before: List<land.Height> = List.filled_by(cell_count, _ => chance.below(land.max_height + 1))
-  var rough = Land(before, 50 * meter)
+  first: List<land.Height> = List.filled_by(cell_count, _ => chance.below(land.max_height + 1))
+  var rough = Land.resume(first, before, 50 * meter)
   (east, south) = (chance.below(7) - 3, chance.below(7) - 3)
   from = grid.center_of(chance.below(cell_count))
   to = from + vec2(F32(east), F32(south))
@@ -91,6 +93,9 @@ test "on ground of any steepness, each spade moves earth only its own way" (
     :dig => expect gains.all(gain => gain <= 0)
     :heap => expect gains.all(gain => gain >= 0)
     :smooth => expect rough.heights.sum(high => high * high) <= before.sum(high => high * high)
+    :restore => for cell, height in rough.heights {
+      expect min(before[cell], first[cell]) <= height <= max(before[cell], first[cell])
+    }
     :push => {
       var by_column = List.filled(columns, 0), by_row = List.filled(rows, 0)
       for cell, gain in gains {
@@ -99,6 +104,74 @@ test "on ground of any steepness, each spade moves earth only its own way" (
       }
 
       expect only_crosses_forward(by_column, east) and only_crosses_forward(by_row, south)
+    }
+  }
+}
+
+test "restoring a pit waits for its earth, if that has been heaped somewhere else" {
+  var land = plain(0)
+  hold(edit land, :dig, 20.5, 10)
+  hold(edit land, :heap, 40.5, 10)
+  stuck = land
+  hold(edit land, :restore, 20.5, 10)
+  expect land == stuck
+
+  hold(edit land, :restore, 40.5, 10)
+  hold(edit land, :restore, 20.5, 10)
+  expect land == plain(0)
+}
+
+test "with an empty barrow, a bank's earth fills its furrow from the first step" {
+  var land = plain(0)
+  land.shift(cell_at(21, 20), cell_at(19, 20), meter)
+  hold(edit land, :restore, 20.5, 1)
+  expect height(land, 21) > level - meter and height(land, 19) < level + meter
+  hold(edit land, :restore, 20.5, 8)
+  expect land == plain(0)
+}
+
+test "a quick sweep restores the whole of a trench" {
+  var land = plain(0)
+  for spade in [Spade.dig, :restore] {
+    expect (land == plain(0)) == (spade == :dig)
+    Stroke { spade, from: vec2(10, 20.5), to: vec2(70, 20.5), radius: 2 }.apply(edit land)
+  }
+
+  expect land == plain(0)
+}
+
+// How far Restore should move a cell in a step if there's earth enough, worked out from its rule.
+// Earth moves in whole units, which can decide whether the barrow has enough.
+fn restored_by(land: Land, cell: Cell, x: F64, y: F64, radius: F64) -> F64 {
+  (east, south) = (F64(cell % columns) + 0.5 - x, F64(cell / columns) + 0.5 - y)
+  inward = 1.0 - (east * east + south * south).sqrt() / radius
+  if inward <= 0.0 or grid.is_on_edge(cell) { return 0.0 }
+  pace = (0.14 * F64(meter) * inward * inward * (3.0 - 2.0 * inward)).floor()
+  F64(land.first_heights[cell] - land.heights[cell]).clamp(-pace, pace)
+}
+
+test "a step of Restore agrees with its rule, however little the barrow has" (seed: u32) {
+  var chance = random.new(seed)
+  first: List<land.Height> = List.filled_by(cell_count, _ => level + chance.below(meter))
+  heights: List<land.Height> = first.map(height => height + chance.below(meter) - meter * 3 / 4)
+  before = Land.resume(first, heights, each(0, meter / 3, 50 * meter))
+  (x, y) = (F32(chance.below(4 * columns)) / 4, F32(chance.below(4 * rows)) / 4)
+  radius = F32(2 + chance.below(8))
+  var after = copy before
+  Stroke { spade: :restore, from: vec2(x, y), to: vec2(x, y), radius }.apply(edit after)
+
+  moves = List.filled_by(cell_count, cell => restored_by(before, cell, F64(x), F64(y), F64(radius)))
+  supply = F64(before.barrow) - moves.sum(move => min(move, 0.0))
+  demand = moves.sum(move => max(move, 0.0))
+  for cell, move in moves {
+    gain = F64(after.heights[cell] - heights[cell])
+    if move == 0.0 {
+      expect gain == 0.0
+    } else if move < 0.0 or supply >= demand {
+      expect (gain - move).abs() <= 1.0
+    } else {
+      // Shares are rounded up, so the last few cells can find the barrow empty.
+      expect (gain - move * supply / demand).abs() < F64(meter / 100) and after.barrow == 0
     }
   }
 }
