@@ -85,8 +85,8 @@ canvas:focus-visible { outline: 2px solid white; outline-offset: -2px; }
   display: grid;
   justify-items: center;
   gap: 2px;
-  width: 3.3rem;
-  padding: 0.35rem 0;
+  min-width: 2.6rem;
+  padding: 0.35rem 0.15rem;
   border-radius: 8px;
   font-size: 0.8rem;
 }

@@ -1,9 +1,13 @@
+import json
 import shading { vec2 }
 import test_tabs { BrowserTab, TestColor, becomes_true, css, open_blank_tab, open_tab, wait }
+import ./draw/camera { Camera }
 import ./rules/commissions { Commission }
 import ./rules/gauge as gauges
 import ./rules/grid { columns, meter, rows }
-import ./rules/play { id_of }
+import ./rules/land { Land }
+import ./rules/play { id_of, without_first_heights }
+import ./rules/saved_map { SavedMap }
 import ./rules/tools { Spade, Stroke }
 import ./rules/world { World }
 
@@ -523,7 +527,7 @@ test "a pinch changes nothing but the view, whatever the tool" {
   tab.tap("Pause")
   wait(400ms)
   before = work_shown(tab)
-  for key in ["1", "2", "3", "4", "5"] {
+  for key in ["1", "2", "3", "4", "5", "6"] {
     tab.press(key)
     tab.finger_down(canvas, 180.0, 150.0)
     tab.finger_move(canvas, 200.0, 150.0)
@@ -554,6 +558,7 @@ test "the help lists the keys, and they choose the tools" {
   tab.click("Help")
   expect tab.has_text(css("dialog"), "covers 6 m²") and tab.has_text(css("dialog"), "Larger brush")
   expect tab.has_text(css("dialog"), "its gauge") and tab.has_text(css("dialog"), "no forecast")
+  expect tab.has_text(css("dialog"), "Restore puts the ground under the brush back")
 }
 
 // Tabs to the map, which is the page's first stop, and moves the cursor from its middle.
@@ -604,12 +609,21 @@ fn areas_of(world: World) -> List<Text> {
 
 test "each spade can be dragged with the keys, and does just what that stroke should" {
   set_time_limit(8m)
-  spade = Spade.all[each(0..4)]
+  spade = Spade.all[each(0..5)]
   tab = open_paused()
   var world = world_shown(tab)
+  steer(tab, 0, 0)
+  if spade == :restore {
+    // It needs something to put back.
+    tab.press("4")
+    stroke_east(tab)
+    for _ in 0..6 { tab.press("left") }
+    world.sculpt(Stroke { spade: :push, from: vec2(60, 40), to: vec2(66, 40), radius: 4 })
+    world.settle()
+  }
+
   before = areas_of(world)
   tab.press("{Int(spade) + 2}")
-  steer(tab, 0, 0)
   stroke_east(tab)
 
   world.sculpt(Stroke { spade, from: vec2(60, 40), to: vec2(66, 40), radius: 4 })
@@ -967,6 +981,149 @@ test "the card says why a trial fell, through a spade and Undo, but not a new ma
 
   reload_paused(tab)
   expect tab.texts(css(".fall")) == [] and tab.texts(css(".date strong")) == ["Dry season"]
+}
+
+fn saved_text(tab: BrowserTab) -> Text { tab.stored(:local, "map") else panic("no map is saved") }
+
+// The ground as the last stroke or change of map left it.
+fn land_saved(tab: BrowserTab) -> Land { json.decode<SavedMap>(saved_text(tab)).world().land }
+
+// Chooses a tool by its key, holds Space at the map's cursor, and waits for the panels.
+fn hold_space(tab: BrowserTab, key: Str, time: Duration) {
+  tab.press(key)
+  tab.focus(canvas)
+  tab.key_down("space")
+  wait(time)
+  tab.key_up("space")
+  wait(400ms)
+}
+
+fn restore_widely(tab: BrowserTab) {
+  tab.press("6")
+  tab.type("Brush size", "9")
+  hold_space(tab, "6", 2s)
+}
+
+test "Restore is the sixth tool, and has its tip" {
+  set_time_limit(8m)
+  tab = open_tab("/")
+  expect tab.texts(css(".tool")) == ["Rain", "Dig", "Heap", "Push", "Smooth", "Restore"]
+  expect tab.attribute("Restore", "data-tip") == "Hold to put the ground back as the map began"
+  expect tab.attribute("Restore", "data-tip-keys") == "6"
+}
+
+// The page measures its canvas in whole pixels, which leaves `point_at` a fiftieth of a cell out.
+fn point_at_middle(tab: BrowserTab, column: Int, row: Int) {
+  box = tab.bounding_box(canvas)
+  size = vec2(F32(box.width.round()), F32(box.height.round()))
+  pixel = Camera(size).percent_at(grid.center_of(grid.cell_at(column, row))) * size / 100
+  tab.point_at(canvas, F64(pixel.x), F64(pixel.y))
+}
+
+test "the mouse restores part of a pit while paused, and that's one stroke for Undo and Redo" {
+  set_time_limit(8m)
+  tab = open_with_gpu()
+  tab.press("p")
+  tab.click("Dig")
+  point_at_middle(tab, 100, 40)
+  for _ in 0..10 {
+    tab.pointer_down()
+    tab.pointer_up()
+  }
+
+  pit = land_saved(tab)
+  tab.type("Brush size", "2")
+  tab.click("Restore")
+  point_at_middle(tab, 100, 40)
+  tab.pointer_down()
+  wait(2s)
+  tab.pointer_up()
+  patched = land_saved(tab)
+  for (column, dug, restored) in [(100, 203, 343), (101, 197, 315), (102, 207, 207)] {
+    for (land, centimeters) in [(pit, dug), (patched, restored)] {
+      above_sea = land.heights[grid.cell_at(column, 40)] - grid.sea_level
+      expect (above_sea - centimeters * meter / 100).abs() <= meter / 100
+    }
+  }
+
+  tab.click("Undo")
+  expect land_saved(tab) == pit
+  tab.click("Redo")
+  expect land_saved(tab) == patched
+}
+
+test "open water is restored as it began, after a reload and a visit to another map" {
+  set_time_limit(8m)
+  tab = open_paused()
+  begin_paused(tab, "Open water")
+  fresh = land_saved(tab)
+  hold_space(tab, "2", 400ms)
+  reload_paused(tab)
+  begin_paused(tab, "The Knoll")
+  for label in ["Undo", "Redo", "Undo"] { tab.click(label) }
+  expect land_saved(tab).heights != fresh.heights
+  restore_widely(tab)
+  expect land_saved(tab) == fresh and tab.texts(css(".barrow")) == ["Barrow: 1,000 m³"]
+}
+
+test "a map that was saved before there was Restore opens, and can be restored" {
+  set_time_limit(8m)
+  title = each("Castaway", "Open water")
+  tab = open_paused()
+  begin_paused(tab, title)
+  fresh = land_saved(tab)
+  hold_space(tab, "2", 400ms)
+  (dug, work) = (land_saved(tab), work_shown(tab))
+  tab.store(:local, "map", without_first_heights(saved_text(tab)))
+  reload_paused(tab)
+  expect work_shown(tab) == work and dug.heights != fresh.heights
+
+  hold_space(tab, "2", 400ms)
+  reload_paused(tab)
+  restore_widely(tab)
+  expect land_saved(tab).heights == if title == "Open water" { dug.heights } else { fresh.heights }
+}
+
+test "Restore on untouched ground changes no height, and starts the trial over without a fall" {
+  set_time_limit(8m)
+  tab = open_tab("/")
+  tab.set_frame_rate(5)
+  steer(tab, -6, 0)
+  tab.press("space")
+  tab.press("f")
+  wait(4s)
+  tab.press("f")
+  expect trial_progress(tab) != ["0", "0"]
+
+  tab.press("6")
+  tab.key_down("space")
+  wait(1s)
+  tab.key_up("space")
+  expect tab.texts(css(".tool[aria-pressed=true]")) == ["Restore"]
+  expect land_saved(tab) == Commission.knoll.world().land
+  expect trial_progress(tab) == ["0", "0"] and tab.texts(css(".fall")) == []
+}
+
+test "on a phone, the six tools, Undo and Redo are all in sight, and a finger can restore" {
+  set_time_limit(8m)
+  tab = open_on_phone()
+  tab.tap("Pause")
+  for (tool, time) in [("Dig", 200ms), ("Restore", 1s)] {
+    tab.tap(tool)
+    tab.finger_down(canvas, 180.0, 150.0)
+    wait(time)
+    tab.finger_up()
+    expect (land_saved(tab) == Commission.knoll.world().land) == (tool == "Restore")
+  }
+
+  var left = 0.0
+  for label in ["Rain", "Dig", "Heap", "Push", "Smooth", "Restore", "Undo", "Redo"] {
+    box = tab.bounding_box(label)
+    expect left <= box.x and box.x + box.width <= 390.0 and 0.0 <= box.y <= 800.0 - box.height
+    left = box.x + box.width
+  }
+
+  expect not tab.overflows_horizontally(css("main")) and not tab.overflows_horizontally(css("html"))
 }
 
 test "nothing that's clicked at random makes the page panic" {

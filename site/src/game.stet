@@ -20,6 +20,7 @@ pub table Tool | title: Str | spade: Spade? {
   heap         | "Heap"     | :heap
   push         | "Push"     | :push
   smooth       | "Smooth"   | :smooth
+  restore      | "Restore"  | :restore
 }
 
 pub table Speed | steps_per_tick: Int {

@@ -13,6 +13,7 @@ const commands: List<Command<Shortcut>> = [
   Command { id: :choose(:heap), label: "Heap", keys: "3" },
   Command { id: :choose(:push), label: "Push", keys: "4" },
   Command { id: :choose(:smooth), label: "Smooth", keys: "5" },
+  Command { id: :choose(:restore), label: "Restore", keys: "6" },
   Command { id: :resize_brush(-1), label: "Smaller brush", keys: "[" },
   Command { id: :resize_brush(1), label: "Larger brush", keys: "]" },
   Command { id: :pause, label: "Pause or play", keys: "p" },
@@ -48,6 +49,9 @@ pub view HelpButton() {
       </p>
       <p>
         "Water fills a hollow until it spills at the lowest gap. The rains raise every lake, and the sun lowers it, though never below the level of the sea."
+      </p>
+      <p>
+        "Restore puts the ground under the brush back as the map began. Mounds sink into the barrow and pits are filled from it, so if it's empty, restore a mound or dig first."
       </p>
       <p>
         "Choose a name in the tree to open its gauge, whose heights are above sea level. A lake's has its level, its high and low water, and the lowest gap on the way to other water. An island's has its summit, and how much stays clear at high water. The map marks the gap, hatches the ground that would flood, and stipples the bed that would dry."

@@ -7,19 +7,21 @@ live barrow = game.world.land.barrow / meter
 live has_moored_cloud = game.world.clouds.any(cloud => cloud.mooring is not none)
 
 table icon_of(tool: Tool) -> icons.Drawing {
-  :rain   => icons.cloud_rain
-  :dig    => icons.shovel
-  :heap   => icons.mountain
-  :push   => icons.hand
-  :smooth => icons.blend
+  :rain    => icons.cloud_rain
+  :dig     => icons.shovel
+  :heap    => icons.mountain
+  :push    => icons.hand
+  :smooth  => icons.blend
+  :restore => icons.eraser
 }
 
 table tip_for(tool: Tool) -> Str {
-  :rain   => "Drag a cloud, or press the map to call the nearest one"
-  :dig    => "Hold to dig earth into the barrow"
-  :heap   => "Hold to tip earth out of the barrow"
-  :push   => "Drag to plow the earth along"
-  :smooth => "Hold to even out the ground"
+  :rain    => "Drag a cloud, or press the map to call the nearest one"
+  :dig     => "Hold to dig earth into the barrow"
+  :heap    => "Hold to tip earth out of the barrow"
+  :push    => "Drag to plow the earth along"
+  :smooth  => "Hold to even out the ground"
+  :restore => "Hold to put the ground back as the map began"
 }
 
 pub view Toolbar() {
