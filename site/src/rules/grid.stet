@@ -43,6 +43,10 @@ pub fn from_meters(meters: F32) -> Int { (meters * F32(meter)).round().to_int_cl
 // The cells of a round patch, apart from any on the map's edge. Each comes with a weight, which
 // eases from 1.0 in the middle to 0.0 at `radius`.
 pub fn patch(center: Vec2, radius: F32) -> List<(Cell, F32)> {
+  claim if radius > 0 {
+    every (cell, _) in result { is_within(cell, center, radius) }
+  }
+
   (first, last) = (cell_under(center - radius), cell_under(center + radius))
   var cells = List<(Cell, F32)>()
   for row in row_of(first)..=row_of(last) {
@@ -54,4 +58,9 @@ pub fn patch(center: Vec2, radius: F32) -> List<(Cell, F32)> {
   }
 
   cells
+}
+
+// Whether the middle of a cell is inside a circle.
+pub spec fn is_within(cell: Cell, center: Vec2, radius: F32) -> Bool {
+  (center_of(cell) - center).length() < radius
 }

@@ -43,7 +43,7 @@ pub fn Land.shortfall(self, cell: Cell) -> Size { max(@first_heights[cell] - @he
 
 // Moves earth from a cell to the barrow, as far down as the bedrock, and returns how much.
 pub fn Land.dig(edit self, cell: Cell, wanted: Size) -> ignorable Size {
-  claim @earth == old @earth
+  claim @earth == old @earth and @first_heights == old @first_heights
   claim result == min(wanted, old @heights[cell])
   claim @heights[cell] == old @heights[cell] - result
   claim every other in 0..cell_count { other == cell or @heights[other] == old @heights[other] }
@@ -56,7 +56,7 @@ pub fn Land.dig(edit self, cell: Cell, wanted: Size) -> ignorable Size {
 
 // Moves earth from the barrow to a cell, while there's earth and room for it.
 pub fn Land.heap(edit self, cell: Cell, wanted: Size) {
-  claim @earth == old @earth
+  claim @earth == old @earth and @first_heights == old @first_heights
   claim @heights[cell] == min(old @heights[cell] + min(wanted, old @barrow), max_height)
   claim every other in 0..cell_count { other == cell or @heights[other] == old @heights[other] }
 
@@ -67,7 +67,7 @@ pub fn Land.heap(edit self, cell: Cell, wanted: Size) {
 
 // Moves earth straight from one cell to another.
 pub fn Land.shift(edit self, from: Cell, to: Cell, wanted: Size) {
-  claim @earth == old @earth and @barrow == old @barrow
+  claim @earth == old @earth and @first_heights == old @first_heights and @barrow == old @barrow
 
   @heap(to, @dig(from, min(wanted, max_height - @heights[to])))
 }

@@ -38,6 +38,7 @@ SavedMap is Json
 
 pub fn SavedMap.new(commission: Commission?, world: World) -> SavedMap {
   claim result.commission == commission and result.matches(world)
+  claim result.first_heights == world.land.first_heights
 
   SavedMap {
     commission,
@@ -58,6 +59,8 @@ pub fn SavedMap.new(commission: Commission?, world: World) -> SavedMap {
 
 pub fn SavedMap.world(self) -> World {
   claim @matches(result) and result.trial.steps() == 0
+  claim if @first_heights is some(first) { result.land.first_heights == first }
+  claim if @first_heights is none and @commission is none { result.land.first_heights == @heights }
 
   clouds = List.filled_by(@clouds.size, k => {
     at = vec2(@clouds[k].x, @clouds[k].y)

@@ -1,6 +1,6 @@
 // The tools that move earth. Each is applied once a step, for as long as it's held.
 import shading { Vec2 }
-import ./grid { Cell, meter }
+import ./grid { Cell, cell_count, meter }
 import ./land { Land }
 
 pub type Spade = dig | heap | push | smooth | restore
@@ -17,11 +17,20 @@ const dab_spacing: F32 = 1
 pub fn Stroke.apply(self, edit land: Land) {
   // No tool makes or destroys earth.
   claim land.heights.sum() + land.barrow == (old land).heights.sum() + (old land).barrow
+  claim land.first_heights == (old land).first_heights
+
+  // Restore takes no cell farther from its first height or past it, and stays inside the brush.
+  claim if @spade == :restore { only_nears_first(land, old land) }
+  claim if @spade == :restore and @radius > 0 {
+    every cell in 0..cell_count {
+      land.heights[cell] == (old land).heights[cell] or @covers(cell)
+    }
+  }
 
   travel = @to - @from
-  dabs = (travel.length() / dab_spacing).ceil().to_int_clamped(1, 200)
+  dabs = @dabs()
   for dab in 1..dabs + 1 {
-    patch = grid.patch(@from.mix(@to, F32(dab) / F32(dabs)), @radius)
+    patch = grid.patch(@place_of(dab), @radius)
     match @spade {
       :dig => dig(edit land, patch)
       :heap => heap(edit land, patch)
@@ -32,19 +41,25 @@ pub fn Stroke.apply(self, edit land: Land) {
   }
 }
 
+fn Stroke.dabs(self) -> Int {
+  ((@to - @from).length() / dab_spacing).ceil().to_int_clamped(1, 200)
+}
+
+fn Stroke.place_of(self, dab: Int) -> Vec2 { @from.mix(@to, F32(dab) / F32(@dabs())) }
+
 fn share(amount: Int, weight: F32) -> Size {
   (F32(amount) * weight).to_int_clamped(0, land.max_height)
 }
 
 fn dig(edit land: Land, patch: [(Cell, F32)]) {
-  claim land.earth == (old land).earth
+  claim is_same_map(land, old land)
 
   for (cell, weight) in patch { land.dig(cell, share(bite, weight)) }
 }
 
 // The last of the barrow is spread over the whole patch, and not tipped on its first few cells.
 fn heap(edit land: Land, patch: [(Cell, F32)]) {
-  claim land.earth == (old land).earth
+  claim is_same_map(land, old land)
 
   wanted = patch.sum(((_, weight)) => share(bite, weight))
   thinned = if land.barrow < wanted { (bite * land.barrow).ceil_div(wanted) } else { bite }
@@ -53,7 +68,7 @@ fn heap(edit land: Land, patch: [(Cell, F32)]) {
 
 // Like a plow, this leaves a furrow behind it and a bank ahead.
 fn push(edit land: Land, patch: [(Cell, F32)], travel: Vec2) {
-  claim land.earth == (old land).earth
+  claim is_same_map(land, old land)
 
   for (cell, weight) in patch {
     for side in grid.sides_of(cell) {
@@ -66,7 +81,7 @@ fn push(edit land: Land, patch: [(Cell, F32)], travel: Vec2) {
 }
 
 fn smooth(edit land: Land, patch: [(Cell, F32)]) {
-  claim land.earth == (old land).earth
+  claim is_same_map(land, old land)
 
   for (cell, weight) in patch {
     for side in grid.sides_of(cell) {
@@ -79,7 +94,10 @@ fn smooth(edit land: Land, patch: [(Cell, F32)]) {
 // Mounds sink first, so that their earth can fill the pits beside them. If the barrow then has too
 // little, each pit gets the same part of what it's due.
 fn restore(edit land: Land, patch: [(Cell, F32)]) {
-  claim land.earth == (old land).earth
+  claim is_same_map(land, old land) and only_nears_first(land, old land)
+  claim every cell in 0..cell_count {
+    land.heights[cell] == (old land).heights[cell] or any (under, _) in patch { under == cell }
+  }
 
   for (cell, weight) in patch { land.dig(cell, min(share(bite, weight), land.excess(cell))) }
 
@@ -93,4 +111,23 @@ fn restore(edit land: Land, patch: [(Cell, F32)]) {
 
 fn refill(land: Land, cell: Cell, weight: F32) -> Size {
   min(share(bite, weight), land.shortfall(cell))
+}
+
+// ## What the claims mean
+
+spec fn is_same_map(after: Land, before: Land) -> Bool {
+  after.earth == before.earth and after.first_heights == before.first_heights
+}
+
+// Whether each cell is between where it was and its first height.
+pub spec fn only_nears_first(after: Land, before: Land) -> Bool {
+  every cell in 0..cell_count {
+    before.heights[cell] <= after.heights[cell] <= before.first_heights[cell]
+      or before.heights[cell] >= after.heights[cell] >= before.first_heights[cell]
+  }
+}
+
+// Whether the middle of a cell is inside the brush at one of a stroke's dabs.
+pub spec fn Stroke.covers(self, cell: Cell) -> Bool {
+  any dab in 1..@dabs() + 1 { grid.is_within(cell, @place_of(dab), @radius) }
 }

@@ -75,6 +75,12 @@ fn only_crosses_forward(gains: [Int], travel: Int) -> Bool {
     .all(crossed => crossed == 0 or crossed * travel > 0)
 }
 
+fn distance_to_path(cell: Cell, from: Vec2, to: Vec2) -> F32 {
+  (offset, path) = (grid.center_of(cell) - from, to - from)
+  along: F32 = if from == to { 0 } else { (offset.dot(path) / path.dot(path)).clamp(0, 1) }
+  (offset - path * along).length()
+}
+
 test "on ground of any steepness, each spade moves earth only its own way" (
   spade: Spade,
   seed: u32,
@@ -86,7 +92,8 @@ test "on ground of any steepness, each spade moves earth only its own way" (
   (east, south) = (chance.below(7) - 3, chance.below(7) - 3)
   from = grid.center_of(chance.below(cell_count))
   to = from + vec2(F32(east), F32(south))
-  Stroke { spade, from, to, radius: F32(2 + chance.below(8)) }.apply(edit rough)
+  radius = F32(2 + chance.below(8))
+  Stroke { spade, from, to, radius }.apply(edit rough)
 
   gains = List.filled_by(cell_count, cell => rough.heights[cell] - before[cell])
   match spade {
@@ -95,6 +102,7 @@ test "on ground of any steepness, each spade moves earth only its own way" (
     :smooth => expect rough.heights.sum(high => high * high) <= before.sum(high => high * high)
     :restore => for cell, height in rough.heights {
       expect min(before[cell], first[cell]) <= height <= max(before[cell], first[cell])
+      expect height == before[cell] or distance_to_path(cell, from, to) < radius
     }
     :push => {
       var by_column = List.filled(columns, 0), by_row = List.filled(rows, 0)

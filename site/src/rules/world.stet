@@ -47,6 +47,7 @@ const start_time = seasons.season_steps / 6
 
 pub fn World.new(landscape: Landscape, cloud_count: Size, take goal: Arrangement? = none) -> World {
   claim result.trial.steps() == 0 and result.goal == old goal
+  claim result.land.first_heights == result.land.heights
   claim result.levels.have_just_begun(result.family) and result.fall is none
 
   (land, water) = landscape.build()
@@ -174,6 +175,15 @@ pub fn World.sculpt(edit self, stroke: Stroke) {
   // Water rides on the ground that's moved, so none is made or lost.
   claim identical(@water, old @water)
   claim @land.heights.sum() + @land.barrow == (old @land).heights.sum() + (old @land).barrow
+
+  // A map's first heights never change, and Restore only brings what's under the brush nearer them.
+  claim @land.first_heights == old @land.first_heights
+  claim if stroke.spade == :restore { tools.only_nears_first(@land, old @land) }
+  claim if stroke.spade == :restore and stroke.radius > 0 {
+    every cell in 0..cell_count {
+      @land.heights[cell] == old @land.heights[cell] or stroke.covers(cell)
+    }
+  }
 
   // A spade starts the trial over, unless it has been passed.
   claim @trial.steps() == if (old @trial).is_passed() { year_steps } else { 0 }
