@@ -80,6 +80,12 @@ the world's functions, and draws what it's given, is only tested.
 - **Earth is only moved.** The ground and the barrow always add up to the same amount, whatever tool
   is used, and the barrow is never overdrawn. Weather moves no earth, and sculpting makes or loses
   no water.
+- **Restore never takes a cell farther from its first height, or past it, and changes no ground
+  outside the brush.** A dragged brush is put down at a row of places. That those lie along the
+  drag, and that Restore moves the ground at all, are only tested.
+- **A map's first heights are its ground as it began, and never change,** by any tool, by the
+  weather, or by saving and resuming. Open water from an older save has the ground as it was saved.
+  Finding a commission's for an older save is only tested, as are Undo and Redo.
 - **Rain equals the water that's stored, evaporated or drained,** exactly. Only the edge drains, and
   neither it nor the sun takes anything from below sea level. The ledger is given each figure under
   its own name, to within a cubic meter, and they still add up.
@@ -135,6 +141,9 @@ the world's functions, and draws what it's given, is only tested.
   own ground.)
 - On ground of any steepness, Dig only lowers, Heap only raises, Smooth never roughens, and Push
   only moves earth the way it's going.
+- Restore keeps its pace, shares out a short barrow, and brings pits, mounds and furrows exactly
+  back. On the page it works by mouse, finger and keys, and after a reload, a change of map or an
+  older save. All six tools, Undo and Redo are in sight on a phone 390 pixels wide.
 - Each split or merger names those who shared cells, and the name goes with the largest part, as a
   slow count of the cells has it.
 - Through a year on each commission's map, each spill is recorded once, a slow flood agrees with its
@@ -182,9 +191,9 @@ two lanes. The proofs say nothing about a step or a reading that stops at one of
   two, wherever its stream runs. It has no arrows while that gap is dry. A spill that stops for less
   than two seconds is still the same spill.
 - A map is saved when a person changes it, and not as the weather passes. A reload brings back its
-  land, water, clouds and season. The names, the lineage, the trial, high and low water, the reason
-  for a fall and Undo begin again. There's one saved map, so if two tabs are both played in, the
-  later change is the one kept.
+  land, first heights, water, clouds and season. The names, the lineage, the trial, high and low
+  water, the reason for a fall and Undo begin again. There's one saved map, so if two tabs are both
+  played in, the later change is the one kept.
 - A gap leads to the water that's downhill. Picture an overflow that spreads from the lake by shared
   sides, always onto the lowest cell beside what it has covered, and crosses puddles under 6 m² at
   the height of their beds. The gauge names the first water that it touches, of the sea and the
