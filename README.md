@@ -74,42 +74,47 @@ restart isn't a fall. The tree marks whatever is too small to count.
 
 ### Proved
 
-The proofs cover the world and its steps, and stop at the page. That the page calls the right one of
-the world's functions, and draws what it's given, is only tested.
+The world moves in steps, 30 to a second at normal speed, and a spade is any tool but Rain. The
+proofs cover what a step or a spade does to the world, and stop at the page. What a press or a key
+acts on, and what the page shows, are at most tested.
 
 - **Earth is only moved.** The ground and the barrow always add up to the same amount, whatever tool
   is used, and the barrow is never overdrawn. Weather moves no earth, and sculpting makes or loses
   no water.
 - **Restore never takes a cell farther from its first height, or past it, and changes no ground
-  outside the brush.** A dragged brush is put down at a row of places. That those lie along the
-  drag, and that Restore moves the ground at all, are only tested.
+  outside the brush.** That the brush follows a drag, and that Restore moves the ground at all, are
+  only tested.
 - **A map's first heights are its ground as it began, and never change,** by any tool, by the
-  weather, or by saving and resuming. Open water from an older save has the ground as it was saved.
-  Finding a commission's for an older save is only tested, as are Undo and Redo.
+  weather, or by saving and resuming. Open water that was saved before there was Restore takes its
+  saved ground as its first. That a commission from such a save gets the right first heights is only
+  tested, and so is that they follow Undo and Redo.
 - **Rain equals the water that's stored, evaporated or drained,** exactly. Only the edge drains, and
-  neither it nor the sun takes anything from below sea level. The ledger is given each figure under
-  its own name, to within a cubic meter, and they still add up.
+  neither it nor the sun takes anything from below sea level. The ledger's four figures are each
+  right to within a cubic meter, and still add up.
 - **Running water doesn't pass at a corner, or climb.** It moves only between cells that share a
   side, and never lifts a cell above the surface that it came from. So no flow reaches a dry pit
   whose four sides are as high as the water on the map, whatever is at its corners.
 - **The lakes and islands are those of the land and water as they are now.** A cell is wet by the
   depths given below. Wet cells are one lake just if a path of shared sides joins them, and land is
-  joined at corners too. A region's area is the number of its cells.
-- **Every lake and island has exactly one parent, which surrounds it.** The parent is of the other
-  kind, and one shore nearer to the sea. Every walk from the child to the edge of the map crosses
-  it, even one that cuts corners, unless that's from water to water. The family tree is given each
-  region once, with its parent and its area.
-- **The events account for every member of the family.** Each one that comes has exactly one arrival
-  (it appears or splits off), each one that goes has exactly one departure (it vanishes or merges),
-  and none comes back. The latest 500 events are always kept. The lineage has a living strand for
-  just those on the map. Which kind of event it was, and who else had a part, are only tested.
+  joined at corners too. The area of each is the number of its cells.
+- **Every lake and island has exactly one parent, which surrounds it.** A lake's is an island, and
+  an island's is a lake or the sea. Every walk from the child to the edge of the map crosses the
+  parent, even one that cuts corners, unless that's from water to water. The family tree is given
+  each one once, with its parent and its area.
+- **No lake or island comes or goes unrecorded.** Each new one has exactly one event for its arrival
+  (it appears or splits off), each that goes has one for its departure (it vanishes or merges), and
+  none comes back. The latest 500 events are always kept. The lines that go on in the lineage are
+  just those of what's on the map. Which kind of event it was, and who else had a part, are only
+  tested.
 - **Every spill is recorded, and no false one.** If a stream runs from one lake or the sea to
-  another after a step, by any branch, that step records it, unless the family already lists it as
-  going on. A centimeter of water with a centimeter to fall is always enough for a stream. That a
-  spill leaves the list two seconds after it stops, and so is recorded just once, is only tested.
+  another after a step, by any branch, that step records it, unless it's already listed as going on.
+  A centimeter of water with a centimeter to fall is always enough for a stream. That a spill is
+  recorded just once, and again only after it has stopped for two seconds, is only tested.
 - **Each spill is recorded at the lowest gap.** There's a dry way between the two whose highest cell
   is that gap, and none that stays lower. The stream itself may go another way.
-- **An arrangement is recognized just when it's there,** counting only regions of 6 m² or more.
+- **An arrangement is recognized just when it's there,** counting only lakes and islands of 6 m² or
+  more. That's proved only where its outermost island stands in the sea. **One that's nested deeper
+  isn't recognized,** such as three lakes on an island that's itself in a lake.
 - **A trial is passed by one unbroken year.** That may begin at any step, so it's often a dry season
   and parts of two wet ones. Each of the world's steps adds one to the trial if the arrangement then
   stands, and 1,800 in a row pass it for good. Until then, it starts over whenever the arrangement
@@ -122,17 +127,19 @@ the world's functions, and draws what it's given, is only tested.
 - **A gap leads to the first water that an overflow would touch,** spreading as the choices below
   say. That holds for an island's gauge too, of the lake round it. It isn't proved, and isn't always
   so, that the running water gets there first.
-- **A gauge lists just the ground that would flood and the bed that would dry.** An island's summit
-  is its highest cell, and what stays clear is the rest of its area.
+- **A gauge finds just the ground on its water's own islands that would flood, and the bed that
+  would dry.** An island's summit is its highest cell, and what stays clear is its area less what
+  would flood.
 - **Every fall has a reason, and the reason is true.** Whenever a step ends a running trial, the
-  world records that step, how long the trial had stood, and the outermost, oldest part that dropped
-  out. One that merged shares a cell with the one that's named, and one that went under or dried up
-  shares none with any of its kind. Only the next fall or a pass changes that record. That a merger
-  names the same heir as the news, and the card's wording, are only tested.
+  world records when, how long the trial had stood, and the outermost, oldest lake or island that
+  dropped out. If that "merged", some of it now belongs to the one that's named. If it "went under"
+  or "dried up", all of it did. Only the next fall or a pass changes that record. That the card and
+  the news agree on what it merged into, and the card's wording, are only tested. It isn't proved
+  that the weather was to blame: in fast forward, a trial can fall while a spade is still held.
 - **Saving and resuming a map make or lose no earth or water,** in any cell, the barrow or the
   ledger. Writing that record to the browser and reading it back are only tested.
-- **The palette's first ten colors are all well apart,** and so are those of any eight depths in a
-  row.
+- **The first ten depths of nesting have colors that are well apart** in red, green and blue, and so
+  do any eight depths in a row.
 
 ### Only tested
 
