@@ -76,3 +76,77 @@ All of these were tried. README.md names the first four.
 - Damming The Lagoon and restoring it, three times while paused. The tree was right each time. The
   lineage writes an island's name several times over in one place, until time runs again.
 - Not tried: a real GPU, a real touch screen, or any browser but Chromium.
+
+## 2027-01-09, a second look, of 1d11b3b
+
+The code is as it was, so all of the above still stands. This review looked at odd input from the
+pointer, at the lineage, the news and the tree, and at play in real time. Each finding was seen on
+the built page in Chromium, at 1366 × 657 unless it says otherwise. None of the bugs is grave, and
+Undo takes back the earth that the first three move.
+
+### Bugs, worst first
+
+1. **Moving the mouse while a finger is down plows across the map.** On a touch screen (emulated, at
+   1100 × 700), open The Knoll, pause, and choose Push. Rest a finger on (20, 41), and without
+   pressing a button, move the mouse over (100, 41).
+   - *Right:* the spade stays under the finger, which hasn't moved, so no ground changes.
+   - *Seen:* a furrow over 2 m deep ran through both lakes. It changed 690 cells, from column 17 to
+     104, and was saved.
+
+2. **A spade goes on after its button is let go, if the right button is down.** On The Knoll, pause,
+   zoom in on (20, 41), and hold Dig there. Press the right button, let go of the left, and drag 290
+   pixels east.
+   - *Right:* the digging stops with the left button. Help says that a drag with the right one pans.
+   - *Seen:* the view stayed put, and the drag dug a trench to column 60. The barrow went from 312
+     to 453 m³ after the left button was up.
+
+3. **A double click in Maps uses the tool on the new map.** Open Maps, and double-click the middle
+   of Castaway's card.
+   - *Right:* Castaway opens untouched, as it does for one click.
+   - *Seen:* with Rain, a cloud was moored at (74, 40), which is under the card. With Dig, 6 m³ was
+     dug there, and Undo then stayed on Castaway and didn't go back to the map that was left.
+
+4. **The lineage prints names over each other.** Open Nesting Dolls, touch nothing, and fast forward
+   for 14 seconds.
+   - *Right:* each name that's shown can be read.
+   - *Seen:* "The Sea" and "Alder Isle" were 5.6 pixels apart, in type of 10.6. After as long on The
+     Knoll, most of its ten names ran into a neighbor. Castaway and Spectacles do it in year 1 too.
+
+### For the owner to decide
+
+README.md names the gaps behind the second and third.
+
+- **Should a cloud that's drawn over the violet lake be enough for The Knoll?** Its hint says to
+  drag one "over" the lake, but a cloud is drawn 9 m north of its rain. Early in the first dry
+  season, call one to (54, 49), so that it's drawn over the lake. It hadn't won by year 5, and the
+  last trial fell after 53 seconds. Only the dashed ring shows why, and Help doesn't mention that.
+- **Should a pond on a lake's own island count as its way out?** On The Knoll, dig at (44, 48) with
+  brush 3 for a second. As year 1 ends, Bramble Water's gap is "2.61 m" and "leads to Newt Pool",
+  which is that pit. The lake then swallows the pit, and rises to 3.37 m. Until it does, the gauge
+  and the map hide the gap at 3.43 m, which is the one that limits the lake.
+- **Should the news keep all that the lineage shows?** README.md gives both a year and a half, and
+  says that the keys can read all that the lineage tells a mouse. But it promises only 500 events.
+  After a minute of sweeping Push about The Knoll, 506 of the lineage's 855 ties weren't in the news.
+- **Should zooming move a spade that's held?** On The Knoll, zoom right in on (20, 41), and hold Push
+  near the east side of the view. Scroll all the way out, and move the mouse by a pixel. That plowed
+  from column 42 to 103.
+- **Should the tree make room for deep names?** Open water asks how deep you can nest them. Four
+  moats on Nesting Dolls reached depth 9, where a name was cut short. In a save that I made by hand,
+  depths 11 and 12 showed one letter each, and depth 13 no name at all.
+- **Should The Spillway be won without one?** Call its clouds to (2, 2) and (60, 76), and wait. It
+  passes in about three years, with no earth moved.
+
+### What else was tried
+
+- Real time, with the GPU's drawing switched off. It kept 30 steps a second, and 120 in fast
+  forward. After a minute of Push, or two while paused, it still kept 30, and nothing panicked.
+- Eleven damaged or odd saves: cut short, with no clouds or one far away, all dry, all at bedrock, a
+  huge date and so on. The game went on each time. A pass kept one that another tab had just stored.
+- Undo goes back just 20 strokes. Shortcuts work from the slider and from a button that has just been
+  disabled, and not behind Help. `[` does nothing with AltGr or Option, which some keyboards need.
+- A click or a tap outside Help closes it, and reaches nothing behind. The tree keeps its scroll and
+  its closed branches as the map changes. A branch stays closed on the next map too.
+- A pinch in fast forward turned the weather back by 48 steps, which did no harm.
+- Through two years on each commission, the ground under a running spill's arrows never sloped back
+  to its own lake. The Knoll was won by a cloud at three places on the lake, at each of four dates.
+- Not tried: a real GPU, a real touch screen or pen, or any browser but Chromium.
