@@ -16,10 +16,10 @@ with test_tabs
 const canvas = css("canvas")
 
 // The GPU is drawn in software, so it only draws when a test is about to look.
-fn open_with_gpu() -> BrowserTab {
+fn open_with_gpu(width: Int = 1100, height: Int = 700) -> BrowserTab {
   tab = open_blank_tab()
   tab.add_gpu()
-  tab.resize(1100, 700)
+  tab.resize(width, height)
   tab.set_frame_rate(5)
   tab.set_gpu_drawing(false)
   tab.visit("/")
@@ -1124,6 +1124,46 @@ test "on a phone, the six tools, Undo and Redo are all in sight, and a finger ca
   }
 
   expect not tab.overflows_horizontally(css("main")) and not tab.overflows_horizontally(css("html"))
+}
+
+fn drag(tab: BrowserTab, from: (F64, F64), to: (F64, F64)) {
+  point_at(tab, from.0, from.1)
+  tab.pointer_down()
+  point_at(tab, to.0, to.1)
+  tab.pointer_up()
+}
+
+// Where each cloud rains, to the nearest meter.
+fn rain_saved(tab: BrowserTab) -> List<(F64, F64)> {
+  json.decode<SavedMap>(saved_text(tab)).clouds.map(at => (F64(at.x).round(), F64(at.y).round()))
+}
+
+// The Knoll, with one cloud at rest on the violet lake and the other raining on `second`.
+fn open_with_clouds(second: (F64, F64)) -> BrowserTab {
+  tab = open_with_gpu(width: 1366, height: 768)
+  drag(tab, (12.0, 19.0), (54.0, 40.0))
+  drag(tab, (54.0, 70.0), second)
+  wait(1s)
+  expect rain_saved(tab) == [(54.0, 40.0), second]
+  tab
+}
+
+test "dragging a cloud that's drawn near another's rain leaves that one, and the trial passes" {
+  set_time_limit(16m)
+  (x, y) = each((54.0, 55.0), (60.0, 54.0))
+  tab = open_with_clouds((x, y))
+  drag(tab, (x, y - 9.0), (105.0, 50.0))
+  expect rain_saved(tab) == [(54.0, 40.0), (105.0, 50.0)]
+
+  tab.click("Fast forward")
+  expect becomes_true(20s, () => tab.is_visible("Next: Castaway"))
+}
+
+test "a press where no cloud is drawn calls the one whose rain is nearest" {
+  set_time_limit(8m)
+  tab = open_with_clouds((54.0, 55.0))
+  drag(tab, (54.0, 66.0), (54.0, 66.0))
+  expect rain_saved(tab) == [(54.0, 40.0), (54.0, 66.0)]
 }
 
 test "nothing that's clicked at random makes the page panic" {
