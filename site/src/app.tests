@@ -1166,6 +1166,37 @@ test "a press where no cloud is drawn calls the one whose rain is nearest" {
   expect rain_saved(tab) == [(54.0, 40.0), (54.0, 66.0)]
 }
 
+// Whether the sea is hidden at a place, by something wider than a wave or a raindrop.
+fn is_clouded(tab: BrowserTab, x: F64, y: F64) -> Bool {
+  [(0.0, 0.0), (-0.2, 0.1), (0.2, -0.1)].all(((dx, dy)) => color_of(tab, x + dx, y + dy).r > 125)
+}
+
+test "a press takes a cloud wherever the picture has it, wet or dry, and not 3 m from there" {
+  set_time_limit(16m)
+  (cloud, edge, west, season) = each((0, 0.0, -10.0, 0s), (1, 120.0, 116.0, 9s))
+  tab = open_with_gpu(width: 1366, height: 657)
+
+  // One is drawn over the sea at row 41, and the other's rain is nearer to all of it.
+  drag(tab, (12.0, 19.0), (edge, if cloud == 0 { 50.0 } else { 41.0 }))
+  drag(tab, (54.0, 70.0), (edge, if cloud == 1 { 50.0 } else { 41.0 }))
+  tab.click("Fast forward")
+  wait(season)
+  tab.click("Pause")
+  wait(1s)
+  draw(tab)
+  places = List.filled_by(40, k => (west + F64(k % 8) * 2.0, 37.0 + F64(k / 8) * 2.0))
+  clouded = places.filter(((x, y)) => is_clouded(tab, x, y))
+  clear = places.filter(((x, y)) => clouded.all(((u, v)) => (x - u).hypot(y - v) > 3.0))
+  expect clouded.size >= 6 and clear.size >= 6
+
+  // No time passes, so neither cloud sets off for where it's dragged.
+  for k, place in clouded + clear {
+    drag(tab, place, (F64(k), 70.0))
+    taken = rain_saved(tab).find((F64(k), 70.0))
+    expect (place, taken) == (place, if k < clouded.size { cloud } else { 1 - cloud })
+  }
+}
+
 test "nothing that's clicked at random makes the page panic" {
   set_time_limit(8m)
   tab = open_tab("/")
