@@ -5,7 +5,8 @@ hollows and spills at the lowest gap, and each lake and island is colored by how
 A family tree shows which encloses which, and a chart of their lineage shows them splitting,
 spilling and merging as the seasons pass.
 
-- **Rain:** drag a cloud, or press the map to call the nearest. It stays where it's put.
+- **Rain:** drag a cloud, or press the map to call the nearest. It stays where it's put. Its rain
+  goes to the pointer, inside its dashed ring, and the cloud is drawn 9 m north of that.
 - **Dig** fills your barrow, and **Heap** empties it. **Push** plows earth along, and **Smooth**
   evens it out. **Restore** puts the ground back as the map began.
 - **Undo** takes the whole world back to before the last stroke or change of map, up to 20 times,
@@ -29,6 +30,13 @@ It's written in Stet, and needs a browser that has WebGPU.
   brush moves toward its first height, but the brief says that earth is never created, and that
   rule is kept. So if a pit's earth has been heaped somewhere else, the pit waits until you restore
   that heap or dig. The toolbar says "Barrow empty: dig first", as it does for Heap.
+
+## Presses
+
+- **A press on a cloud takes that cloud,** or the one whose middle is nearer if it's on two. That
+  reaches to the outline that's drawn at that moment, some 6 or 7 m to either side of its middle,
+  and half a meter beyond if the press is on no other cloud. One that has faded away off the map
+  can't be pressed. Anywhere else, a press calls the cloud whose rain is nearest.
 
 ## Restore
 
@@ -76,7 +84,7 @@ restart isn't a fall. The tree marks whatever is too small to count.
 
 The world moves in steps, 30 to a second at normal speed, and a spade is any tool but Rain. The
 proofs cover what a step or a spade does to the world, and stop at the page. What a press or a key
-acts on, and what the page shows, are at most tested.
+acts on, and what the page shows, are at most tested, unless a line here says more.
 
 - **Earth is only moved.** The ground and the barrow always add up to the same amount, whatever tool
   is used, and the barrow is never overdrawn. Weather moves no earth, and sculpting makes or loses
@@ -138,6 +146,8 @@ acts on, and what the page shows, are at most tested.
   that the weather was to blame: in fast forward, a trial can fall while a spade is still held.
 - **Saving and resuming a map make or lose no earth or water,** in any cell, the barrow or the
   ledger. Writing that record to the browser and reading it back are only tested.
+- **Of the clouds that a press is on, the one whose middle is nearest is picked,** and none that it
+  isn't on. Finding which it's on, and moving the one that's picked, are only tested.
 - **The first ten depths of nesting have colors that are well apart** in red, green and blue, and so
   do any eight depths in a row.
 
@@ -167,6 +177,8 @@ acts on, and what the page shows, are at most tested.
   clouds, rain, streams, woods, rings, spill arrows, the flag and the gulls where they should be.
   The formula for a shore never opens a corner. All of that ran on a software GPU, and none on a
   real one.
+- A press takes a cloud wherever the picture has it, in either season, and calls the nearest
+  elsewhere.
 - The ledger, the family tree and the news are read back, and compared with a world that has taken
   as many steps. On the page, a trial outlasts a moved cloud, starts over at a spade, comes back
   with Undo, and isn't entered in the atlas early.

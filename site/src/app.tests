@@ -231,6 +231,7 @@ test "a cloud over the crater makes a coral island, which wins the first commiss
   tab = open_with_gpu()
   expect tab.is_visible("An island in a lake on an island in a lake on an island.")
   expect tab.name_of(css(".commission .emblem")) == "4 of 5 depths are there"
+  expect tab.has_text(css(".hint"), "Drag a cloud until its dashed ring is on the violet lake")
 
   hold(tab, "Rain", 54.0, 40.0, 400ms)
   tab.click("Fast forward")
@@ -559,6 +560,7 @@ test "the help lists the keys, and they choose the tools" {
   expect tab.has_text(css("dialog"), "covers 6 m²") and tab.has_text(css("dialog"), "Larger brush")
   expect tab.has_text(css("dialog"), "its gauge") and tab.has_text(css("dialog"), "no forecast")
   expect tab.has_text(css("dialog"), "Restore puts the ground under the brush back")
+  expect tab.has_text(css("dialog"), "Its rain falls where you point, inside its dashed ring")
 }
 
 // Tabs to the map, which is the page's first stop, and moves the cursor from its middle.

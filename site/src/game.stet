@@ -138,13 +138,14 @@ pub fn begin(chosen: Commission?) {
 
 pub fn point(place: Vec2?) { @pointer = place }
 
-pub fn press(place: Vec2) {
+// Rain takes the cloud that's drawn there, if there's one, and otherwise calls the nearest.
+pub fn press(place: Vec2, cloud_there: Size?) {
   release()
   @pointer = place
   hold: Hold = if @tool.spade is some(spade) {
     :spade(spade, place)
   } else {
-    :cloud(@world.nearest_cloud(place) else return)
+    :cloud(cloud_there else (@world.nearest_cloud(place) else return))
   }
 
   @grip = Grip { hold, before: snapshot() }

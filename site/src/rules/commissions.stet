@@ -16,7 +16,7 @@ pub fn Commission.brief(self) -> Brief {
     :knoll => Brief {
       title: "The Knoll",
       request: "An island in a lake on an island in a lake on an island.",
-      hint: "Drag a cloud over the violet lake, and leave it there until the water surrounds the knoll.",
+      hint: "Drag a cloud until its dashed ring is on the violet lake, and leave it there until the water surrounds the knoll.",
       counts: [1, 1, 1, 1, 1],
       cloud_count: 2,
     }

@@ -199,7 +199,7 @@ pub fn World.sculpt(edit self, stroke: Stroke) {
   @levels.catch_up(@land, @water, @family, @time)
 }
 
-// The position in `clouds` of the one that's nearest to a place.
+// The position in `clouds` of the one whose rain is nearest to a place.
 pub fn World.nearest_cloud(self, place: Vec2) -> Size? {
   nearest = try @clouds.min_by(cloud => (cloud.at - place).length())
   @clouds.find(nearest)

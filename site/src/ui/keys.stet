@@ -51,6 +51,9 @@ pub view HelpButton() {
         "Water fills a hollow until it spills at the lowest gap. The rains raise every lake, and the sun lowers it, though never below the level of the sea."
       </p>
       <p>
+        "Drag a cloud to move it, or press anywhere else to call the nearest. Its rain falls where you point, inside its dashed ring, and the cloud is drawn a little north of that."
+      </p>
+      <p>
         "Restore puts the ground under the brush back as the map began. Mounds sink into the barrow and pits are filled from it, so if it's empty, restore a mound or dig first."
       </p>
       <p>

@@ -7,8 +7,10 @@ import extra/gestures
 import ../draw/camera as cameras { Camera }
 import ../draw/marks { Brush }
 import ../draw/scene { Scene, Shot }
+import ../draw/sky
 import ../game
 import ../rules/grid { columns, rows }
+import ../rules/seasons
 import ./labels { Labels }
 
 var screen: HTMLCanvasElement? = none
@@ -50,8 +52,7 @@ task paint {
     shot = Shot {
       camera: @camera.shown(),
       selected: game.selected,
-      // An F32 is too coarse for smooth waves after some hours, so their clock starts over.
-      time: F32(now / 1000.0 % 3600.0),
+      time: picture_time(now),
       brush: if game.tool == :rain {
         none
       } else {
@@ -65,6 +66,14 @@ task paint {
   }
 }
 
+// An F32 is too coarse for smooth waves after some hours, so their clock starts over.
+fn picture_time(milliseconds: F64) -> F32 { F32(milliseconds / 1000.0 % 3600.0) }
+
+fn press_map(place: Vec2, time_stamp: F64) {
+  wetness = seasons.wetness(game.world.time)
+  game.press(place, sky.cloud_at(game.world.clouds, place, picture_time(time_stamp), wetness))
+}
+
 fn press(event: PointerEvent) {
   stop_steering()
   @pointers.press(event)
@@ -72,7 +81,7 @@ fn press(event: PointerEvent) {
   if @is_panning {
     game.make_way_for_pinch()
   } else {
-    game.press(@camera.place_at(event.x, event.y))
+    press_map(@camera.place_at(event.x, event.y), event.time_stamp)
   }
 }
 
@@ -97,7 +106,7 @@ fn press_key(event: KeyEvent) {
     "ArrowDown" => steer(vec2(0, stride))
     " " => if not event.repeat {
       steer(Vec2.zero())
-      game.press(@cursor)
+      press_map(@cursor, event.time_stamp)
     }
     else => {
       @camera.follow(gestures.key(event, F64(@camera.size.x), F64(@camera.size.y)) else return)
