@@ -1199,6 +1199,26 @@ test "a press takes a cloud wherever the picture has it, wet or dry, and not 3 m
   }
 }
 
+test "in a small window, Undo and Redo are clear of the side panel, and can be clicked" {
+  set_time_limit(8m)
+  tab = open_with_gpu()
+  tab.press("p")
+  for (width, height) in [(683, 657), (800, 600), (640, 600), (720, 700)] {
+    tab.resize(width, height)
+    wait(400ms)
+    hold(tab, "Dig", 20.0, 41.0, 200ms)
+    pit = land_saved(tab)
+    panel = tab.bounding_box(css("aside"))
+    expect not tab.bounding_boxes(css(".toolbar, .toolbar *")).any(box => box.overlaps(panel))
+
+    tab.click("Undo")
+    expect tab.texts(css(".barrow")) == ["Barrow: 300 m³"]
+    tab.click("Redo")
+    expect land_saved(tab) == pit and tab.texts(css(".barrow")) != ["Barrow: 300 m³"]
+    tab.click("Undo")
+  }
+}
+
 test "nothing that's clicked at random makes the page panic" {
   set_time_limit(8m)
   tab = open_tab("/")
