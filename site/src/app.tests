@@ -1219,6 +1219,40 @@ test "in a small window, Undo and Redo are clear of the side panel, and can be c
   }
 }
 
+// Each control under the map has its own place, between the map, the panel and the window's sides.
+fn controls_are_clear(tab: BrowserTab, width: Int) -> Bool {
+  controls = tab.bounding_boxes(css(".controls :is(button, input, .barrow, .dial, .date)"))
+  others = tab.bounding_boxes(css(".map, .timeline, aside"))
+  not tab.overflows_horizontally(css("html, main, .controls")) and controls.all(box => {
+    0.0 <= box.x <= F64(width) - box.width
+      and controls.count(other => other.overlaps(box)) == 1
+      and not others.any(other => other.overlaps(box))
+  })
+}
+
+test "in any window of 360 pixels or more, by mouse or by touch, the controls are all clear" {
+  set_time_limit(16m)
+  tab = open_blank_tab()
+  if each(false, true) { tab.add_touch_screen() }
+  tab.set_frame_rate(5)
+  tab.visit("/")
+  tab.press("p")
+
+  // These are on both sides of each size at which the layout changes, and between them.
+  var cramped = Set<(Int, Int)>()
+  for width in [360, 361, 480, 600, 601, 640, 700, 780, 830, 860, 861, 1000, 1100, 1920] {
+    for height in [360, 520, 521, 657, 1080] {
+      tab.resize(width, height)
+      for tool in ["Rain", "Dig"] {
+        tab.click(tool)  // This fails if anything has spilled over it.
+        if not controls_are_clear(tab, width) { cramped.add((width, height)) }
+      }
+    }
+  }
+
+  expect cramped.keys() == []
+}
+
 test "nothing that's clicked at random makes the page panic" {
   set_time_limit(8m)
   tab = open_tab("/")
