@@ -182,6 +182,8 @@ acts on, and what the page shows, are at most tested, unless a line here says mo
 - The ledger, the family tree and the news are read back, and compared with a world that has taken
   as many steps. On the page, a trial outlasts a moved cloud, starts over at a spade, comes back
   with Undo, and isn't entered in the atlas early.
+- In 70 sizes of window from 360 pixels each way, by mouse or by touch, the controls under the map
+  are clear of each other and of the side panel, and need no sideways scrolling.
 - The keys can use each tool, zoom, and read all that the lineage tells a mouse. Undo or Redo takes
   back Start over, a change of map and each other. A pinch changes only the view. A reload comes
   back to the last change, and the game goes on if the save is damaged or there's no room for it.

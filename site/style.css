@@ -61,7 +61,8 @@ canvas:focus-visible { outline: 2px solid white; outline-offset: -2px; }
   padding: 0.4rem 0.9rem;
 }
 .controls [aria-pressed="true"] { background: #2fd0c82e; color: #8ff5ee; }
-.calendar, .toolbar { display: flex; align-items: center; gap: 1px; }
+.calendar, .toolbar { display: flex; flex-wrap: wrap; justify-content: center; align-items: center; gap: 1px; }
+.steps { display: flex; gap: 1px; }
 
 .dial {
   position: relative;
@@ -91,7 +92,8 @@ canvas:focus-visible { outline: 2px solid white; outline-offset: -2px; }
   font-size: 0.8rem;
 }
 .tool svg { width: 20px; height: 20px; }
-.tool-options { display: grid; justify-items: center; width: 8.6rem; }
+/* This is one size for every tool, since a change in the map's size would undo its zoom. */
+.tool-options { display: grid; justify-items: center; align-content: center; width: 9.8em; height: 3.2rem; }
 .tool-options input { width: 8rem; }
 
 /* The family through time */
@@ -196,6 +198,10 @@ aside:has(.gauge), main:has(.gauge) { scroll-padding-bottom: 10rem; }
 .ledger p { display: grid; margin: 0; text-align: center; line-height: 1.3; }
 .ledger b { color: var(--foreground); font-weight: 500; font-variant-numeric: tabular-nums; }
 
+@media (max-width: 860px) {
+  .controls { justify-content: center; padding-inline: 0.3rem; }
+}
+
 /* On a narrow screen everything is in one column, which scrolls under the map. */
 
 @media (max-width: 860px) and (orientation: portrait), (max-width: 600px) {
@@ -205,8 +211,6 @@ aside:has(.gauge), main:has(.gauge) { scroll-padding-bottom: 10rem; }
     overflow-y: auto;
   }
   .map { position: sticky; top: 0; z-index: 2; }
-  .controls { justify-content: center; padding-inline: 0.3rem; }
-  .toolbar { flex-wrap: wrap; justify-content: center; }
   .tool-options { order: 1; }
   aside { min-height: auto; overflow: visible; border: none; }
   .family { flex: none; height: 19rem; }
@@ -217,7 +221,7 @@ aside:has(.gauge), main:has(.gauge) { scroll-padding-bottom: 10rem; }
 
 /* A low window gives what height it has to the map. */
 
-@media (max-height: 520px) and (orientation: landscape) {
+@media (max-height: 520px) and (width > 600px) {
   main { grid-template: "map side" minmax(0, 1fr) "controls controls" auto / minmax(0, 1fr) 19rem; }
   .timeline { display: none; }
 }

@@ -1243,9 +1243,11 @@ test "in any window of 360 pixels or more, by mouse or by touch, the controls ar
   for width in [360, 361, 480, 600, 601, 640, 700, 780, 830, 860, 861, 1000, 1100, 1920] {
     for height in [360, 520, 521, 657, 1080] {
       tab.resize(width, height)
+      map = tab.bounding_box(canvas)
       for tool in ["Rain", "Dig"] {
         tab.click(tool)  // This fails if anything has spilled over it.
         if not controls_are_clear(tab, width) { cramped.add((width, height)) }
+        expect tab.bounding_box(canvas) == map
       }
     }
   }

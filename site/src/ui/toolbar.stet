@@ -48,18 +48,20 @@ pub view Toolbar() {
         <Brush/>
       }
     </div>
-    <StepButton
-      label="Undo"
-      icon={icons.undo_2}
-      disabled={not game.can_undo}
-      on.click={game.take_back()}
-    />
-    <StepButton
-      label="Redo"
-      icon={icons.redo_2}
-      disabled={not game.can_redo}
-      on.click={game.redo()}
-    />
+    <div class="steps">
+      <StepButton
+        label="Undo"
+        icon={icons.undo_2}
+        disabled={not game.can_undo}
+        on.click={game.take_back()}
+      />
+      <StepButton
+        label="Redo"
+        icon={icons.redo_2}
+        disabled={not game.can_redo}
+        on.click={game.redo()}
+      />
+    </div>
   </div>
 }
 
