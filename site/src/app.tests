@@ -1255,6 +1255,23 @@ test "in any window of 360 pixels or more, by mouse or by touch, the controls ar
   expect cramped.keys() == []
 }
 
+test "a commission's request is on its card and in Maps" {
+  set_time_limit(8m)
+  tab = open_paused()
+  for (title, request) in [
+    ("Castaway", "An island in a lake on an island."),
+    ("The Lagoon", "Two islands in a lake on an island in the sea."),
+    ("Three Sisters", "Three lakes on one island in the sea."),
+    ("The Spillway", "Three islands in a lake on an island in the sea."),
+    ("Spectacles", "Two lakes on one island in the sea, each with an island of its own."),
+  ] {
+    tab.click("Maps")
+    expect tab.texts(css(".maps [aria-label='{title}'] small")) == [request]
+    tab.click(title)
+    expect tab.texts(css(".request p")) == [request]
+  }
+}
+
 test "nothing that's clicked at random makes the page panic" {
   set_time_limit(8m)
   tab = open_tab("/")

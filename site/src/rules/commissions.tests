@@ -105,6 +105,44 @@ test "each commission is judged on the arrangement that its words ask for" {
   }
 }
 
+// The name of each island that has three lakes of a size to count, and of the water round it.
+fn islands_with_three_lakes(world: World) -> List<Text> {
+  regions = world.family.survey.regions
+  List.filled_by(regions.size, at => at).filter_map(at => {
+    lakes = regions.count(region => region.parent == at and region.area >= 6)
+    if regions[at].depth % 2 == 0 or lakes < 3 { return none }
+    water = world.family.member(try regions[at].parent)
+    "{world.family.member(at).name()} in {water.name()}"
+  })
+}
+
+test "Three Sisters asks for an island in the sea, and one in a lake starts no trial" {
+  set_time_limit(1m)
+  var world = Commission.sisters.world()
+  for (x, y) in [(100, 68), (15, 12), (60, 72)] {
+    drag(edit world, :dig, 9, still(F32(x), F32(y), 40))
+  }
+
+  for y in [45, 51] {
+    drag(edit world, :heap, 2, line(vec2(26, F32(y)), vec2(44, F32(y)), 360))
+  }
+
+  for x in [26, 32, 38, 44] {
+    drag(edit world, :heap, 2, line(vec2(F32(x), 45), vec2(F32(x), 51), 120))
+  }
+
+  for _ in 0..10 { world.step() }
+  expect islands_with_three_lakes(world) == ["Quill Ait in Heron Tarn"]
+  expect world.trial.wet_steps + world.trial.dry_steps == 0
+
+  world = Commission.sisters.world()
+  follow_hint(edit world, :sisters)
+  for _ in 0..10 { world.step() }
+  expect islands_with_three_lakes(world) == ["Alder Isle in The Sea"]
+  expect world.trial.wet_steps + world.trial.dry_steps > 0
+  expect Commission.sisters.brief().request == "Three lakes on one island in the sea."
+}
+
 test "no commission is won by waiting" {
   set_time_limit(3m)
   var world = Commission.all[each(0..7)].world()
