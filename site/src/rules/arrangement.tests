@@ -1,3 +1,5 @@
+import ./commissions { Commission }
+
 // A tree from each region's parent, with the sea left out. All are large, but for those listed.
 fn tree(parents: [Size], small: [Int] = []) -> List<Region> {
   var regions: List<Region> = [Region { parent: none, depth: 0, first: 0, area: 99 }]
@@ -43,4 +45,28 @@ test "it agrees with a search from the sea inward" (picks: [u8], small: [u8], wa
   )
   counts: List<Size> = wanted[..min(wanted.size, 4)].map(is_pair => if is_pair { 2 } else { 1 })
   expect Arrangement { counts }.is_met_by(regions) == holds(regions, 0, counts)
+}
+
+// Adds what `counts` asks for inside the region `at`.
+fn graft(edit parents: List<Size>, at: Size, counts: [Size]) {
+  wanted = counts.first() else return
+  for _ in 0..wanted {
+    parents.push(at)
+    graft(edit parents, parents.size, counts[1..])
+  }
+}
+
+// A card that doesn't name the sea is satisfied in any water.
+test "a commission is met just where its card allows" (
+  commission: Commission,
+  picks: [u8],
+  pick: u8,
+) {
+  brief = commission.brief()
+  var parents = List.filled_by(picks.size, k => Size(Int(picks[k]) % (k + 1)))
+  graft(edit parents, Int(pick) % (parents.size + 1), brief.counts)
+  regions = tree(parents)
+  waters = List.filled_by(regions.size, at => at).filter(at => regions[at].depth % 2 == 0)
+  allowed = if brief.request.contains("in the sea") { waters[..1] } else { waters[..] }
+  expect commission.goal().is_met_by(regions) == allowed.any(at => holds(regions, at, brief.counts))
 }
