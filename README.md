@@ -120,9 +120,8 @@ acts on, and what the page shows, are at most tested, unless a line here says mo
   recorded just once, and again only after it has stopped for two seconds, is only tested.
 - **Each spill is recorded at the lowest gap.** There's a dry way between the two whose highest cell
   is that gap, and none that stays lower. The stream itself may go another way.
-- **An arrangement is recognized just when it's there,** counting only lakes and islands of 6 m² or
-  more. That's proved only where its outermost island stands in the sea. **One that's nested deeper
-  isn't recognized,** such as three lakes on an island that's itself in a lake.
+- **An arrangement is recognized just when it's there, with its outermost island in the sea,**
+  counting only lakes and islands of 6 m² or more. That the cards ask for just that is only tested.
 - **A trial is passed by one unbroken year.** That may begin at any step, so it's often a dry season
   and parts of two wet ones. Each of the world's steps adds one to the trial if the arrangement then
   stands, and 1,800 in a row pass it for good. Until then, it starts over whenever the arrangement
@@ -165,8 +164,9 @@ acts on, and what the page shows, are at most tested, unless a line here says mo
   slow count of the cells has it.
 - Through a year on each commission's map, each spill is recorded once, a slow flood agrees with its
   gap, and arrows stand only in water. The lineage has a tie for each split, merger and spill.
-- Each commission is judged on what its words ask for. None is won by waiting four years, and each
-  is won by a script that follows its hint.
+- Each commission is judged on what its card asks for, and one that doesn't say "in the sea" is met
+  at any depth. None is won by waiting four years, and each is won by a script that follows its
+  hint.
 - Gauges change nothing: through a year on each commission's map, the earth, water, names and trial
   are exactly what they were before there were gauges.
 - Gauges and the card are read back from the page, and follow Undo, Redo and a reload. Hatching,

@@ -29,28 +29,28 @@ pub fn Commission.brief(self) -> Brief {
     }
     :lagoon => Brief {
       title: "The Lagoon",
-      request: "Two islands in a lake on an island.",
+      request: "Two islands in a lake on an island in the sea.",
       hint: "A bay is only a lake with a gap in it.",
       counts: [1, 1, 2],
       cloud_count: 2,
     }
     :sisters => Brief {
       title: "Three Sisters",
-      request: "Three lakes on one island.",
+      request: "Three lakes on one island in the sea.",
       hint: "Dam the lake where it's narrow. Sisters may spill into each other, so long as they never merge.",
       counts: [1, 3],
       cloud_count: 1,
     }
     :spillway => Brief {
       title: "The Spillway",
-      request: "Three islands in a lake on an island.",
+      request: "Three islands in a lake on an island in the sea.",
       hint: "Each wet season drowns them. A lake rises no higher than its lowest gap, so cut one, but not down to the sea.",
       counts: [1, 1, 3],
       cloud_count: 2,
     }
     :spectacles => Brief {
       title: "Spectacles",
-      request: "Two lakes on one island, each with an island of its own.",
+      request: "Two lakes on one island in the sea, each with an island of its own.",
       hint: "Dig a moat round each hill. There's only one cloud, so dig deep enough to outlast the sun.",
       counts: [1, 2, 1],
       cloud_count: 1,

@@ -97,10 +97,11 @@ test "each commission is judged on the arrangement that its words ask for" {
     brief = commission.brief()
     expect commission.world().goal?.counts == brief.counts
     request = brief.request.lower_ascii().replace("one island", "an island")
+    place = if brief.counts.any(count => count > 1) { " in the sea" } else { "" }
     expect request == match commission {
       :spectacles if brief.counts[2..] == [1] =>
-        "{in_words(brief.counts[..2])}, each with an island of its own."
-      else => "{in_words(brief.counts)}."
+        "{in_words(brief.counts[..2])}{place}, each with an island of its own."
+      else => "{in_words(brief.counts)}{place}."
     }
   }
 }
