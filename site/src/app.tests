@@ -1272,6 +1272,32 @@ test "a commission's request is on its card and in Maps" {
   }
 }
 
+test "a double click on a card opens its map untouched, and the map can be pressed a second later" {
+  set_time_limit(8m)
+  tool = each("Dig", "Rain")
+  tab = open_with_gpu(width: 1366, height: 768)
+  tab.click(tool)
+  tab.click("Maps")
+  card = tab.bounding_box("Castaway")
+  tab.double_click("Castaway")
+  wait(1s)
+  expect land_saved(tab) == Commission.castaway.world().land and land_saved(tab).barrow == 0
+  expect not json.decode<SavedMap>(saved_text(tab)).clouds.any(cloud => cloud.is_moored)
+
+  // Two quick presses on the map both count.
+  tab.click("Dig")
+  tab.point_at(canvas, card.x + card.width / 2.0, card.y + card.height / 2.0)
+  tab.double_click(canvas)
+  for _ in 0..2 {
+    expect land_saved(tab).barrow > 0
+    tab.click("Undo")
+  }
+
+  expect land_saved(tab).barrow == 0
+  tab.click("Undo")
+  expect tab.texts(css(".commission h2")) == ["Commission 1 · The Knoll"]
+}
+
 test "nothing that's clicked at random makes the page panic" {
   set_time_limit(8m)
   tab = open_tab("/")
