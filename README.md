@@ -37,6 +37,9 @@ It's written in Stet, and needs a browser that has WebGPU.
   reaches to the outline that's drawn at that moment, some 6 or 7 m to either side of its middle,
   and half a meter beyond if the press is on no other cloud. One that has faded away off the map
   can't be pressed. Anywhere else, a press calls the cloud whose rain is nearest.
+- **A double click or tap on a card in Maps does just what a single one does.** So does one on
+  "Whole map", or outside a dialog. For half a second after such a click, a press within 40 pixels
+  of it does nothing, and starts that half second again. Quick presses on the map itself all count.
 
 ## Restore
 
@@ -179,6 +182,7 @@ acts on, and what the page shows, are at most tested, unless a line here says mo
   real one.
 - A press takes a cloud wherever the picture has it, in either season, and calls the nearest
   elsewhere.
+- Two or three quick clicks or taps on a card, on "Whole map" or outside a dialog do what one does.
 - The ledger, the family tree and the news are read back, and compared with a world that has taken
   as many steps. On the page, a trial outlasts a moved cloud, starts over at a spade, comes back
   with Undo, and isn't entered in the atlas early.

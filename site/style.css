@@ -163,6 +163,7 @@ dialog h2 { font: 500 1.3rem var(--font-heading); }
 .maps button { display: grid; align-content: start; gap: 0.25rem; padding: 0.5rem; border-radius: 10px; text-align: left; }
 .maps button:hover { background: var(--rule); }
 .maps .emblem { width: 100%; }
+.shield { position: fixed; z-index: 3; width: 80px; height: 80px; translate: -50% -50%; border-radius: 50%; touch-action: none; }
 .toasts { --toasts-inset: 1rem auto auto 1rem; }
 
 .family { flex: 1; display: flex; flex-direction: column; min-height: 10rem; }

@@ -8,6 +8,7 @@ import ./ui/gauge_panel { GaugePanel }
 import ./ui/keys
 import ./ui/ledger { Ledger }
 import ./ui/map { MapView }
+import ./ui/shield { Shield }
 import ./ui/timeline { Timeline }
 import ./ui/toolbar { Toolbar }
 
@@ -24,6 +25,7 @@ view Page() {
       <News/>
       <Ledger/>
     </aside>
+    <Shield/>
     <ToastList/>
     <Tooltips/>
   </main>

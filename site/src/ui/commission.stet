@@ -7,6 +7,7 @@ import ../rules/commissions { Commission }
 import ../rules/seasons { season_steps }
 import ./emblem { Emblem }
 import ./keys { HelpButton }
+import ./shield
 
 var is_choosing = false
 
@@ -87,7 +88,12 @@ fn choose(commission: Commission?) {
 }
 
 view Chooser() {
-  <Dialog class="chooser" aria-label="Maps" on.close={@is_choosing = false}>
+  <Dialog
+    class="chooser"
+    aria-label="Maps"
+    on.close={@is_choosing = false}
+    on.click={shield.raise(event)}
+  >
     <h2>"Choose a map"</h2>
     <div class="maps">
       for commission in Commission.all {

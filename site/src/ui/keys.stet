@@ -4,6 +4,7 @@ import widgets/dialog { Dialog }
 import widgets/shortcuts { Command }
 import ../game { Tool }
 import ../rules/arrangement
+import ./shield
 
 type Shortcut = choose(Tool) | resize_brush(Int) | pause | hurry | take_back | redo
 
@@ -42,7 +43,12 @@ pub view HelpButton() {
     <Icon name={icons.circle_question_mark}/>
   </button>
   if @is_open {
-    <Dialog class="help" aria-label="How to play" on.close={@is_open = false}>
+    <Dialog
+      class="help"
+      aria-label="How to play"
+      on.close={@is_open = false}
+      on.click={shield.raise(event)}
+    >
       <h2>"How to play"</h2>
       <p>
         "Move earth and clouds until the map has the arrangement that's asked for, and then see it through a whole year. A lake or an island counts once it covers {arrangement.least_area} m²."

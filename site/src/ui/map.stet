@@ -12,6 +12,7 @@ import ../game
 import ../rules/grid { columns, rows }
 import ../rules/seasons
 import ./labels { Labels }
+import ./shield
 
 var screen: HTMLCanvasElement? = none
 var has_gpu: Bool? = none
@@ -133,6 +134,11 @@ fn stop_steering() {
   @is_steering = false
 }
 
+fn zoom_out(click: PointerEvent) {
+  @camera = Camera(@camera.size)
+  shield.raise(click)
+}
+
 pub view MapView() {
   <div class="map">
     <canvas
@@ -160,7 +166,7 @@ pub view MapView() {
       <span class="cursor" style.left="{F64(at.x)}%" style.top="{F64(at.y)}%"></span>
     }
     if @camera.is_zoomed() {
-      <button class="zoom-out small" on.click={@camera = Camera(@camera.size)}>"Whole map"</button>
+      <button class="zoom-out small" on.click={zoom_out(event)}>"Whole map"</button>
     }
     if @has_gpu == false {
       <p class="no-gpu" role="alert">"This map needs a browser with WebGPU."</p>
