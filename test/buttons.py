@@ -3,6 +3,7 @@
 import fcntl
 import functools
 import http.server
+import itertools
 import json
 import os
 import shutil
@@ -16,6 +17,8 @@ FULL_BARROW = "Barrow: 300 m³"
 
 # The GPU is drawn in software, and nothing here looks at the picture.
 NO_DRAWING = "GPURenderPassEncoder.prototype.draw = () => {}"
+
+LEAVE_WINDOW = "window.dispatchEvent(new Event('blur'))"
 
 
 class Files(http.server.SimpleHTTPRequestHandler):
@@ -163,6 +166,37 @@ def check_left_up_under_right(page):
     assert page.read("document.querySelector('[aria-label=Undo]').disabled")
 
 
+def check_every_order(page):
+    """Only a left button that's pressed by itself digs, and just for as long as it's down."""
+    for other in ("right", "middle"):
+        orders = list(itertools.permutations(("left", other)))
+        for downs, ups in itertools.product(orders, orders):
+            for at, button in enumerate(downs + ups):
+                (page.up if button in page.held else page.down)(button)
+                work, view = page.work(), page.view()
+                drag_by(page, 20)
+                digs = downs[0] == "left" and "left" in page.held
+                pans = bool(page.held) and not digs
+                seen = page.work() != work, page.view() != view
+                assert seen == (digs, pans), f"down {downs}, up {ups}, step {at}: {seen}"
+                drag_by(page, -20)  # Or the view would reach the map's edge.
+            page.click("[aria-label=Undo]")
+
+
+def check_unheard_lift(page):
+    """A button may come up where the page can't hear it, as in another window."""
+    for notice in (lambda: page.move(page.x, page.y), lambda: page.read(LEAVE_WINDOW)):
+        page.down("left")
+        page.wait_until(lambda: page.barrow() != FULL_BARROW, "it digs")
+        page.held.clear()
+        notice()
+        work, view = page.work(), page.view()
+        page.let_time_pass()
+        drag_by(page, 20)
+        assert (page.work(), page.view()) == (work, view), "it went on with no button down"
+        page.click("[aria-label=Undo]")
+
+
 def main():
     files = functools.partial(Files, directory=os.environ["SITE"])
     server = http.server.ThreadingHTTPServer(("127.0.0.1", 0), files)
@@ -172,6 +206,8 @@ def main():
         try:
             open_knoll(page, f"http://127.0.0.1:{server.server_port}/")
             check_left_up_under_right(page)
+            check_every_order(page)
+            check_unheard_lift(page)
         finally:
             page.browser.terminate()
             page.browser.wait()

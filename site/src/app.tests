@@ -1357,6 +1357,80 @@ test "whatever goes when it's pressed, two or three quick presses do just what o
   }
 }
 
+type Hand = mouse | finger | keys
+
+// Puts a hand down at a place on row 40. The keys' cursor starts from where the mouse was left.
+fn put_down(tab: BrowserTab, hand: Hand, x: F64) {
+  (across, down) = pixel_of(tab, x, 40.0)
+  if hand != :finger { tab.point_at(canvas, across, down) }
+  match hand {
+    :mouse => tab.pointer_down()
+    :finger => tab.finger_down(canvas, across, down)
+    :keys => tab.key_down("space")
+  }
+}
+
+fn slide_east(tab: BrowserTab, hand: Hand, from: F64) {
+  (across, down) = pixel_of(tab, from + 5.0, 40.0)
+  match hand {
+    :mouse => tab.point_at(canvas, across, down)
+    :finger => tab.finger_move(canvas, across, down)
+    :keys => tab.press("shift+right")
+  }
+}
+
+fn take_up(tab: BrowserTab, hand: Hand) {
+  match hand {
+    :mouse => tab.pointer_up()
+    :finger => tab.finger_up()
+    :keys => tab.key_up("space")
+  }
+}
+
+// All that a hand can do, far from the stroke, with some time after each part of it.
+fn meddle(tab: BrowserTab, hand: Hand?) {
+  if hand == :mouse { point_at(tab, 90.0, 40.0) }
+  wait(200ms)
+  match hand {
+    :keys => tab.key_down("space")
+    some(other) => put_down(tab, other, 90.0)
+    none => {}
+  }
+
+  wait(200ms)
+  if hand is some(other) { slide_east(tab, other, 90.0) }
+  wait(200ms)
+  if hand is some(other) { take_up(tab, other) }
+  wait(200ms)
+  if hand == :mouse { tab.hover(css("h1")) }
+  wait(200ms)
+}
+
+test "a stroke is just the same whatever another hand does, and ends when its own is lifted" {
+  set_time_limit(16m)
+  owner = Hand.all[each(0..3)]
+  tab = open_with_gpu()
+  tab.press("p")
+  tab.press("2")
+  others: List<Hand?> = Hand.all.filter(hand => hand != owner).map(hand => some(hand))
+  pits = ([none] + others).map(other => {
+    tab.focus(canvas)
+    put_down(tab, owner, 20.0)
+    meddle(tab, other)
+    slide_east(tab, owner, 20.0)
+    wait(200ms)
+    take_up(tab, owner)
+    (pit, barrow) = (land_saved(tab), tab.texts(css(".barrow")))
+    wait(400ms)
+    expect tab.texts(css(".barrow")) == barrow and barrow != ["Barrow: 300 m³"]
+    tab.press("ctrl+z")
+    expect tab.is_disabled("Undo")
+    pit
+  })
+
+  expect pits.map(pit => pit == pits[0]) == [true, true, true]
+}
+
 test "nothing that's clicked at random makes the page panic" {
   set_time_limit(8m)
   tab = open_tab("/")
