@@ -20,9 +20,9 @@ spilling and merging as the seasons pass.
 
 It's written in Stet, and needs a browser that has WebGPU.
 
-    stet run      # serves it at http://127.0.0.1:8080
-    stet prove    # proves the claims
-    stet test     # runs the tests, some of them in Chromium
+    stet run               # serves it at http://127.0.0.1:8080
+    stet prove             # proves the claims
+    stet test --scripts    # runs the tests, some in Chromium, and test/buttons.py, in Python 3
 
 ## Open question
 
@@ -37,6 +37,9 @@ It's written in Stet, and needs a browser that has WebGPU.
   reaches to the outline that's drawn at that moment, some 6 or 7 m to either side of its middle,
   and half a meter beyond if the press is on no other cloud. One that has faded away off the map
   can't be pressed. Anywhere else, a press calls the cloud whose rain is nearest.
+- **A stroke belongs to the button, finger or key that began it.** It follows only that one, and
+  ends when it's lifted or the window is left. Until then no other press on the map counts, except
+  that a second finger makes a pinch of a finger's stroke. Any drag that's left pans.
 - **A double click or tap on a card in Maps does just what a single one does.** So does one on
   "Whole map", or outside a dialog. For half a second after such a click, a press within 40 pixels
   of it does nothing, and starts that half second again. Quick presses on the map itself all count.
@@ -182,6 +185,8 @@ acts on, and what the page shows, are at most tested, unless a line here says mo
   real one.
 - A press takes a cloud wherever the picture has it, in either season, and calls the nearest
   elsewhere.
+- A stroke by the mouse, a finger or the keys is the same whatever the other two do, and stops when
+  it's lifted. Two of the mouse's buttons work in any order. The touch screen was only emulated.
 - Two or three quick clicks or taps on a card, on "Whole map" or outside a dialog do what one does.
 - The ledger, the family tree and the news are read back, and compared with a world that has taken
   as many steps. On the page, a trial outlasts a moved cloud, starts over at a spade, comes back

@@ -31,13 +31,16 @@ pub table Speed | steps_per_tick: Int {
 
 pub type BrushRadius = Int where 2 <= it <= 9
 
+// Whatever can press the map, with its pointer's id. A pen counts as a mouse.
+pub type Hand = keys | mouse(Int) | finger(Int)
+
 // What a pressed pointer has hold of. A spade was last applied at `from`.
 type Hold = cloud(Size) | spade(spade: Spade, from: Vec2)
 
 data Snapshot { commission: Commission?, world: World }
 
 // A press that has lasted for `ticks`, and how things were when it began.
-data Grip { hold: Hold, before: Snapshot, ticks: Int = 0 }
+data Grip { hand: Hand, hold: Hold, before: Snapshot, ticks: Int = 0 }
 
 // The two fingers of a pinch come down within this many ticks of each other.
 const pinch_ticks = seasons.steps_per_second * 2 / 3
@@ -66,6 +69,7 @@ pub var pointer: Vec2? = none
 var grip: Grip? = none
 var history = undo.History<Snapshot>.new(20)
 
+pub live holder = @grip?.hand
 pub live can_undo = @history.can_undo()
 pub live can_redo = @history.can_redo()
 pub live has_passed = @world.trial.is_passed()
@@ -136,10 +140,16 @@ pub fn begin(chosen: Commission?) {
   @speed = :normal
 }
 
-pub fn point(place: Vec2?) { @pointer = place }
+// A stroke belongs to the hand that began it, and no other has a say until it's over.
+pub fn heeds(hand: Hand) -> Bool { @holder is none or @holder == hand }
+
+pub fn point(hand: Hand, place: Vec2?) {
+  if heeds(hand) { @pointer = place }
+}
 
 // Rain takes the cloud that's drawn there, if there's one, and otherwise calls the nearest.
-pub fn press(place: Vec2, cloud_there: Size?) {
+pub fn press(hand: Hand, place: Vec2, cloud_there: Size?) {
+  if not heeds(hand) { return }
   release()
   @pointer = place
   hold: Hold = if @tool.spade is some(spade) {
@@ -148,7 +158,11 @@ pub fn press(place: Vec2, cloud_there: Size?) {
     :cloud(cloud_there else (@world.nearest_cloud(place) else return))
   }
 
-  @grip = Grip { hold, before: snapshot() }
+  @grip = Grip { hand, hold, before: snapshot() }
+}
+
+pub fn lift(hand: Hand) {
+  if heeds(hand) { release() }
 }
 
 // The tool is used once more, so that a tap or a flick between two ticks still counts.

@@ -8,7 +8,7 @@ import ../draw/camera as cameras { Camera }
 import ../draw/marks { Brush }
 import ../draw/scene { Scene, Shot }
 import ../draw/sky
-import ../game
+import ../game { Hand }
 import ../rules/grid { columns, rows }
 import ../rules/seasons
 import ./labels { Labels }
@@ -19,9 +19,6 @@ var has_gpu: Bool? = none
 
 var camera = Camera(vec2(1, 1))
 var pointers = gestures.Pointers.new()
-
-// A drag pans the map if it has two fingers, or any button but the main one.
-var is_panning = false
 
 // The keys move a cursor, which stands in for the pointer while they're steering.
 var cursor = vec2(columns, rows) / 2
@@ -37,6 +34,14 @@ task find_gpu {
     }
 
     await sleep(2s)
+  }
+}
+
+// A button or a key that's let go in another window is never reported.
+task end_stroke_on_leaving {
+  loop {
+    await Window.wait_for(["blur"])
+    game.release()
   }
 }
 
@@ -70,34 +75,52 @@ task paint {
 // An F32 is too coarse for smooth waves after some hours, so their clock starts over.
 fn picture_time(milliseconds: F64) -> F32 { F32(milliseconds / 1000.0 % 3600.0) }
 
-fn press_map(place: Vec2, time_stamp: F64) {
+fn press_map(hand: Hand, place: Vec2, time_stamp: F64) {
   wetness = seasons.wetness(game.world.time)
-  game.press(place, sky.cloud_at(game.world.clouds, place, picture_time(time_stamp), wetness))
+  cloud = sky.cloud_at(game.world.clouds, place, picture_time(time_stamp), wetness)
+  game.press(hand, place, cloud)
+}
+
+fn hand_of(event: PointerEvent) -> Hand {
+  if event.touch { :finger(event.id) } else { :mouse(event.id) }
+}
+
+// The browser has a bit for each button that's down. The lowest is the main one, or a finger.
+fn buttons_down(event: PointerEvent) -> Int {
+  browser.event_of(event.handle)?.as<MouseEvent>()?.buttons else panic("it's a pointer's event")
 }
 
 fn press(event: PointerEvent) {
-  stop_steering()
   @pointers.press(event)
-  @is_panning = @pointers.count() > 1 or event.button != 0
-  if @is_panning {
-    game.make_way_for_pinch()
-  } else {
-    press_map(@camera.place_at(event.x, event.y), event.time_stamp)
+  if event.touch and game.holder is some(:finger(_)) { game.make_way_for_pinch() }
+  if not game.heeds(hand_of(event)) { return }
+  stop_steering()
+  if @pointers.count() == 1 and event.button == 0 {
+    press_map(hand_of(event), @camera.place_at(event.x, event.y), event.time_stamp)
   }
 }
 
+// Any drag that isn't a stroke pans the map.
 fn move(event: PointerEvent) {
-  stop_steering()
-  if @pointers.move(event) is some(motion) and @is_panning { @camera.follow(motion) }
-  game.point(@camera.place_at(event.x, event.y))
+  // There's no pointerup for a button that comes up while another is down, or out of the page's
+  // hearing. There's only a move without it.
+  buttons = buttons_down(event)
+  if buttons & 1 == 0 { game.lift(hand_of(event)) }
+  if buttons == 0 { @pointers.cancel(event) }
+
+  if game.holder is none { stop_steering() }
+  if @pointers.move(event) is some(motion) and game.holder is none { @camera.follow(motion) }
+  game.point(hand_of(event), @camera.place_at(event.x, event.y))
 }
 
 fn lift(event: PointerEvent) {
   @pointers.lift(event)
-  game.release()
+  game.lift(hand_of(event))
 }
 
 fn press_key(event: KeyEvent) {
+  // A Mac doesn't report a key that comes up while Command is down.
+  if event.meta { game.lift(:keys) }
   if event.ctrl or event.meta or event.alt { return }
   stride: F32 = if event.shift { 5 } else { 1 }
   match event.key {
@@ -107,7 +130,7 @@ fn press_key(event: KeyEvent) {
     "ArrowDown" => steer(vec2(0, stride))
     " " => if not event.repeat {
       steer(Vec2.zero())
-      press_map(@cursor, event.time_stamp)
+      press_map(:keys, @cursor, event.time_stamp)
     }
     else => {
       @camera.follow(gestures.key(event, F64(@camera.size.x), F64(@camera.size.y)) else return)
@@ -119,18 +142,19 @@ fn press_key(event: KeyEvent) {
 }
 
 fn steer(step: Vec2) {
+  if not game.heeds(:keys) { return }
+
   // The cursor takes over from wherever the mouse was left.
-  if not @is_steering { game.release() }
   @cursor = ((game.pointer else @cursor) + step).max(Vec2.zero()).min(vec2(columns, rows))
   @is_steering = true
   @camera.bring_into_view(@cursor)
-  game.point(@cursor)
+  game.point(:keys, @cursor)
 }
 
 fn stop_steering() {
   if not @is_steering { return }
-  game.release()
-  game.point(none)
+  game.lift(:keys)
+  game.point(:keys, none)
   @is_steering = false
 }
 
@@ -153,9 +177,9 @@ pub view MapView() {
       on.pointercancel={lift(event)}
       on.wheel.prevent={@camera.follow(gestures.wheel(event, always_zooms: true))}
       on.contextmenu.prevent={}
-      on.pointerleave={if not @is_steering { game.point(none) }}
+      on.pointerleave={if not @is_steering { game.point(hand_of(event), none) }}
       on.keydown={press_key(event)}
-      on.keyup={if event.key == " " { game.release() }}
+      on.keyup={if event.key == " " { game.lift(:keys) }}
       on.blur={stop_steering()}
     ></canvas>
     if @has_gpu == true {
