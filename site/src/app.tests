@@ -1431,6 +1431,39 @@ test "a stroke is just the same whatever another hand does, and ends when its ow
   expect pits.map(pit => pit == pits[0]) == [true, true, true]
 }
 
+// No name in the lineage overlaps another or is cut off, and each is level with its own line.
+fn expect_names_clear(tab: BrowserTab) {
+  (names, boxes) = (tab.texts(css(".strands span")), tab.bounding_boxes(css(".strands span")))
+  frame = tab.bounding_box(css(".timeline"))
+  for k, box in boxes {
+    expect boxes.count(other => other.overlaps(box)) == 1
+    expect frame.y <= box.y and box.y + box.height <= frame.y + frame.height
+    expect box.x + box.width <= frame.x + frame.width
+    for line in tab.bounding_boxes(css(".strand[data-tip='{names[k]}']")) {
+      expect (line.y + line.height / 2.0 - box.y - box.height / 2.0).abs() < 1.0
+    }
+  }
+}
+
+test "after 14 seconds, the lineage's names are clear of each other, and any can be chosen" {
+  set_time_limit(16m)
+  title = each("Nesting Dolls", "The Knoll")
+  tab = open_paused()
+  tab.resize(1366, 657)
+  begin_paused(tab, title)
+  tab.press("f")
+  wait(14s)
+  tab.press("p")
+  wait(400ms)
+  expect_names_clear(tab)
+  expect tab.texts(css(".strands span"))[..2] == ["The Sea", "Alder Isle"]
+  for name in tab.texts(css(".family .name")) {
+    choose_name(tab, name)
+    expect tab.texts(css(".strands span")).has(name)
+    expect_names_clear(tab)
+  }
+}
+
 test "nothing that's clicked at random makes the page panic" {
   set_time_limit(8m)
   tab = open_tab("/")
