@@ -1464,6 +1464,47 @@ test "after 14 seconds, the lineage's names are clear of each other, and any can
   }
 }
 
+// The areas of those on the map whose lines are named, and of those whose lines aren't.
+fn areas_in_lineage(tab: BrowserTab, is_named: Bool) -> List<Int> {
+  (names, areas) = (tab.texts(css(".family .name")), tab.texts(css(".family .area")))
+  shown = tab.texts(css(".strands span"))
+  List
+    .filled_by(names.size, k => (names[k], figure(areas[k].cut(' ').0)))
+    .filter(((name, _)) => shown.has(name) == is_named)
+    .filter(((name, _)) => tab.count(css(".strand[data-tip='{name}']")) > 0)
+    .map(((_, area)) => area)
+}
+
+test "however crowded the lineage and low the window, names are clear, and the smallest go first" {
+  set_time_limit(16m)
+  tab = open_paused()
+  tab.press("4")
+  steer(tab, 0, 0)
+  var has_left_out = false
+  for way in ["left", "up", "right", "right", "down", "down", "left"] {
+    tab.focus(canvas)
+    tab.key_down("space")
+    for _ in 0..5 { tab.press("shift+{way}") }
+    tab.key_up("space")
+    tab.press("p")
+    wait(1s)
+    tab.press("p")
+    for (width, height) in [(601, 521), (1366, 657), (390, 800), (1920, 1080)] {
+      tab.resize(width, height)
+      wait(400ms)
+      expect_names_clear(tab)
+      named = areas_in_lineage(tab, true)
+      expect named.size >= 3
+      if areas_in_lineage(tab, false).max() is some(largest) {
+        expect named.all(area => area >= largest)
+        has_left_out = true
+      }
+    }
+  }
+
+  expect has_left_out
+}
+
 test "nothing that's clicked at random makes the page panic" {
   set_time_limit(8m)
   tab = open_tab("/")
