@@ -153,6 +153,9 @@ acts on, and what the page shows, are at most tested, unless a line here says mo
   ledger. Writing that record to the browser and reading it back are only tested.
 - **Of the clouds that a press is on, the one whose middle is nearest is picked,** and none that it
   isn't on. Finding which it's on, and moving the one that's picked, are only tested.
+- **No two names in the lineage are given the same space, or a place past its top or bottom.** The
+  chosen one is never left out, and no other is left out before a smaller one. Measuring the
+  lineage, and drawing each name in its place beside its line, are only tested.
 - **The first ten depths of nesting have colors that are well apart** in red, green and blue, and so
   do any eight depths in a row.
 
@@ -217,6 +220,8 @@ two lanes. The proofs say nothing about a step or a reading that stops at one of
 - In a split or a merger, the name goes with the largest part. An overflow becomes a spill when any
   branch of its stream reaches another lake or the sea, and the sea can spill too. The lineage and
   the news show the last year and a half.
+- The lineage's lines are evenly spaced while each has room for a name. After that, the chosen one
+  and the largest keep their names, and the other lines are drawn closer together.
 - A spill's gap, where its arrows are drawn, is the highest cell of the lowest dry way between the
   two, wherever its stream runs. It has no arrows while that gap is dry. A spill that stops for less
   than two seconds is still the same spill.

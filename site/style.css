@@ -98,17 +98,18 @@ canvas:focus-visible { outline: 2px solid white; outline-offset: -2px; }
 
 /* The family through time */
 
-.timeline { grid-area: timeline; display: flex; padding-right: 6rem; overflow: hidden; border-top: 1px solid var(--rule); }
+.timeline { grid-area: timeline; display: flex; overflow: hidden; border-top: 1px solid var(--rule); }
 .legend { flex: none; padding: 0.7rem 0.9rem; font-size: 0.78rem; color: var(--muted-foreground); }
 .legend p { display: flex; align-items: center; gap: 0.4rem; margin: 0; }
 .legend svg { width: 24px; fill: none; stroke: currentColor; stroke-width: 1.3; }
 .legend circle { fill: white; stroke: none; }
-.strands { position: relative; flex: 1; }
-.strands svg { position: absolute; width: 100%; height: 100%; }
+/* The names share one cell, which widens for the longest. timeline.stet reads their line-height. */
+.strands { position: relative; flex: 1; display: grid; grid-template: minmax(0, 1fr) / minmax(0, 1fr) minmax(6rem, max-content); font-size: 0.66rem; line-height: 1.2; }
+.strands svg { grid-area: 1 / 1 / 2 / 2; position: absolute; width: 100%; height: 100%; }
 .strands path { fill: none; vector-effect: non-scaling-stroke; stroke-linecap: round; }
 .strands .wet { fill: var(--wet); opacity: 0.09; }
 .strands .dry { fill: var(--dry); opacity: 0.09; }
-.strands span { position: absolute; left: calc(100% + 6px); translate: 0 -50%; white-space: nowrap; font-size: 0.66rem; pointer-events: none; }
+.strands span { grid-area: 1 / 2; place-self: start; position: relative; margin: 0 2px 0 6px; translate: 0 -50%; white-space: nowrap; pointer-events: none; }
 .strand.selected { stroke: white; }
 .tie { stroke-width: 1.4; }
 .tie.spill { stroke-dasharray: 1 3; stroke-width: 1.1; }

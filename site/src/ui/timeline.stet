@@ -1,18 +1,20 @@
-// The family through time, drawn like the lines on a railway map. The SVG's units are steps across
-// and rows down, so it scrolls just by moving its viewBox. Each lane that's in use gets a row.
+// The family through time, drawn like the lines on a railway map. The SVG's units are steps across,
+// so it scrolls just by moving its viewBox. Each lane that's in use gets a row.
+import browser
 import ../game
-import ../rules/lineage { Strand, Tie, span }
+import ../rules/lineage { Lineage, Strand, Tie, span }
 import ../rules/seasons { season_steps }
+import ./rows as layout { Height, name_height }
 import ./swatch
 
 // How many steps a split or a merger takes to curve from one lane to the other.
 const bend = 30
 
-// A region that's this large is always shown and named.
+// A region that's this large is always shown.
 const large_area = 300
 
-// With more rows than this, there's no room to name the others.
-const roomy_rows = 17
+// The picture's height, which is also that of its viewBox.
+var height: Height = 8 * name_height
 
 fn is_notable(strand: Strand, selected: Size?) -> Bool {
   strand.area >= large_area or strand.member.id == selected
@@ -21,7 +23,11 @@ fn is_notable(strand: Strand, selected: Size?) -> Bool {
 live now = game.report.time
 live strands = game.report.lineage.eventful(strand => is_notable(strand, game.selected))
 live lanes = lanes_of(@strands)
-live row_count = max(@lanes.size + 1, 8)
+
+// For each row, the strand that reaches the present, if one does.
+live ends = ends_of(game.report.lineage, @lanes)
+live chosen_row = @ends.find_where(end => end is some(strand) and strand.member.id == game.selected)
+live rows = layout.lay_out(@ends.map(end => end?.area), @chosen_row, @height)
 
 // The picture takes in more time as there's more to show.
 live start = @now - @now.clamp(span / 4, span)
@@ -30,14 +36,27 @@ fn lanes_of(shown: [Strand]) -> List<Int> {
   Map.of(shown, strand => (strand.lane, true)).keys().sorted()
 }
 
-fn row_of(lane: Int) -> Int { @lanes.partition_point(other => other < lane) + 1 }
+fn ends_of(lineage: Lineage, shown: [Int]) -> List<Strand?> {
+  by_lane = Map.of(lineage.living.values(), strand => (strand.lane, strand))
+  shown.map(lane => by_lane.get(lane))
+}
+
+fn middle_of(lane: Int) -> Int { @rows[@lanes.partition_point(other => other < lane)].middle }
+
+// A name is rounded up to whole pixels. A picture that's hidden keeps the height that it had.
+fn measure(picture: HTMLElement) {
+  line_height = window.get_computed_style(picture).get_property_value("line-height")
+  name_pixels = line_height.strip_suffix("px")?.to_float() else return
+  names = picture.get_bounding_client_rect().height / name_pixels.ceil()
+  @height = Height.of((names * F64(name_height)).to_int() else return) else return
+}
 
 pub view Timeline() {
   <section class="timeline">
     <Legend/>
-    <div class="strands">
+    <div class="strands" on.mount={ResizeObserver(_ => measure(element)).observe(element)}>
       <svg
-        viewBox="{@start} 0 {@now - @start} {@row_count}"
+        viewBox="{@start} 0 {@now - @start} {@height}"
         preserveAspectRatio="none"
         role="img"
         aria-label="Splits, mergers and spills through time"
@@ -47,20 +66,16 @@ pub view Timeline() {
             class={if season % 2 == 0 { "wet" } else { "dry" }}
             x={season * season_steps}
             width={season_steps}
-            height={@row_count}
+            height={@height}
           />
         }
         for k, strand in @strands key k { <StrandLine strand={strand}/> }
         for tie in game.report.lineage.ties key tie.event.number { <TiePath tie={tie}/> }
       </svg>
-      for strand in @strands.filter(
-        strand => game.report.lineage.living.get(strand.member.id) == strand
-      )
-          key strand.member.id {
-        if @row_count > roomy_rows and not is_notable(strand, game.selected) { continue }
-        <span style.top="{F64(row_of(strand.lane)) * 100.0 / F64(@row_count)}%">
-          {strand.member.name()}
-        </span>
+      for k, row in @rows key k {
+        if row.is_named and @ends[k] is some(strand) {
+          <span style.top="{F64(row.middle) * 100.0 / F64(@height)}%">{strand.member.name()}</span>
+        }
       }
     </div>
   </section>
@@ -98,7 +113,7 @@ view StrandLine(strand: Strand) {
   <path
     class="strand"
     class.selected={strand.member.id == game.selected}
-    d="M {from} {row_of(strand.lane)} H {strand.until}"
+    d="M {from} {middle_of(strand.lane)} H {strand.until}"
     stroke="rgb({red} {green} {blue})"
     stroke-width={min(1.5 + F64(strand.area).sqrt() / 9.0, 5.0)}
     data-tip={strand.member.name()}
@@ -107,7 +122,7 @@ view StrandLine(strand: Strand) {
 
 view TiePath(tie: Tie) {
   (red, green, blue) = swatch.channels(tie.event.who.depth)
-  (time, own, other) = (tie.event.time, row_of(tie.own_lane), row_of(tie.other_lane))
+  (time, own, other) = (tie.event.time, middle_of(tie.own_lane), middle_of(tie.other_lane))
 
   // A split curves in from the past, a merger curves off into the future, and a spill is straight.
   reach = match tie.event.change {
