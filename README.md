@@ -24,13 +24,6 @@ It's written in Stet, and needs a browser that has WebGPU.
     stet prove             # proves the claims
     stet test --scripts    # runs the tests, some in Chromium, and test/buttons.py, in Python 3
 
-## Open question
-
-- **Should Restore fill a pit when the barrow is empty?** Its ticket says that each cell under the
-  brush moves toward its first height, but the brief says that earth is never created, and that
-  rule is kept. So if a pit's earth has been heaped somewhere else, the pit waits until you restore
-  that heap or dig. The toolbar says "Barrow empty: dig first", as it does for Heap.
-
 ## Presses
 
 - **A press on a cloud takes that cloud,** or the one whose middle is nearer if it's on two. That
@@ -196,9 +189,10 @@ acts on, and what the page shows, are at most tested, unless a line here says mo
   with Undo, and isn't entered in the atlas early.
 - In 70 sizes of window from 360 pixels each way, by mouse or by touch, the controls under the map
   are clear of each other and of the side panel, and need no sideways scrolling.
-- The keys can use each tool, zoom, and read all that the lineage tells a mouse. Undo or Redo takes
-  back Start over, a change of map and each other. A pinch changes only the view. A reload comes
-  back to the last change, and the game goes on if the save is damaged or there's no room for it.
+- The keys can use each tool, zoom, and read in the news what the lineage tells a mouse. Undo or
+  Redo takes back Start over, a change of map and each other. A pinch changes only the view. A
+  reload comes back to the last change, and the game goes on if the save is damaged or there's no
+  room for it.
 
 ### Checked as it runs
 
@@ -214,6 +208,9 @@ two lanes. The proofs say nothing about a step or a reading that stops at one of
 - The edge of the map is always sea, and drains whatever stands above sea level. The sun takes
   nothing from below sea level. The sea isn't topped up, so heavy digging below sea level lowers it
   until the rain refills it.
+- Restore doesn't fill a pit from an empty barrow, since earth is only moved. If a pit's earth has
+  been heaped somewhere else, the pit waits until you restore that heap or dig. The toolbar says
+  "Barrow empty: dig first", as it does for Heap.
 - A year lasts a minute. A lake or an island counts toward a commission once it covers 6 m², and
   extra ones do no harm. Using a spade starts the trial over, but moving a cloud doesn't. A trial
   only asks that the arrangement is there after each step, so one lake may take over from another.
@@ -244,6 +241,22 @@ two lanes. The proofs say nothing about a step or a reading that stops at one of
   gauge closes when it goes from the map.
 - A second finger takes back what the first did if it lands within two thirds of a second. After
   that, it just ends the stroke.
+
+## Limits
+
+REVIEWS.md has the steps for each of these.
+
+- In fast forward, a spade that's still held can make a trial "fall" after 0 seconds.
+- A change in an old tab overwrites the saved map, and a reload gives up the map that you left for
+  another. Neither gives a warning.
+- A gauge may name water that its lake isn't spilling into, and a pond on one of the lake's own
+  islands can hide the gap that really limits it.
+- The news promises only 500 events, so after heavy sculpting it lacks some that the lineage shows.
+- Zooming while a spade is held moves the spade across the map, and a tool that's chosen while one
+  is held waits for the next press. A pinch turns the weather back to its first finger's touch.
+- The shortcuts do nothing while the tree has the focus, and `[` does nothing with AltGr or Option.
+- The tree cuts names short from about depth 9, and a closed branch stays closed on the next map.
+- The Spillway can be won by clouds alone.
 
 ## The code
 
