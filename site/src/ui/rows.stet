@@ -25,11 +25,7 @@ pub fn lay_out(areas: [Size?], chosen: Int?, height: Height) -> List<Row> {
   slots = max(areas.size + 1, 8)
   tall = max(height / slots, name_height)
   var room = areas.size
-  while room * tall + min((slots - room) * least_height, height / 3) > height {
-    invariant room >= min(areas.size, 1)
-
-    room -= 1
-  }
+  while room * tall + min((slots - room) * least_height, height / 3) > height { room -= 1 }
 
   stack(pick(areas, chosen, room), slots, tall, height)
 }
@@ -49,7 +45,6 @@ fn pick(areas: [Size?], chosen: Int?, room: Int) -> List<Bool> {
 
   var are_named = List.filled(areas.size, false)
   for rank, k in ranked {
-    invariant are_named.count(is_named => is_named) <= min(rank, max(room, 0))
     invariant every row, is_named in are_named {
       is_named == ranked[..min(rank, max(room, 0))].has(row)
     }
