@@ -148,7 +148,8 @@ acts on, and what the page shows, are at most tested, unless a line here says mo
   isn't on. Finding which it's on, and moving the one that's picked, are only tested.
 - **No two names in the lineage are given the same space, or a place past its top or bottom.** The
   chosen one is never left out, and no other is left out before a smaller one. Measuring the
-  lineage, and drawing each name in its place beside its line, are only tested.
+  lineage, finding each line's area and which is chosen, and drawing the names beside their lines
+  are only tested.
 - **The first ten depths of nesting have colors that are well apart** in red, green and blue, and so
   do any eight depths in a row.
 
