@@ -3,7 +3,7 @@ import test_tabs { becomes_true, css, wait }
 import ./helpers/hands { drag, hold, steer }
 import ./helpers/panels { trial_progress }
 import ./helpers/picture { canvas, draw, hue_at }
-import ./helpers/tabs { open, play_until, reload_paused, with_gpu }
+import ./helpers/tabs { laptop, open, play_until, reload_paused, with_gpu }
 
 with test_tabs
 
@@ -79,6 +79,21 @@ test "the first commission's lake can be filled with only a keyboard" {
   tab.press("f")
   wait(4s)
   expect tab.name_of(css(".commission .emblem")) == "5 of 5 depths are there"
+}
+
+test "a pass stays, though a spade then takes the arrangement down" {
+  set_time_limit(16m)
+  tab = open(laptop)
+  hold(tab, "Rain", :mouse(54.0, 40.0), 0s)
+  tab.click("Fast forward")
+  expect becomes_true(20s, () => tab.is_visible("Next: Castaway"))
+
+  tab.click("Pause")
+  tab.click("Dig")
+  tab.type("Brush size", "9")
+  hold(tab, "Dig", :mouse(61.0, 39.0), 2s)
+  expect tab.name_of(css(".commission .emblem")) == "4 of 5 depths are there"
+  expect tab.is_visible("Next: Castaway") and tab.texts(css(".fall")) == []
 }
 
 test "a trial goes on when a cloud is moved, starts over at a spade, and comes back with Undo" {

@@ -6,7 +6,7 @@ import ../rules/play { id_of }
 import ./helpers/hands { hold, put_down }
 import ./helpers/panels { choose_name, world_shown }
 import ./helpers/picture { canvas, color_of, draw, hue_at, pixel_of }
-import ./helpers/tabs { begin_paused, open, phone, play_until, reload_paused, with_gpu }
+import ./helpers/tabs { begin_paused, laptop, open, phone, play_until, reload_paused, with_gpu }
 
 with test_tabs
 
@@ -35,6 +35,31 @@ test "choosing a name opens its gauge, which closes again" {
   expect gauge_shown(tab)[3] == "The Sea has no gap."
   tab.click("Close the gauge")
   expect gauge_shown(tab) == []
+}
+
+test "a gauge closes when its name is chosen again, and at Undo" {
+  set_time_limit(8m)
+  tab = open(laptop, is_paused: true)
+  choose_name(tab, "Bramble Water")
+  expect tab.has_text(css(".gauge"), "Bramble Water")
+  choose_name(tab, "Bramble Water")
+  expect gauge_shown(tab) == []
+
+  hold(tab, "Dig", :mouse(20.0, 41.0), 0s)
+  choose_name(tab, "Bramble Water")
+  expect tab.has_text(css(".gauge"), "Bramble Water")
+  tab.click("Undo")
+  expect gauge_shown(tab) == []
+}
+
+test "a lake that's filled in leaves the tree, and its gauge closes" {
+  set_time_limit(8m)
+  tab = open(laptop, is_paused: true)
+  tab.click("Heap")
+  choose_name(tab, "Plover Water")
+  expect tab.has_text(css(".gauge"), "Plover Water")
+  hold(tab, "Heap", :mouse(64.0, 37.0), 1s)
+  expect not tab.texts(css(".family .name")).has("Plover Water") and gauge_shown(tab) == []
 }
 
 test "high and low water are kept unseen, come back with Undo and Redo, and begin again on reload" {

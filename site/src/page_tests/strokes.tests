@@ -3,7 +3,7 @@ import test_tabs { BrowserTab, css, wait }
 import ./helpers/hands { Hand, point_at, put_down, slide, take_up }
 import ./helpers/picture { canvas }
 import ./helpers/saves { land_saved }
-import ./helpers/tabs { open, with_gpu }
+import ./helpers/tabs { laptop, open, with_gpu }
 
 with test_tabs
 
@@ -50,4 +50,20 @@ test "a stroke is just the same whatever another hand does, and ends when its ow
   })
 
   expect pits.map(pit => pit == pits[0]) == [true, true, true]
+}
+
+test "Command ends a stroke of the keys, though Space is still down" {
+  set_time_limit(8m)
+  tab = open(laptop, is_paused: true)
+  tab.click("Dig")
+  put_down(tab, :keys)
+  wait(400ms)
+  tab.key_down("meta")
+  tab.key_up("meta")
+  dug = tab.texts(css(".barrow"))
+  wait(1s)
+  expect tab.texts(css(".barrow")) == dug and dug != ["Barrow: 300 m³"]
+
+  tab.click("Undo")
+  expect tab.texts(css(".barrow")) == ["Barrow: 300 m³"] and tab.is_disabled("Undo")
 }

@@ -7,7 +7,7 @@ import ../rules/world { World }
 import ./helpers/hands { drag, hold, steer }
 import ./helpers/panels { areas_shown, world_shown }
 import ./helpers/picture { color_of, draw, hue_at, is_white }
-import ./helpers/tabs { open, with_gpu }
+import ./helpers/tabs { laptop, open, with_gpu }
 
 with test_tabs
 
@@ -29,6 +29,25 @@ test "Restore is the sixth tool, and has its tip" {
   expect tab.texts(css(".tool")) == ["Rain", "Dig", "Heap", "Push", "Smooth", "Restore"]
   expect tab.attribute("Restore", "data-tip") == "Hold to put the ground back as the map began"
   expect tab.attribute("Restore", "data-tip-keys") == "6"
+}
+
+test "the brush begins at 4, and its keys and its slider go from 2 to 9" {
+  set_time_limit(8m)
+  tab = open(laptop)
+  tab.click("Dig")
+  expect tab.value("Brush size") == "4"
+  for _ in 0..8 { tab.press("]") }
+  expect tab.value("Brush size") == "9"
+  for _ in 0..12 { tab.press("[") }
+  expect tab.value("Brush size") == "2"
+  expect tab.attribute("Brush size", "min") == "2" and tab.attribute("Brush size", "max") == "9"
+
+  // The slider would hide a brush that had gone past its end.
+  tab.press("]")
+  expect tab.value("Brush size") == "3"
+  for _ in 0..8 { tab.press("]") }
+  tab.press("[")
+  expect tab.value("Brush size") == "8"
 }
 
 test "heaping earth in the lake makes a golden island, and Undo takes it back" {

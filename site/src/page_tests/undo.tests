@@ -1,8 +1,8 @@
 // Undo and Redo.
 import test_tabs { css, wait }
-import ./helpers/hands { drag }
+import ./helpers/hands { drag, hold }
 import ./helpers/panels { work_shown }
-import ./helpers/tabs { open, open_with_work }
+import ./helpers/tabs { laptop, open, open_with_work }
 
 with test_tabs
 
@@ -36,4 +36,32 @@ test "whichever control takes a person's work away, one key brings it all back" 
     tab.click("Pause")
     expect work_shown(tab) == work
   }
+}
+
+test "Undo takes back just the last 20 strokes" {
+  set_time_limit(8m)
+  tab = open(laptop, is_paused: true)
+  barrows = List.filled_by(21, _ => {
+    hold(tab, "Dig", :mouse(20.0, 41.0), 0s)
+    tab.texts(css(".barrow"))
+  })
+
+  expect Set.of(barrows).size == 21
+  for left in reverse 0..20 {
+    tab.click("Undo")
+    expect tab.texts(css(".barrow")) == barrows[left]
+  }
+
+  expect tab.is_disabled("Undo")
+}
+
+test "Redo is still offered after a cloud is called, but not after a spade is used" {
+  set_time_limit(8m)
+  tab = open(laptop, is_paused: true)
+  hold(tab, "Dig", :mouse(20.0, 41.0), 0s)
+  tab.click("Undo")
+  hold(tab, "Rain", :mouse(54.0, 40.0), 0s)
+  expect tab.is_enabled("Free the clouds") and tab.is_enabled("Redo")
+  hold(tab, "Dig", :mouse(100.0, 60.0), 0s)
+  expect tab.is_disabled("Redo")
 }
