@@ -11,25 +11,15 @@ import ./rules/saved_map { SavedMap }
 import ./rules/seasons
 import ./rules/tools { Spade, Stroke }
 import ./rules/world { World }
+import ./toolbox { BrushRadius, Tool }
 
 const tick_seconds = 1.0 / F64(seasons.steps_per_second)
-
-pub table Tool | title: Str | spade: Spade? {
-  rain         | "Rain"     | none
-  dig          | "Dig"      | :dig
-  heap         | "Heap"     | :heap
-  push         | "Push"     | :push
-  smooth       | "Smooth"   | :smooth
-  restore      | "Restore"  | :restore
-}
 
 pub table Speed | steps_per_tick: Int {
   paused        | 0
   normal        | 1
   fast          | 4
 }
-
-pub type BrushRadius = Int where 2 <= it <= 9
 
 // Whatever can press the map, with its pointer's id. A pen counts as a mouse.
 pub type Hand = keys | mouse(Int) | finger(Int)

@@ -23,6 +23,21 @@ test "the help lists the keys, and they choose the tools" {
   expect tab.has_text(css("dialog"), "Its rain falls where you point, inside its dashed ring")
 }
 
+test "each tool's key chooses it, and is the one that its tip and Help give" {
+  set_time_limit(8m)
+  tab = open()
+  titles: List<Text> = ["Rain", "Dig", "Heap", "Push", "Smooth", "Restore"]
+  for k, title in reverse titles {
+    tab.press("{k + 1}")
+    expect tab.texts(css(".tool[aria-pressed=true]")) == [title]
+    expect tab.attribute(title, "data-tip-keys") == "{k + 1}"
+  }
+
+  tab.click("Help")
+  expect tab.texts(css("dialog dt"))[..6] == titles
+  expect tab.texts(css("dialog dd"))[..6] == ["1", "2", "3", "4", "5", "6"]
+}
+
 test "Restore is the sixth tool, and has its tip" {
   set_time_limit(8m)
   tab = open()

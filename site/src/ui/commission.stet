@@ -6,7 +6,7 @@ import ../game
 import ../rules/commissions { Commission }
 import ../rules/seasons { season_steps }
 import ./emblem { Emblem }
-import ./keys { HelpButton }
+import ./help { HelpButton }
 import ./shield
 
 var is_choosing = false

@@ -1,40 +1,23 @@
 // The tools under the map.
 import icons { Icon }
-import ../game { Tool }
+import ../game
 import ../rules/grid { meter }
+import ../toolbox { Tool }
 
 live barrow = game.world.land.barrow / meter
 live has_moored_cloud = game.world.clouds.any(cloud => cloud.mooring is not none)
 
-table icon_of(tool: Tool) -> icons.Drawing {
-  :rain    => icons.cloud_rain
-  :dig     => icons.shovel
-  :heap    => icons.mountain
-  :push    => icons.hand
-  :smooth  => icons.blend
-  :restore => icons.eraser
-}
-
-table tip_for(tool: Tool) -> Str {
-  :rain    => "Drag a cloud, or press the map to call the nearest one"
-  :dig     => "Hold to dig earth into the barrow"
-  :heap    => "Hold to tip earth out of the barrow"
-  :push    => "Drag to plow the earth along"
-  :smooth  => "Hold to even out the ground"
-  :restore => "Hold to put the ground back as the map began"
-}
-
 pub view Toolbar() {
   <div class="toolbar" role="group" aria-label="Tools">
-    for index, tool in Tool.all key index {
+    for tool in Tool.all {
       <button
         class="tool plain"
         aria-pressed={game.tool == tool}
-        data-tip={tip_for(tool)}
-        data-tip-keys="{index + 1}"
+        data-tip={tool.tip}
+        data-tip-keys={tool.shortcut}
         on.click={game.choose_tool(tool)}
       >
-        <Icon name={icon_of(tool)}/>
+        <Icon name={tool.icon}/>
         {tool.title}
       </button>
     }
@@ -73,8 +56,8 @@ view Brush() {
   <input
     type="range"
     aria-label="Brush size"
-    min="2"
-    max="9"
+    min={toolbox.smallest_brush}
+    max={toolbox.largest_brush}
     value={game.brush_radius}
     on.input={game.set_brush_radius(value)}
   />
