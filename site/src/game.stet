@@ -9,10 +9,12 @@ import ./rules/maps
 import ./rules/report { Report }
 import ./rules/saved_map { SavedMap }
 import ./rules/seasons
-import ./rules/tools { Spade, Stroke }
+import ./rules/tools { Stroke }
 import ./rules/world { World }
+import ./strokes
 import ./toolbox { BrushRadius, Tool }
 
+// A tick uses the tool that's held once, whatever the speed, and then runs that speed's steps.
 const tick_seconds = 1.0 / F64(seasons.steps_per_second)
 
 pub table Speed | steps_per_tick: Int {
@@ -21,19 +23,7 @@ pub table Speed | steps_per_tick: Int {
   fast          | 4
 }
 
-// Whatever can press the map, with its pointer's id. A pen counts as a mouse.
-pub type Hand = keys | mouse(Int) | finger(Int)
-
-// What a pressed pointer has hold of. A spade was last applied at `from`.
-type Hold = cloud(Size) | spade(spade: Spade, from: Vec2)
-
-data Snapshot { commission: Commission?, world: World }
-
-// A press that has lasted for `ticks`, and how things were when it began.
-data Grip { hand: Hand, hold: Hold, before: Snapshot, ticks: Int = 0 }
-
-// The two fingers of a pinch come down within this many ticks of each other.
-const pinch_ticks = seasons.steps_per_second * 2 / 3
+pub data Snapshot { commission: Commission?, world: World }
 
 // The map as it was when a person last changed it. The weather alone saves nothing, so a tab that's
 // left open can't overwrite the work that's done in another.
@@ -54,12 +44,8 @@ pub var selected: Size? = none
 // This is read from the world and not the report, so that the map's marks keep up with a spade.
 pub live gauge = if @selected is some(id) { gauges.read(@world, id) } else { none }
 
-// Where the pointer is on the map, if it's over it.
-pub var pointer: Vec2? = none
-var grip: Grip? = none
 var history = undo.History<Snapshot>.new(20)
 
-pub live holder = @grip?.hand
 pub live can_undo = @history.can_undo()
 pub live can_redo = @history.can_redo()
 pub live has_passed = @world.trial.is_passed()
@@ -87,28 +73,12 @@ task keep_report {
 }
 
 fn tick() {
-  use_tool()
-  if edit @grip is some(held) { held.ticks += 1 }
+  strokes.tick()
   @world.glide_clouds()
   for _ in 0..@speed.steps_per_tick { @world.step() }
 }
 
-fn use_tool() {
-  to = @pointer else return
-  edit held = @grip else return
-  match held.hold {
-    :cloud(cloud) => @world.moor_cloud(cloud, to)
-    :spade(spade, from) => {
-      @world.sculpt(Stroke { spade, from, to, radius: F32(@brush_radius) })
-      held.hold = :spade(spade, to)
-
-      // Even while time is stopped, water mustn't be left standing on top of a new hill.
-      if @speed == :paused { @world.settle() }
-    }
-  }
-}
-
-fn snapshot() -> Snapshot { Snapshot { commission: @commission, world: @world } }
+pub fn snapshot() -> Snapshot { Snapshot { commission: @commission, world: @world } }
 
 // An id may mean someone else in another world, so nothing stays selected.
 fn switch_to(take other: Snapshot) {
@@ -117,72 +87,44 @@ fn switch_to(take other: Snapshot) {
   save()
 }
 
-fn save() { @saved.set(SavedMap(@commission, @world)) }
+pub fn save() { @saved.set(SavedMap(@commission, @world)) }
 
-// ## What a person can do
+// ## What a stroke does to the game
+
+pub fn moor_cloud(cloud: Size, place: Vec2) { @world.moor_cloud(cloud, place) }
+
+pub fn sculpt(stroke: Stroke) {
+  @world.sculpt(stroke)
+
+  // Even while time is stopped, water mustn't be left standing on top of a new hill.
+  if @speed == :paused { @world.settle() }
+}
+
+pub fn add_undo_step(take before: Snapshot) { @history.record(before) }
+
+// Unlike Undo, this leaves nothing to redo, and doesn't save.
+pub fn rewind_world(take earlier: World) { @world = earlier }
+
+// ## What the controls do
 
 // Undo goes back to the map that's left.
 pub fn begin(chosen: Commission?) {
-  release()
+  strokes.finish_and_save()
   @history.record(snapshot())
   fresh = chosen?.world() else World(maps.archipelago(u16(Random.below(10_000))), 3)
   switch_to(Snapshot { commission: chosen, world: fresh })
   @speed = :normal
 }
 
-// A stroke belongs to the hand that began it, and no other has a say until it's over.
-pub fn heeds(hand: Hand) -> Bool { @holder is none or @holder == hand }
-
-pub fn point(hand: Hand, place: Vec2?) {
-  if heeds(hand) { @pointer = place }
-}
-
-// Rain takes the cloud that's drawn there, if there's one, and otherwise calls the nearest.
-pub fn press(hand: Hand, place: Vec2, cloud_there: Size?) {
-  if not heeds(hand) { return }
-  release()
-  @pointer = place
-  hold: Hold = if @tool.spade is some(spade) {
-    :spade(spade, place)
-  } else {
-    :cloud(cloud_there else (@world.nearest_cloud(place) else return))
-  }
-
-  @grip = Grip { hand, hold, before: snapshot() }
-}
-
-pub fn lift(hand: Hand) {
-  if heeds(hand) { release() }
-}
-
-// The tool is used once more, so that a tap or a flick between two ticks still counts.
-pub fn release() {
-  use_tool()
-  Grip { hold, before, .. } = @grip.take() else return
-  if hold is :spade(_, _) { @history.record(before) }
-  save()
-}
-
-// The first finger of a pinch wasn't meant to dig or to call a cloud. But one that has been down
-// for longer was at work, and what it did is kept.
-pub fn make_way_for_pinch() {
-  if @grip is some(held) and held.ticks < pinch_ticks {
-    @world = held.before.world
-    @grip = none
-  }
-
-  release()
-}
-
 // Takes the world back to the moment before the last stroke or change of map, weather and all.
 pub fn take_back() {
-  release()
+  strokes.finish_and_save()
   var current = snapshot()
   if @history.undo(edit current) { switch_to(current) }
 }
 
 pub fn redo() {
-  release()
+  strokes.finish_and_save()
   var current = snapshot()
   if @history.redo(edit current) { switch_to(current) }
 }
