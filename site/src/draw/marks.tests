@@ -1,10 +1,11 @@
 import ../rules/commissions { Commission }
+import ../rules/play { run_until }
 import ../rules/seasons
 
 // Quill Loch is spilling into the sea, but not by the lowest way.
 test "left alone, Spectacles has no arrow at a lowest gap that has dried out" {
   var world = Commission.spectacles.world()
-  while world.time < 1147 { world.step() }
+  run_until(edit world, 1147)
   gap = grid.cell_at(56, 34)
   expect world.family.overflows.any(overflow => overflow.gap == gap and overflow.last_seen == 1147)
   expect world.water.depths[gap] == 0

@@ -1,8 +1,8 @@
 // Each commission has to be impossible to win by waiting, and possible to win by its hint.
 import shading { Vec2, direction, vec2 }
 import ./grid
+import ./play { drag, hold, put_cloud, run_until }
 import ./seasons { year_steps }
-import ./tools { Spade, Stroke }
 
 fn passes_within(edit world: World, years: Int) -> Bool {
   for _ in 0..years * year_steps {
@@ -13,16 +13,6 @@ fn passes_within(edit world: World, years: Int) -> Bool {
   false
 }
 
-// Drags a spade through these places, one to a step, as a person would.
-fn drag(edit world: World, spade: Spade, radius: F32, path: [Vec2]) {
-  for k in 1..path.size {
-    world.sculpt(Stroke { spade, from: path[k - 1], to: path[k], radius })
-    world.step()
-  }
-}
-
-fn still(x: F32, y: F32, steps: Int) -> List<Vec2> { List.filled(steps, vec2(x, y)) }
-
 fn line(from: Vec2, to: Vec2, steps: Int) -> List<Vec2> {
   List.filled_by(steps + 1, k => from.mix(to, F32(k) / F32(steps)))
 }
@@ -31,24 +21,19 @@ fn oval(center: Vec2, radii: Vec2, laps: Int) -> List<Vec2> {
   List.filled_by(laps * 63, k => center + direction(F32(k) / 10) * radii)
 }
 
-fn moor(edit world: World, cloud: Size, x: F32, y: F32) {
-  world.moor_cloud(cloud, vec2(x, y))
-  for _ in 0..30 { world.glide_clouds() }
-}
-
 fn follow_hint(edit world: World, commission: Commission) {
   match commission {
-    :knoll => moor(edit world, 0, 54, 40)
+    :knoll => put_cloud(edit world, 0, 54, 40)
     :castaway => {
-      drag(edit world, :dig, 6, still(28, 24, 25))
-      drag(edit world, :heap, 5, still(60, 41, 50))
+      hold(edit world, :dig, 28, 24, 6, 24)
+      hold(edit world, :heap, 60, 41, 5, 49)
     }
     :lagoon => {
-      drag(edit world, :dig, 7, still(24, 34, 25))
+      hold(edit world, :dig, 24, 34, 7, 24)
       drag(edit world, :heap, 4, line(vec2(92, 32), vec2(92, 52), 150))
     }
     :sisters => {
-      drag(edit world, :dig, 9, still(100, 68, 40))
+      hold(edit world, :dig, 100, 68, 9, 39)
       drag(edit world, :heap, 3, line(vec2(46, 34), vec2(50, 53), 150))
       drag(edit world, :heap, 3, line(vec2(70, 27), vec2(74, 46), 150))
     }
@@ -60,8 +45,8 @@ fn follow_hint(edit world: World, commission: Commission) {
       drag(edit world, :dig, 4, oval(vec2(84, 40), vec2(10, 10), 7))
     }
     :dolls => {
-      moor(edit world, 0, 66, 40)
-      moor(edit world, 1, 78, 40)
+      put_cloud(edit world, 0, 66, 40)
+      put_cloud(edit world, 1, 78, 40)
       drag(edit world, :dig, 3, oval(vec2(60, 40), vec2(18, 11.5), 6))
       drag(edit world, :dig, 3, oval(vec2(60, 40), vec2(6, 4.5), 4))
     }
@@ -120,9 +105,7 @@ fn islands_with_three_lakes(world: World) -> List<Text> {
 test "Three Sisters asks for an island in the sea, and one in a lake starts no trial" {
   set_time_limit(1m)
   var world = Commission.sisters.world()
-  for (x, y) in [(100, 68), (15, 12), (60, 72)] {
-    drag(edit world, :dig, 9, still(F32(x), F32(y), 40))
-  }
+  for (x, y) in [(100, 68), (15, 12), (60, 72)] { hold(edit world, :dig, F32(x), F32(y), 9, 39) }
 
   for y in [45, 51] {
     drag(edit world, :heap, 2, line(vec2(26, F32(y)), vec2(44, F32(y)), 360))
@@ -132,13 +115,13 @@ test "Three Sisters asks for an island in the sea, and one in a lake starts no t
     drag(edit world, :heap, 2, line(vec2(F32(x), 45), vec2(F32(x), 51), 120))
   }
 
-  for _ in 0..10 { world.step() }
+  run_until(edit world, world.time + 10)
   expect islands_with_three_lakes(world) == ["Quill Ait in Heron Tarn"]
   expect world.trial.wet_steps + world.trial.dry_steps == 0
 
   world = Commission.sisters.world()
   follow_hint(edit world, :sisters)
-  for _ in 0..10 { world.step() }
+  run_until(edit world, world.time + 10)
   expect islands_with_three_lakes(world) == ["Alder Isle in The Sea"]
   expect world.trial.wet_steps + world.trial.dry_steps > 0
   expect Commission.sisters.brief().request == "Three lakes on one island in the sea."
@@ -161,7 +144,7 @@ test "each commission can be won by following its hint" {
 test "one unbroken year wins, though it's made of parts of two wet seasons" {
   set_time_limit(1m)
   var world = Commission.knoll.world()
-  moor(edit world, 0, 54, 40)
+  put_cloud(edit world, 0, 54, 40)
   while world.trial.wet_steps == 0 { world.step() }
   began = world.time
   expect 0 < began < seasons.season_steps

@@ -69,17 +69,29 @@ test "a way doesn't cut a corner, or go through another lake" {
   expect gap_in("999.999\n9a9.9b9\n999.999") is none
 }
 
-test "it agrees with a flood, on rough ground that has many ties" (seed: u32) {
-  var chance = random.new(seed)
+// A square of rough ground in the sea. `draw` gives the height of each of its cells in turn, and
+// whether it's wet.
+fn rough_ground(side: Int, draw: fn(Int) -> (Int, Bool)) -> (Land, Survey) {
   var heights: List<Height> = List.filled(cell_count, 0), wet = List.filled(cell_count, true)
-  for k in 0..100 {
-    cell = cell_at(1 + k % 10, 1 + k / 10)
-    (heights[cell], wet[cell]) = (chance.below(6), chance.below(6) == 0)
+  for k in 0..side * side {
+    cell = cell_at(1 + k % side, 1 + k / side)
+    (height, is_wet) = draw(k)
+    (heights[cell], wet[cell]) = (height, is_wet)
   }
 
-  (land, survey) = (Land(heights, 0), Survey(wet))
-  for from, lake in survey.regions {
-    if from == 0 or not lake.is_water() { continue }
+  (Land(heights, 0), Survey(wet))
+}
+
+fn lakes_of(survey: Survey) -> List<Int> {
+  List
+    .filled_by(survey.regions.size, at => at)
+    .filter(at => at > 0 and survey.regions[at].is_water())
+}
+
+test "it agrees with a flood, on rough ground that has many ties" (seed: u32) {
+  var chance = random.new(seed)
+  (land, survey) = rough_ground(10, _ => (chance.below(6), chance.below(6) == 0))
+  for from in lakes_of(survey) {
     expect match lowest_between(land, survey, from, 0) {
       some(gap) => is_lowest(land, survey, from, 0, gap)
       none => not floods(land, survey, from, 0, max_height)
@@ -152,15 +164,8 @@ pub fn is_way_out(land: Land, survey: Survey, lake: Int, gap: Gap) -> Bool {
 
 test "each way out agrees with a flood, among lakes and puddles of all sizes" (seed: u32) {
   var chance = random.new(seed)
-  var heights: List<Height> = List.filled(cell_count, 0), wet = List.filled(cell_count, true)
-  for k in 0..196 {
-    cell = cell_at(1 + k % 14, 1 + k / 14)
-    (heights[cell], wet[cell]) = (chance.below(9), chance.below(5) < 2)
-  }
-
-  (land, survey) = (Land(heights, 0), Survey(wet))
-  for lake, region in survey.regions {
-    if lake == 0 or not region.is_water() { continue }
+  (land, survey) = rough_ground(14, _ => (chance.below(9), chance.below(5) < 2))
+  for lake in lakes_of(survey) {
     expect is_way_out(land, survey, lake, lowest_way_out(land, survey, lake))
   }
 }
@@ -186,17 +191,10 @@ pub fn waters_first_touched(land: Land, survey: Survey, lake: Int) -> List<Int> 
 test "each gap leads where a slow overflow does, on ground where no two cells are level" (
   seed: u32,
 ) {
-  var chance = random.new(seed), shuffled = List.filled_by(196, k => Height(k))
+  var chance = random.new(seed), shuffled = List.filled_by(14 * 14, k => k)
   chance.shuffle(edit shuffled)
-  var heights: List<Height> = List.filled(cell_count, 0), wet = List.filled(cell_count, true)
-  for k, height in shuffled {
-    cell = cell_at(1 + k % 14, 1 + k / 14)
-    (heights[cell], wet[cell]) = (height, chance.below(5) < 2)
-  }
-
-  (land, survey) = (Land(heights, 0), Survey(wet))
-  for lake, region in survey.regions {
-    if lake == 0 or not region.is_water() { continue }
+  (land, survey) = rough_ground(14, k => (shuffled[k], chance.below(5) < 2))
+  for lake in lakes_of(survey) {
     expect waters_first_touched(land, survey, lake).has(lowest_way_out(land, survey, lake).into)
   }
 }

@@ -1,5 +1,5 @@
 // Ways to play a map, for tests.
-import shading { vec2 }
+import shading { Vec2, vec2 }
 import ./commissions { Commission }
 import ./tools { Spade, Stroke }
 import ./world { World }
@@ -8,18 +8,24 @@ pub fn run_until(edit world: World, time: Size) {
   while world.time < time { world.step() }
 }
 
-// Holds a spade still while time runs.
-pub fn hold(edit world: World, spade: Spade, x: F32, y: F32, radius: F32, steps: Int) {
-  for _ in 0..steps {
-    world.sculpt(Stroke { spade, from: vec2(x, y), to: vec2(x, y), radius })
+// Drags a spade through these places as a person would, one to a step, while time runs.
+pub fn drag(edit world: World, spade: Spade, radius: F32, path: [Vec2]) {
+  for k in 1..path.size {
+    world.sculpt(Stroke { spade, from: path[k - 1], to: path[k], radius })
     world.step()
   }
 }
 
-// Puts a cloud straight onto a place.
+// Holds a spade still while time runs.
+pub fn hold(edit world: World, spade: Spade, x: F32, y: F32, radius: F32, steps: Int) {
+  drag(edit world, spade, radius, List.filled(steps + 1, vec2(x, y)))
+}
+
+// Moors a cloud at a place, and lets it glide for a second, which brings it within 4 mm. It never
+// quite arrives, so the fingerprints in commissions.tests depend on this number of glides.
 pub fn put_cloud(edit world: World, cloud: Size, x: F32, y: F32) {
   world.moor_cloud(cloud, vec2(x, y))
-  for _ in 0..60 { world.glide_clouds() }
+  for _ in 0..30 { world.glide_clouds() }
 }
 
 // A save's text as it was written before there were first heights.

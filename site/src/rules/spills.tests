@@ -1,5 +1,6 @@
 import ./commissions { Commission }
 import ./family { Member }
+import ./play { run_until }
 import ./seasons
 import ./shores
 import ./world { World }
@@ -39,7 +40,7 @@ test "the sea spills too, into a lake that's below it" {
 // Its stream forks, and the strongest branch doesn't get there.
 test "left alone, Spectacles records the 20 seconds in which Curlew Mere pours into the sea" {
   var world = Commission.spectacles.world()
-  while world.time < seasons.year_steps { world.step() }
+  run_until(edit world, seasons.year_steps)
   sentences = world.family.chronicle.events.map(event => event.sentence())
   expect sentences.has("Curlew Mere spilled into The Sea")
 }
@@ -53,7 +54,7 @@ fn is_at_lowest_gap(world: World, from: Member, into: Member, gap: Cell) -> Bool
 // It begins at step 382. At step 402, its strongest stream crosses ground that's 33 cm higher.
 test "left alone, Castaway's spill into Quill Loch is recorded at the lowest gap, and stays there" {
   var world = Commission.castaway.world()
-  while world.time < 402 { world.step() }
+  run_until(edit world, 402)
   spill = world.family.chronicle.events.last_where(
     event => event.sentence() == "Bramble Water spilled into Quill Loch"
   )

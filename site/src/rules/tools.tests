@@ -6,9 +6,10 @@ const level = 8 * meter
 
 fn plain(barrow: Size) -> Land { Land(List.filled(cell_count, level), barrow) }
 
-fn hold(edit land: Land, spade: Spade, x: F32, steps: Int) {
+// Applies a spade this many times to one place on row 20 of bare land, with no world round it.
+fn apply_at(edit land: Land, spade: Spade, x: F32, times: Int) {
   at = vec2(x, 20.5)
-  for _ in 0..steps {
+  for _ in 0..times {
     Stroke { spade, from: at, to: at, radius: 4 }.apply(edit land)
   }
 }
@@ -17,16 +18,16 @@ fn height(land: Land, column: Int) -> Int { land.heights[cell_at(column, 20)] }
 
 test "what's dug from a pit can be heaped into a round hill, and no more" {
   var land = plain(0)
-  hold(edit land, :dig, 20.5, 10)
+  apply_at(edit land, :dig, 20.5, 10)
   expect height(land, 20) == level - 10 * bite and height(land, 24) == level
 
-  hold(edit land, :heap, 40.5, 30)
+  apply_at(edit land, :heap, 40.5, 30)
   expect (height(land, 40), land.barrow) == (level + 10 * bite, 0)
 }
 
 test "the last of the barrow is spread evenly" {
   var land = plain(meter)
-  hold(edit land, :heap, 40.5, 1)
+  apply_at(edit land, :heap, 40.5, 1)
   expect land.heights[cell_at(40, 18)] == land.heights[cell_at(40, 22)] > level
 }
 
@@ -56,7 +57,7 @@ test "pushing away from a cliff doesn't build the cliff higher" {
 test "smoothing wears a spike down" {
   var land = plain(5 * meter)
   land.heap(cell_at(20, 20), 5 * meter)
-  hold(edit land, :smooth, 20.5, 30)
+  apply_at(edit land, :smooth, 20.5, 30)
   expect level < height(land, 20) < level + meter / 4
 }
 
@@ -118,23 +119,23 @@ test "on ground of any steepness, each spade moves earth only its own way" (
 
 test "restoring a pit waits for its earth, if that has been heaped somewhere else" {
   var land = plain(0)
-  hold(edit land, :dig, 20.5, 10)
-  hold(edit land, :heap, 40.5, 10)
+  apply_at(edit land, :dig, 20.5, 10)
+  apply_at(edit land, :heap, 40.5, 10)
   stuck = land
-  hold(edit land, :restore, 20.5, 10)
+  apply_at(edit land, :restore, 20.5, 10)
   expect land == stuck
 
-  hold(edit land, :restore, 40.5, 10)
-  hold(edit land, :restore, 20.5, 10)
+  apply_at(edit land, :restore, 40.5, 10)
+  apply_at(edit land, :restore, 20.5, 10)
   expect land == plain(0)
 }
 
 test "with an empty barrow, a bank's earth fills its furrow from the first step" {
   var land = plain(0)
   land.shift(cell_at(21, 20), cell_at(19, 20), meter)
-  hold(edit land, :restore, 20.5, 1)
+  apply_at(edit land, :restore, 20.5, 1)
   expect height(land, 21) > level - meter and height(land, 19) < level + meter
-  hold(edit land, :restore, 20.5, 8)
+  apply_at(edit land, :restore, 20.5, 8)
   expect land == plain(0)
 }
 

@@ -1,5 +1,6 @@
 import ./grid { cell_at, meter }
 import ./landscape { basin, hill }
+import ./play { hold, put_cloud, run_until }
 
 // An island with a wide, shallow lake in the middle.
 fn pond(cloud_count: Size) -> World {
@@ -8,10 +9,6 @@ fn pond(cloud_count: Size) -> World {
 }
 
 const middle = cell_at(60, 40)
-
-fn run_until(edit world: World, time: Size) {
-  while world.time < time { world.step() }
-}
 
 test "a landscape begins with its sea, its islands and its lakes" {
   world = pond(0)
@@ -36,20 +33,14 @@ test "a lake rises in the wet season and falls in the dry, while the sea stays p
 
 test "earth that's heaped in a lake becomes an island" {
   var world = pond(0)
-  at = grid.center_of(middle)
-  for _ in 0..30 {
-    world.sculpt(Stroke { spade: :heap, from: at, to: at, radius: 4 })
-    world.step()
-  }
-
+  hold(edit world, :heap, 60.5, 40.5, 4, 30)
   expect world.family.survey.region_at(middle).depth == 3
 }
 
 test "the nearest cloud is the one that's sent, and it fills the lake" {
   var world = pond(2), unwatered = pond(0)
   expect world.nearest_cloud(vec2(60, 79)) == 1 and unwatered.nearest_cloud(vec2(60, 79)) is none
-  world.moor_cloud(1, grid.center_of(middle))
-  for _ in 0..30 { world.glide_clouds() }
+  put_cloud(edit world, 1, 60.5, 40.5)
   run_until(edit world, 600)
   run_until(edit unwatered, 600)
   expect world.water.depths[middle] > unwatered.water.depths[middle] + meter / 5
@@ -69,8 +60,7 @@ fn notched_pond() -> World {
 test "a lake under a cloud spills at its lowest gap, stays a lake, and stops when the cloud goes" {
   var world = notched_pond()
   lake = world.family.member(world.family.survey.labels[middle])
-  world.moor_cloud(0, grid.center_of(middle))
-  for _ in 0..30 { world.glide_clouds() }
+  put_cloud(edit world, 0, 60.5, 40.5)
   run_until(edit world, seasons.season_steps)
 
   // The stream forks on its way down, so there can be more than one spill.
@@ -82,8 +72,7 @@ test "a lake under a cloud spills at its lowest gap, stays a lake, and stops whe
   ) == 1
   expect world.family.survey.region_at(middle).depth == 2
 
-  world.moor_cloud(0, vec2(0, 0))
-  for _ in 0..30 { world.glide_clouds() }
+  put_cloud(edit world, 0, 0, 0)
   run_until(edit world, seasons.season_steps + 600)
   expect world.family.overflows.is_empty()
 }
