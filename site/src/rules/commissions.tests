@@ -117,13 +117,13 @@ test "Three Sisters asks for an island in the sea, and one in a lake starts no t
 
   run_until(edit world, world.time + 10)
   expect islands_with_three_lakes(world) == ["Quill Ait in Heron Tarn"]
-  expect world.trial.wet_steps + world.trial.dry_steps == 0
+  expect world.trial.length() == 0
 
   world = Commission.sisters.world()
   follow_hint(edit world, :sisters)
   run_until(edit world, world.time + 10)
   expect islands_with_three_lakes(world) == ["Alder Isle in The Sea"]
-  expect world.trial.wet_steps + world.trial.dry_steps > 0
+  expect world.trial.length() > 0
   expect Commission.sisters.brief().request == "Three lakes on one island in the sea."
 }
 

@@ -144,7 +144,7 @@ test "left alone, The Knoll falls by a merger, which stays through a spade and u
 
   fall = world.fall
   put_cloud(edit world, 0, 54, 40)
-  while world.trial.wet_steps + world.trial.dry_steps < 100 { world.step() }
+  while world.trial.length() < 100 { world.step() }
   hold(edit world, :dig, 3, 41, 2, 3)
   while not world.trial.is_passed() {
     expect world.fall == fall

@@ -8,6 +8,19 @@ pub type Trial { pub readonly wet_steps: Size = 0, pub readonly dry_steps: Size 
 
 pub fn Trial.new() -> Trial { Trial {} }
 
+// How many steps it has stood for.
+pub fn Trial.length(self) -> Size {
+  claim result == @steps()
+
+  @wet_steps + @dry_steps
+}
+
+pub fn Trial.is_running(self) -> Bool {
+  claim result == (0 < @steps() < year_steps)
+
+  @length() > 0 and not @is_passed()
+}
+
 pub fn Trial.is_passed(self) -> Bool {
   claim result == (@steps() == year_steps)
 
@@ -41,6 +54,7 @@ pub fn Trial.start_over(edit self) {
 
 // ## What the claims mean
 
+// The claims count for themselves, so that they'd catch a slip in `length`.
 pub spec fn Trial.steps(self) -> Int { @wet_steps + @dry_steps }
 
 // Whether a trial that's still running has counted the calendar's latest steps, up to `time`, each

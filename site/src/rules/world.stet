@@ -51,34 +51,18 @@ pub fn World.new(landscape: Landscape, cloud_count: Size, take goal: Arrangement
   claim result.levels.have_just_begun(result.family) and result.fall is none
 
   (land, water) = landscape.build()
-  first = Family(Survey(shores.wet_cells(land, water, List.filled(cell_count, false))))
-  var world = World {
-    levels: Levels(land, water, first, 0),
-    land,
-    water,
-    lineage: Lineage(first, 0),
-    family: first,
-    clouds: [],
-    goal: none,
-  }
+  var forming = World.resume(land, water, List.filled(cell_count, false), [], 0, none)
+  for _ in 0..start_time { forming.step() }
 
-  for _ in 0..start_time {
-    invariant world.trial.steps() == 0 and world.goal is none and world.fall is none
-
-    world.step()
-  }
-
-  // History begins now, with no record of those first puddles forming.
-  family = Family(world.family.survey)
   clouds = List.filled_by(cloud_count, k => {
     Cloud { at: vec2(12 + F32(k) * 41, if k % 2 == 0 { 19 } else { 70 }), seed: F32(k) }
   })
 
-  levels = Levels(world.land, world.water, family, start_time)
-  World { ..world, lineage: Lineage(family, start_time), levels, family, clouds, goal }
+  // History begins now, with no record of those first puddles forming.
+  World.resume(forming.land, forming.water, forming.family.survey.wet, clouds, start_time, goal)
 }
 
-// A world whose history begins at `time`, with land and water that were saved.
+// A world whose history begins at `time`, with land and water that are already there.
 pub fn World.resume(
   take land: Land,
   take water: Water,
@@ -125,30 +109,12 @@ pub fn World.step(edit self) {
     @fall == old @fall
   }
 
-  // Only a trial that's running can fall, and then the reason lies in how things were.
-  stood = @trial.wet_steps + @trial.dry_steps
-  before: Family? = if 0 < stood < year_steps { @family } else { none }
-
+  on_trial: Family? = if @trial.is_running() { @family } else { none }
   @time += 1
-  for edit cloud in @clouds {
-    cloud.drift(@time)
-    cloud.rain(edit @water, @time)
-  }
-
-  drizzle = seasons.drizzle(@time)
-  for cell in 0..cell_count { @water.rain_on(cell, drizzle) }
-  @water.evaporate(@land, seasons.evaporation(@time))
+  bring_weather(edit @water, edit @clouds, @land, @time)
   run_off(edit @water, edit @family, @land, @time)
-  @lineage.catch_up(@family, @time)
-  @levels.catch_up(@land, @water, @family, @time)
-  is_standing = is_met(@goal, @family)
-  @trial.count(@time, is_standing)
-  if @trial.is_passed() {
-    @fall = none
-  } else if not is_standing and before is some(earlier) and @goal is some(goal) {
-    reason = falls.find_reason(goal, earlier, @family)
-    @fall = reason.map(found => Fall { time: @time, steps: stood, reason: found })
-  }
+  keep_records(edit @lineage, edit @levels, @land, @water, @family, @time)
+  judge(edit @trial, edit @fall, @goal, on_trial, @family, @time)
 }
 
 // Lets the water run for a moment, with no weather. No time passes, so the trial can't gain by it.
@@ -166,8 +132,7 @@ pub fn World.settle(edit self) {
   }
 
   run_off(edit @water, edit @family, @land, @time)
-  @lineage.catch_up(@family, @time)
-  @levels.catch_up(@land, @water, @family, @time)
+  keep_records(edit @lineage, edit @levels, @land, @water, @family, @time)
   if not is_met(@goal, @family) { @trial.start_over() }
 }
 
@@ -195,8 +160,7 @@ pub fn World.sculpt(edit self, stroke: Stroke) {
   stroke.apply(edit @land)
   @trial.start_over()
   resurvey(edit @family, @land, @water, @time)
-  @lineage.catch_up(@family, @time)
-  @levels.catch_up(@land, @water, @family, @time)
+  keep_records(edit @lineage, edit @levels, @land, @water, @family, @time)
 }
 
 // The position in `clouds` of the one whose rain is nearest to a place.
@@ -224,7 +188,21 @@ pub fn World.glide_clouds(edit self) {
   for edit cloud in @clouds { cloud.glide() }
 }
 
-// These helpers take fields, since a World's claims don't hold partway through a change.
+// ## The parts of a change
+//
+// These take fields, since a World's claims don't hold partway through one.
+
+fn bring_weather(edit water: Water, edit clouds: List<Cloud>, land: Land, time: Size) {
+  for edit cloud in clouds {
+    cloud.drift(time)
+    cloud.rain(edit water, time)
+  }
+
+  drizzle = seasons.drizzle(time)
+  for cell in 0..cell_count { water.rain_on(cell, drizzle) }
+  water.evaporate(land, seasons.evaporation(time))
+}
+
 fn run_off(edit water: Water, edit family: Family, land: Land, time: Size) {
   claim shores.are_current(land, water, family.survey.wet)
   claim water.rained == (old water).rained and water.evaporated == (old water).evaporated
@@ -244,6 +222,43 @@ fn resurvey(edit family: Family, land: Land, water: Water, time: Size) {
 
   wet = shores.wet_cells(land, water, family.survey.wet)
   if wet != family.survey.wet { family.follow(Survey(wet), time) }
+}
+
+// Call this after each change to the land, the water or the family.
+fn keep_records(
+  edit lineage: Lineage,
+  edit levels: Levels,
+  land: Land,
+  water: Water,
+  family: Family,
+  time: Size,
+) {
+  proved require levels.keep_up_with(time)
+
+  lineage.catch_up(family, time)
+  levels.catch_up(land, water, family, time)
+}
+
+// Counts a step toward the trial, or else records why it fell. The reason lies in how things were,
+// so `on_trial` is the family before the step, if a trial was running then.
+fn judge(
+  edit trial: Trial,
+  edit fall: Fall?,
+  goal: Arrangement?,
+  on_trial: Family?,
+  family: Family,
+  time: Size,
+) {
+  proved require trial.runs_up_to(time - 1)
+
+  (stood, is_standing) = (trial.length(), is_met(goal, family))
+  trial.count(time, is_standing)
+  if trial.is_passed() {
+    fall = none
+  } else if not is_standing and on_trial is some(before) and goal is some(wanted) {
+    reason = falls.find_reason(wanted, before, family)
+    fall = reason.map(found => Fall { time, steps: stood, reason: found })
+  }
 }
 
 fn is_met(goal: Arrangement?, family: Family) -> Bool {
