@@ -1,5 +1,5 @@
 // Works out what ground a lake or the sea would cover, if it stood at some other level.
-import ./grid { Cell, cell_count, columns }
+import ./grid { Cell, are_side_by_side, cell_count, columns }
 import ./land { Land }
 import ./survey { Survey }
 
@@ -70,5 +70,3 @@ spec fn Channel.runs(self, land: Land, survey: Survey, lake: Int, level: Int) ->
     are_side_by_side(@cells[k - 1], @cells[k]) and land.heights[@cells[k]] < level
   }
 }
-
-spec fn are_side_by_side(a: Int, b: Int) -> Bool { (a - b).abs() == 1 or (a - b).abs() == columns }

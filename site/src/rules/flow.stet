@@ -117,6 +117,16 @@ pub spec fn is_under(ground: [Height], depths: [Int], lid: [Int]) -> Bool {
     and every cell in 0..cell_count { ground[cell] + depths[cell] <= lid[cell] }
 }
 
+// This is meant to be stricter than `grid.are_side_by_side`, which wraps round the edge of the map.
+// With that one, the claims here would let water run from the east edge to the west.
 pub spec fn share_a_side(a: Int, b: Int) -> Bool {
   (a % columns - b % columns).abs() + (a / columns - b / columns).abs() == 1
+}
+
+// The two differ in nothing else.
+pub proof fn sides_differ_only_at_the_edge(a: Cell, b: Cell) {
+  claim if share_a_side(a, b) { grid.are_side_by_side(a, b) }
+  claim if grid.are_side_by_side(a, b) {
+    share_a_side(a, b) or (grid.is_on_edge(a) and grid.is_on_edge(b))
+  }
 }

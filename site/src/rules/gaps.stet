@@ -1,7 +1,7 @@
 // Finds the lowest gap between two bodies of water. Of all the ways from one to the other, take the
 // one that climbs least high. The gap is its highest cell.
 import ./arrangement { least_area }
-import ./grid { Cell, cell_count, columns }
+import ./grid { Cell, are_side_by_side, cell_count, columns }
 import ./land { Height, Land, max_height }
 import ./survey { Survey }
 
@@ -245,5 +245,3 @@ spec fn is_beside(survey: Survey, cell: Int, region: Int) -> Bool {
     are_side_by_side(cell, side) and survey.labels[side] == region
   }
 }
-
-spec fn are_side_by_side(a: Int, b: Int) -> Bool { (a - b).abs() == 1 or (a - b).abs() == columns }

@@ -60,6 +60,21 @@ pub fn patch(center: Vec2, radius: F32) -> List<(Cell, F32)> {
   cells
 }
 
+// ## What the claims mean
+
+// Whether two cells share a side, for the claims about shores, streams, gaps and floods. It also
+// counts the end of one row as beside the start of the next, as a search does that steps by 1. That
+// does no harm there, since both cells are on the edge, which is all one sea. Water that runs is
+// held to the stricter `flow.share_a_side`.
+pub spec fn are_side_by_side(a: Int, b: Int) -> Bool {
+  (a - b).abs() == 1 or (a - b).abs() == columns
+}
+
+// Whether two cells touch only at a corner. This wraps round the edge in the same way.
+pub spec fn are_corner_to_corner(a: Int, b: Int) -> Bool {
+  (a - b).abs() == columns - 1 or (a - b).abs() == columns + 1
+}
+
 // Whether the middle of a cell is inside a circle.
 pub spec fn is_within(cell: Cell, center: Vec2, radius: F32) -> Bool {
   (center_of(cell) - center).length() < radius

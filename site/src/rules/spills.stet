@@ -1,7 +1,7 @@
 // Finds the waters that are overflowing, by following every stream that leaves them.
 import ./flow
 import ./gaps
-import ./grid { Cell, cell_count, columns, meter }
+import ./grid { Cell, are_side_by_side, cell_count, meter }
 import ./land { Land }
 import ./survey { Survey }
 import ./water { Water }
@@ -195,7 +195,7 @@ spec fn feeds(land: Land, water: Water, survey: Survey, cell: Cell, region: Int)
 }
 
 spec fn runs_across(land: Land, water: Water, from: Cell, to: Cell) -> Bool {
-  ((from - to).abs() == 1 or (from - to).abs() == columns) and is_running(land, water, from, to)
+  are_side_by_side(from, to) and is_running(land, water, from, to)
 }
 
 spec fn is_running(land: Land, water: Water, from: Cell, to: Cell) -> Bool {

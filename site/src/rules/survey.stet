@@ -2,7 +2,7 @@
 //
 // Water is joined only across a side, while land is joined across a corner too. So where two
 // diagonals cross, the land always wins. That's what makes the regions a tree.
-import ./grid { Cell, cell_count, columns }
+import ./grid { Cell, are_corner_to_corner, are_side_by_side, cell_count, columns }
 
 part proofs/enclosure
 
@@ -174,24 +174,18 @@ spec fn lies_below_parents(labels: [Int], regions: [Region]) -> Bool {
 }
 
 spec fn are_joined(wet: [Bool], a: Int, b: Int) -> Bool {
-  apart = (a - b).abs()
-  share_a_side = apart == 1 or apart == columns
-  share_a_corner = apart == columns - 1 or apart == columns + 1
   0 <= a < wet.size
     and 0 <= b < wet.size
     and wet[a] == wet[b]
-    and (share_a_side or (share_a_corner and not wet[a]))
+    and (are_side_by_side(a, b) or (are_corner_to_corner(a, b) and not wet[a]))
 }
 
 // Whether a walk may step from one cell to the other. It may cut a corner, unless that's from water
 // to water.
 spec fn are_touching(wet: [Bool], a: Int, b: Int) -> Bool {
-  apart = (a - b).abs()
-  share_a_side = apart == 1 or apart == columns
-  share_a_corner = apart == columns - 1 or apart == columns + 1
   0 <= a < wet.size
     and 0 <= b < wet.size
-    and (share_a_side or (share_a_corner and not (wet[a] and wet[b])))
+    and (are_side_by_side(a, b) or (are_corner_to_corner(a, b) and not (wet[a] and wet[b])))
 }
 
 spec fn touches_only_kin(wet: [Bool], labels: [Int], regions: [Region]) -> Bool {
