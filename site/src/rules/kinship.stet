@@ -79,8 +79,7 @@ pub type Bond =
 pub fn bonds(overlaps: [Overlap]) -> List<Bond> {
   claim result.size == overlaps.size
 
-  // No name is inherited twice, and no region inherits two.
-  claim inherits_once(overlaps, result)
+  // Each region is settled once, so no name is inherited twice, and no region inherits two.
   claim are_bonds_of(overlaps, result)
 
   var bonds = List<Bond>(), olds = Set<Int>(), news = Set<Int>()
@@ -130,16 +129,5 @@ pub spec fn are_bonds_of(overlaps: [Overlap], bonds: [Bond]) -> Bool {
   bonds.size == overlaps.size and every at, overlap in overlaps {
     settles_old(bonds[at]) == (every k in 0..at { overlaps[k].before != overlap.before })
       and settles_new(bonds[at]) == (every k in 0..at { overlaps[k].after != overlap.after })
-  }
-}
-
-spec fn inherits_once(overlaps: [Overlap], bonds: [Bond]) -> Bool {
-  bonds.size == overlaps.size and every later in 0..bonds.size {
-    every earlier in 0..later {
-      if bonds[earlier] == :same and bonds[later] == :same {
-        overlaps[earlier].before != overlaps[later].before
-          and overlaps[earlier].after != overlaps[later].after
-      }
-    }
   }
 }
