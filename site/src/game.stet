@@ -9,7 +9,7 @@ import ./rules/maps
 import ./rules/report { Report }
 import ./rules/saved_map { SavedMap }
 import ./rules/seasons
-import ./rules/tools { Stroke }
+import ./rules/tools { Sweep }
 import ./rules/world { World }
 import ./strokes
 import ./toolbox { BrushRadius, Tool }
@@ -93,8 +93,8 @@ pub fn save() { @saved.set(SavedMap(@commission, @world)) }
 
 pub fn moor_cloud(cloud: Size, place: Vec2) { @world.moor_cloud(cloud, place) }
 
-pub fn sculpt(stroke: Stroke) {
-  @world.sculpt(stroke)
+pub fn sculpt(sweep: Sweep) {
+  @world.sculpt(sweep)
 
   // Even while time is stopped, water mustn't be left standing on top of a new hill.
   if @speed == :paused { @world.settle() }

@@ -4,7 +4,7 @@
 import shading { Vec2 }
 import ./game { Snapshot }
 import ./rules/seasons
-import ./rules/tools { Spade }
+import ./rules/tools { Spade, Sweep }
 
 // Whatever can press the map, with its pointer's id. A pen counts as a mouse.
 pub type Hand = keys | mouse(Int) | finger(Int)
@@ -82,7 +82,7 @@ fn use_tool() {
   match current.hold {
     :cloud(cloud) => game.moor_cloud(cloud, to)
     :spade(spade, from) => {
-      game.sculpt(tools.Stroke { spade, from, to, radius: F32(game.brush_radius) })
+      game.sculpt(Sweep { spade, from, to, radius: F32(game.brush_radius) })
       current.hold = :spade(spade, to)
     }
   }

@@ -97,10 +97,10 @@ data Arrow { at: Vec2, downstream: Vec2 }
 
 // A gap can be dry, if its spill has just stopped or is going by a higher way.
 fn arrows(world: World) -> List<Arrow> {
-  running = world.family.overflows.filter(overflow => world.water.depths[overflow.gap] > 0)
-  running.map(overflow => Arrow {
-    at: grid.center_of(overflow.gap),
-    downstream: downstream(world, overflow.gap),
+  running = world.family.running_spills.filter(spill => world.water.depths[spill.gap] > 0)
+  running.map(spill => Arrow {
+    at: grid.center_of(spill.gap),
+    downstream: downstream(world, spill.gap),
   })
 }
 

@@ -7,7 +7,7 @@ test "left alone, Spectacles has no arrow at a lowest gap that has dried out" {
   var world = Commission.spectacles.world()
   run_until(edit world, 1147)
   gap = grid.cell_at(56, 34)
-  expect world.family.overflows.any(overflow => overflow.gap == gap and overflow.last_seen == 1147)
+  expect world.family.running_spills.any(spill => spill.gap == gap and spill.last_seen == 1147)
   expect world.water.depths[gap] == 0
   expect not arrows(world).any(arrow => arrow.at == grid.center_of(gap))
 }
@@ -19,9 +19,9 @@ test "through a year on each map, arrows stand only in water, and mark each gap 
     world.step()
     marked = arrows(world).map(arrow => grid.cell_under(arrow.at))
     expect marked.all(cell => world.water.depths[cell] > 0)
-    for overflow in world.family.overflows {
-      if overflow.last_seen == world.time and world.water.depths[overflow.gap] > 0 {
-        expect marked.has(overflow.gap)
+    for spill in world.family.running_spills {
+      if spill.last_seen == world.time and world.water.depths[spill.gap] > 0 {
+        expect marked.has(spill.gap)
       }
     }
   }

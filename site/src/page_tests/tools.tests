@@ -2,7 +2,7 @@
 import shading { vec2 }
 import test_tabs { css, wait }
 import ../rules/grid { meter }
-import ../rules/tools { Spade, Stroke }
+import ../rules/tools { Spade, Sweep }
 import ../rules/world { World }
 import ./helpers/hands { drag, hold, steer }
 import ./helpers/panels { areas_shown, world_shown }
@@ -110,7 +110,7 @@ test "each spade can be dragged with the keys, and does just what that stroke sh
     drag(tab, :keys, 6.0)
     wait(400ms)
     steer(tab, -6)
-    world.sculpt(Stroke { spade: :push, from: vec2(60, 40), to: vec2(66, 40), radius: 4 })
+    world.sculpt(Sweep { spade: :push, from: vec2(60, 40), to: vec2(66, 40), radius: 4 })
     world.settle()
   }
 
@@ -119,7 +119,7 @@ test "each spade can be dragged with the keys, and does just what that stroke sh
   drag(tab, :keys, 6.0)
   wait(400ms)
 
-  world.sculpt(Stroke { spade, from: vec2(60, 40), to: vec2(66, 40), radius: 4 })
+  world.sculpt(Sweep { spade, from: vec2(60, 40), to: vec2(66, 40), radius: 4 })
   world.settle()
   expect areas_shown(tab) == areas_of(world) and areas_of(world) != before
   expect tab.texts(css(".barrow")) == ["Barrow: {world.land.barrow / meter} m³"]

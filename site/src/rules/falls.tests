@@ -62,7 +62,8 @@ fn parent_of(family: Family, at: Int) -> Member? {
   family.survey.regions[at].parent.map(parent => family.member(parent))
 }
 
-// The ticket's rule, with those that have gone looked up in the news.
+// The slow and obvious reason: of those that had a part, the outermost and then oldest one
+// that has gone, shrunk or changed its parent. Those that have gone are looked up in the news.
 fn slow_reason(counts: [Size], before: Family, after: Family) -> Text? {
   parts = cast(before, 0, counts).sorted_by(at => (before.member(at).depth, before.ids[at]))
   for at in parts {

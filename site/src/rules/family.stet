@@ -36,14 +36,14 @@ pub fn Change.other(self) -> Member? {
 pub data Event { key number: Size, time: Size, who: Member, change: Change, cell: Cell }
 
 // A spill that's going on, or that was a moment ago.
-pub data Overflow { from: Member, into: Member, gap: Cell, last_seen: Size }
+pub data RunningSpill { from: Member, into: Member, gap: Cell, last_seen: Size }
 
 // `ids` says who each of the survey's regions is. Those below `founders` were there to begin with.
 pub type Family {
   pub readonly survey: Survey,
   pub readonly ids: List<Size>,
   pub readonly chronicle: Chronicle = Chronicle(),
-  pub readonly overflows: List<Overflow> = [],
+  pub readonly running_spills: List<RunningSpill> = [],
   founders: Size,
   next_id: Size,
 }
@@ -58,7 +58,7 @@ pub type Family {
   }
 
 // A spill that stutters for less than this long is still the same spill.
-const overflow_memory = 2 * seasons.steps_per_second
+const spill_memory = 2 * seasons.steps_per_second
 
 pub fn Family.new(take survey: Survey) -> Family {
   count = survey.regions.size
@@ -236,26 +236,26 @@ pub fn Family.note_spills(edit self, current: [Spill], time: Size) {
     invariant every k in 0..done { has_noted(old self, self, current[k].from, current[k].into) }
 
     // A spill that's found in the list was there before, or was recorded as it was added.
-    invariant every known in @overflows {
+    invariant every known in @running_spills {
       is_noted(old self, @chronicle, known.from.id, known.into.id)
     }
 
     (from, into) = (@member(spill.from), @member(spill.into))
-    overflow = Overflow { from, into, gap: spill.gap, last_seen: time }
-    if @overflows.find_where(known => known.from.id == from.id and known.into.id == into.id)
+    running = RunningSpill { from, into, gap: spill.gap, last_seen: time }
+    if @running_spills.find_where(known => known.from.id == from.id and known.into.id == into.id)
         is some(at) {
-      @overflows[at] = overflow
+      @running_spills[at] = running
     } else {
-      @overflows.push(overflow)
+      @running_spills.push(running)
       @chronicle.record(time, from, :spilled_into(into), spill.gap)
     }
   }
 
   ids = @ids
-  @overflows.retain(
-    overflow => time - overflow.last_seen < overflow_memory
-      and ids.has(overflow.from.id)
-      and ids.has(overflow.into.id)
+  @running_spills.retain(
+    known => time - known.last_seen < spill_memory
+      and ids.has(known.from.id)
+      and ids.has(known.into.id)
   )
 }
 
@@ -291,7 +291,7 @@ pub spec fn has_noted(earlier: Family, later: Family, from: Int, into: Int) -> B
 }
 
 spec fn is_noted(earlier: Family, chronicle: Chronicle, source: Size, mouth: Size) -> Bool {
-  (any known in earlier.overflows { known.from.id == source and known.into.id == mouth })
+  (any known in earlier.running_spills { known.from.id == source and known.into.id == mouth })
     or any at, event in chronicle.spills() {
       at >= earlier.chronicle.spills().size
         and event.who.id == source

@@ -3,7 +3,7 @@ import ./commissions { Commission }
 import ./grid { cell_at, columns }
 import ./land { Height, Land }
 import ./play { castaway_with_island, id_of, run_until }
-import ./tools { Stroke }
+import ./tools { Sweep }
 import ./water { Water }
 
 fn gauge_of(world: World, name: Str) -> Gauge {
@@ -18,7 +18,7 @@ fn gap_of(world: World, name: Str) -> (Int, Int, Int, Text)? {
 
 // The waters that a lake is spilling into.
 fn spills_of(world: World, name: Str) -> List<Text> {
-  world.family.overflows.filter(it => it.from.name() == name).map(it => it.into.name())
+  world.family.running_spills.filter(it => it.from.name() == name).map(it => it.into.name())
 }
 
 // Its area, its summit in centimeters, and how much stays clear.
@@ -121,7 +121,7 @@ fn lake_round(picture: Str) -> World {
   }
 
   dry = List.filled(cell_count, false)
-  World.resume(Land(heights, 0), Water.restore(depths, 0, 0), dry, [], 0, none)
+  World.resume(Land(heights, 0), Water.resume(depths, 0, 0), dry, [], 0, none)
 }
 
 fn island_gauge(world: World) -> Gauge {
@@ -137,7 +137,7 @@ test "a pit that only touches flooding ground at a corner stays clear, until a s
   // This brush covers just the one cell.
   side = grid.center_of(cell_at(51, 30))
   for _ in 0..8 {
-    world.sculpt(Stroke { spade: :dig, from: side, to: side, radius: 1 })
+    world.sculpt(Sweep { spade: :dig, from: side, to: side, radius: 1 })
   }
 
   expect island_gauge(world).flooding == [cell_at(50, 30), cell_at(51, 30), cell_at(51, 31)]
@@ -175,7 +175,7 @@ test "through a year on each map, every gauge agrees with slow floods" {
   var world = Commission.all[each(0..7)].world()
   for time in [500, 1100, 1700, 2000] {
     run_until(edit world, time)
-    world.sculpt(Stroke { spade: :push, from: vec2(30, 30), to: vec2(80, 45), radius: 4 })
+    world.sculpt(Sweep { spade: :push, from: vec2(30, 30), to: vec2(80, 45), radius: 4 })
     (survey, heights) = (world.family.survey, world.land.heights)
     cells = List.filled_by(cell_count, cell => Cell(cell))
     for at, id in world.family.ids {

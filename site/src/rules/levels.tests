@@ -4,7 +4,7 @@ import ./commissions { Commission }
 import ./grid { meter, sea_level }
 import ./play { id_of, put_cloud, run_until }
 import ./saved_map { SavedMap }
-import ./tools { Spade, Stroke }
+import ./tools { Spade, Sweep }
 import ./world { World }
 
 // A lake's low water, level and high water, to the nearest centimeter above the sea.
@@ -70,7 +70,7 @@ test "records agree with a diary of every level, through splits, mergers, spades
     if chance.below(60) == 0 {
       at = vec2(F32(chance.below(120)), F32(chance.below(80)))
       spade = Spade.all[chance.below(Spade.all.size)]
-      world.sculpt(Stroke { spade, from: at, to: at + 9, radius: 5 })
+      world.sculpt(Sweep { spade, from: at, to: at + 9, radius: 5 })
 
       compare(edit diary, world)
       world.settle()

@@ -1,7 +1,7 @@
 // Ways to play a map, for tests.
 import shading { Vec2, vec2 }
 import ./commissions { Commission }
-import ./tools { Spade, Stroke }
+import ./tools { Spade, Sweep }
 import ./world { World }
 
 pub fn run_until(edit world: World, time: Size) {
@@ -11,7 +11,7 @@ pub fn run_until(edit world: World, time: Size) {
 // Drags a spade through these places as a person would, one to a step, while time runs.
 pub fn drag(edit world: World, spade: Spade, radius: F32, path: [Vec2]) {
   for k in 1..path.size {
-    world.sculpt(Stroke { spade, from: path[k - 1], to: path[k], radius })
+    world.sculpt(Sweep { spade, from: path[k - 1], to: path[k], radius })
     world.step()
   }
 }

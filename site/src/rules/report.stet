@@ -27,7 +27,8 @@ spec fn is_near(cubic_meters: Int, exact: Int) -> Bool {
   (cubic_meters * meter - exact).abs() < meter
 }
 
-// `news` has the events that the lineage shows, with the newest first.
+// `news` goes back as far as the lineage does, with the newest first, but has only the events that
+// the chronicle still keeps. So after heavy sculpting it lacks some that the lineage shows.
 pub data Report {
   time: Size,
   entries: List<Entry>,

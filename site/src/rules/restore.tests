@@ -2,7 +2,7 @@
 import shading { Vec2 }
 import ./commissions { Commission }
 import ./grid { cell_at, meter, sea_level }
-import ./tools { Spade, Stroke }
+import ./tools { Spade, Sweep }
 import ./world { World }
 
 fn middle(column: Int, row: Int) -> Vec2 { grid.center_of(cell_at(column, row)) }
@@ -10,7 +10,7 @@ fn middle(column: Int, row: Int) -> Vec2 { grid.center_of(cell_at(column, row)) 
 // Holds a spade still while time is stopped, so the water settles but there's no weather.
 fn hold_paused(edit world: World, spade: Spade, at: Vec2, radius: F32, ticks: Int) {
   for _ in 0..ticks {
-    world.sculpt(Stroke { spade, from: at, to: at, radius })
+    world.sculpt(Sweep { spade, from: at, to: at, radius })
     world.settle()
   }
 }
@@ -61,7 +61,7 @@ test "one stroke fills a furrow and sinks its bank" {
   var world = copy fresh
   for column in 98..102 {
     (from, to) = (middle(column, 40), middle(column + 1, 40))
-    world.sculpt(Stroke { spade: :push, from, to, radius: 3 })
+    world.sculpt(Sweep { spade: :push, from, to, radius: 3 })
     world.settle()
   }
 

@@ -67,7 +67,7 @@ pub fn SavedMap.world(self) -> World {
     Cloud { at, seed: F32(k), mooring: if @clouds[k].is_moored { at } else { none } }
   })
 
-  water = Water.restore(@depths.map(depth => Int(depth)), @evaporated, @drained)
+  water = Water.resume(@depths.map(depth => Int(depth)), @evaporated, @drained)
   first_heights = @first_heights else (@commission?.first_heights() else @heights)
   land = Land.resume(first_heights, @heights, @barrow)
   World.resume(land, water, @wet, clouds, @time, @commission?.goal())

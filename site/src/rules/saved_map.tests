@@ -1,6 +1,6 @@
 import ./maps
 import ./play { hold, without_first_heights }
-import ./tools { Spade, Stroke }
+import ./tools { Spade, Sweep }
 
 test "a map that's read back has the same shores and goal, and the same weather ahead of it" {
   set_time_limit(2m)
@@ -8,7 +8,7 @@ test "a map that's read back has the same shores and goal, and the same weather 
   var world = commission.world()
   world.moor_cloud(0, vec2(54, 40))
   for spade in Spade.all {
-    world.sculpt(Stroke { spade, from: vec2(30, 30), to: vec2(70, 45), radius: 5 })
+    world.sculpt(Sweep { spade, from: vec2(30, 30), to: vec2(70, 45), radius: 5 })
     for _ in 0..20 {
       world.glide_clouds()
       world.step()

@@ -32,7 +32,7 @@ pub fn find(land: Land, water: Water, survey: Survey) -> List<Spill> {
   }
 
   var spills = List<Spill>()
-  for from, banks in outlets(land, water, survey) {
+  for from, banks in fed_banks(land, water, survey) {
     invariant every spill in spills {
       is_spilling(land, water, survey, spill.from, spill.into)
         and gaps.is_lowest_gap(land, survey, spill.from, spill.into, spill.gap)
@@ -61,21 +61,23 @@ pub fn find(land: Land, water: Water, survey: Survey) -> List<Spill> {
 }
 
 // For each region, the cells of land that its water is running onto.
-fn outlets(land: Land, water: Water, survey: Survey) -> List<List<Cell>> {
+fn fed_banks(land: Land, water: Water, survey: Survey) -> List<List<Cell>> {
   claim result.size == survey.regions.size
   claim every region, banks in result {
-    are_outlets(land, water, survey, region, banks, cell_count)
+    are_fed_banks(land, water, survey, region, banks, cell_count)
   }
 
   var found = List.filled(survey.regions.size, List<Cell>())
   for cell in 0..cell_count {
-    invariant every region, banks in found { are_outlets(land, water, survey, region, banks, cell) }
+    invariant every region, banks in found {
+      are_fed_banks(land, water, survey, region, banks, cell)
+    }
 
     if survey.wet[cell] { continue }
     sides = grid.sides_of(cell)
     for k, side in sides {
       invariant every region, banks in found {
-        are_outlets(land, water, survey, region, banks, cell)
+        are_fed_banks(land, water, survey, region, banks, cell)
       }
 
       invariant every j in 0..k {
@@ -95,7 +97,7 @@ fn outlets(land: Land, water: Water, survey: Survey) -> List<List<Cell>> {
 
 // The other regions that the streams from these banks get to, by any of their branches.
 fn mouths(land: Land, water: Water, survey: Survey, from: Int, banks: [Cell]) -> List<Int> {
-  proved require are_outlets(land, water, survey, from, banks, cell_count)
+  proved require are_fed_banks(land, water, survey, from, banks, cell_count)
   claim every into: Int {
     result.has(into) == is_spilling(land, water, survey, from, into)
   }

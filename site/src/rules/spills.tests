@@ -59,10 +59,10 @@ test "left alone, Castaway's spill into Quill Loch is recorded at the lowest gap
     event => event.sentence() == "Bramble Water spilled into Quill Loch"
   )
   expect spill?.time == 382 and spill?.cell == grid.cell_at(16, 26)
-  overflow = world.family.overflows.first_where(
+  running = world.family.running_spills.first_where(
     known => known.from.name() == "Bramble Water" and known.into.name() == "Quill Loch"
   )
-  expect overflow?.last_seen == 402 and overflow?.gap == grid.cell_at(16, 26)
+  expect running?.last_seen == 402 and running?.gap == grid.cell_at(16, 26)
 }
 
 test "on each commission's map, a year's spills are each recorded once, at the lowest gap" {
@@ -92,9 +92,9 @@ test "on each commission's map, a year's spills are each recorded once, at the l
     expect recorded == begun
 
     // The arrows follow the gap as the shores move.
-    for overflow in family.overflows {
-      if overflow.last_seen == world.time and world.time % 20 == 0 {
-        expect is_at_lowest_gap(world, overflow.from, overflow.into, overflow.gap)
+    for running in family.running_spills {
+      if running.last_seen == world.time and world.time % 20 == 0 {
+        expect is_at_lowest_gap(world, running.from, running.into, running.gap)
       }
     }
   }

@@ -1,20 +1,22 @@
-// The tools that move earth. Each is applied once a step, for as long as it's held.
+// The tools that move earth. One that's held is applied once a tick, which is 30 times a second
+// whether time is stopped, at normal speed or in fast forward.
 import shading { Vec2 }
 import ./grid { Cell, cell_count, meter }
 import ./land { Land }
 
 pub type Spade = dig | heap | push | smooth | restore
 
-// One step's use of a spade, which has moved `from` one place `to` another since the last step.
-pub data Stroke { spade: Spade, from: Vec2, to: Vec2, radius: F32 }
+// One tick's use of a spade, which has moved `from` one place `to` another since the last tick. A
+// stroke, which is a whole press, makes one of these after another.
+pub data Sweep { spade: Spade, from: Vec2, to: Vec2, radius: F32 }
 
-// The height that's dug, heaped or restored in a step at the middle of the brush.
+// The height that's dug, heaped or restored in a tick at the middle of the brush.
 const bite = meter * 14 / 100
 
 // A quick sweep is broken into dabs that are no farther apart than this, so it leaves no gaps.
 const dab_spacing: F32 = 1
 
-pub fn Stroke.apply(self, edit land: Land) {
+pub fn Sweep.apply(self, edit land: Land) {
   // No tool makes or destroys earth.
   claim land.heights.sum() + land.barrow == (old land).heights.sum() + (old land).barrow
   claim land.first_heights == (old land).first_heights
@@ -41,11 +43,11 @@ pub fn Stroke.apply(self, edit land: Land) {
   }
 }
 
-fn Stroke.dabs(self) -> Int {
+fn Sweep.dabs(self) -> Int {
   ((@to - @from).length() / dab_spacing).ceil().to_int_clamped(1, 200)
 }
 
-fn Stroke.place_of(self, dab: Int) -> Vec2 { @from.mix(@to, F32(dab) / F32(@dabs())) }
+fn Sweep.place_of(self, dab: Int) -> Vec2 { @from.mix(@to, F32(dab) / F32(@dabs())) }
 
 fn share(amount: Int, weight: F32) -> Size {
   (F32(amount) * weight).to_int_clamped(0, land.max_height)
@@ -127,7 +129,7 @@ pub spec fn only_nears_first(after: Land, before: Land) -> Bool {
   }
 }
 
-// Whether the middle of a cell is inside the brush at one of a stroke's dabs.
-pub spec fn Stroke.covers(self, cell: Cell) -> Bool {
+// Whether the middle of a cell is inside the brush at one of a sweep's dabs.
+pub spec fn Sweep.covers(self, cell: Cell) -> Bool {
   any dab in 1..@dabs() + 1 { grid.is_within(cell, @place_of(dab), @radius) }
 }

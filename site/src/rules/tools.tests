@@ -10,7 +10,7 @@ fn plain(barrow: Size) -> Land { Land(List.filled(cell_count, level), barrow) }
 fn apply_at(edit land: Land, spade: Spade, x: F32, times: Int) {
   at = vec2(x, 20.5)
   for _ in 0..times {
-    Stroke { spade, from: at, to: at, radius: 4 }.apply(edit land)
+    Sweep { spade, from: at, to: at, radius: 4 }.apply(edit land)
   }
 }
 
@@ -33,13 +33,13 @@ test "the last of the barrow is spread evenly" {
 
 test "a quick sweep digs an unbroken trench" {
   var land = plain(0)
-  Stroke { spade: :dig, from: vec2(10, 20.5), to: vec2(70, 20.5), radius: 2 }.apply(edit land)
+  Sweep { spade: :dig, from: vec2(10, 20.5), to: vec2(70, 20.5), radius: 2 }.apply(edit land)
   for column in 11..70 { expect height(land, column) < level - bite }
 }
 
 test "pushing leaves a hollow behind and a bank ahead, and doesn't use the barrow" {
   var land = plain(77)
-  Stroke { spade: :push, from: vec2(20, 20.5), to: vec2(26, 20.5), radius: 4 }.apply(edit land)
+  Sweep { spade: :push, from: vec2(20, 20.5), to: vec2(26, 20.5), radius: 4 }.apply(edit land)
   expect height(land, 21) < level - meter and height(land, 27) > level + meter
   expect land.barrow == 77
 }
@@ -50,7 +50,7 @@ test "pushing away from a cliff doesn't build the cliff higher" {
     for row in 10..30 { land.dig(cell_at(column, row), 6 * meter) }
   }
 
-  Stroke { spade: :push, from: vec2(22, 20.5), to: vec2(23, 20.5), radius: 2 }.apply(edit land)
+  Sweep { spade: :push, from: vec2(22, 20.5), to: vec2(23, 20.5), radius: 2 }.apply(edit land)
   expect height(land, 20) == level
 }
 
@@ -61,11 +61,11 @@ test "smoothing wears a spike down" {
   expect level < height(land, 20) < level + meter / 4
 }
 
-test "no stroke changes the edge of the map" (spade: Spade, from: (i8, i8), to: (i8, i8)) {
+test "no sweep changes the edge of the map" (spade: Spade, from: (i8, i8), to: (i8, i8)) {
   var land =
     Land.resume(List.filled(cell_count, meter), List.filled(cell_count, level), 900 * meter)
   (start, end) = (vec2(F32(from.0), F32(from.1)), vec2(F32(to.0), F32(to.1)))
-  Stroke { spade, from: start, to: end, radius: 6 }.apply(edit land)
+  Sweep { spade, from: start, to: end, radius: 6 }.apply(edit land)
   for cell, height in land.heights { expect height == level or not grid.is_on_edge(cell) }
 }
 
@@ -94,7 +94,7 @@ test "on ground of any steepness, each spade moves earth only its own way" (
   from = grid.center_of(chance.below(cell_count))
   to = from + vec2(F32(east), F32(south))
   radius = F32(2 + chance.below(8))
-  Stroke { spade, from, to, radius }.apply(edit rough)
+  Sweep { spade, from, to, radius }.apply(edit rough)
 
   gains = List.filled_by(cell_count, cell => rough.heights[cell] - before[cell])
   match spade {
@@ -130,7 +130,7 @@ test "restoring a pit waits for its earth, if that has been heaped somewhere els
   expect land == plain(0)
 }
 
-test "with an empty barrow, a bank's earth fills its furrow from the first step" {
+test "with an empty barrow, a bank's earth fills its furrow from the first tick" {
   var land = plain(0)
   land.shift(cell_at(21, 20), cell_at(19, 20), meter)
   apply_at(edit land, :restore, 20.5, 1)
@@ -143,13 +143,13 @@ test "a quick sweep restores the whole of a trench" {
   var land = plain(0)
   for spade in [Spade.dig, :restore] {
     expect (land == plain(0)) == (spade == :dig)
-    Stroke { spade, from: vec2(10, 20.5), to: vec2(70, 20.5), radius: 2 }.apply(edit land)
+    Sweep { spade, from: vec2(10, 20.5), to: vec2(70, 20.5), radius: 2 }.apply(edit land)
   }
 
   expect land == plain(0)
 }
 
-// How far Restore should move a cell in a step if there's earth enough, worked out from its rule.
+// How far Restore should move a cell in a tick if there's earth enough, worked out from its rule.
 // Earth moves in whole units, which can decide whether the barrow has enough.
 fn restored_by(land: Land, cell: Cell, x: F64, y: F64, radius: F64) -> F64 {
   (east, south) = (F64(cell % columns) + 0.5 - x, F64(cell / columns) + 0.5 - y)
@@ -159,7 +159,7 @@ fn restored_by(land: Land, cell: Cell, x: F64, y: F64, radius: F64) -> F64 {
   F64(land.first_heights[cell] - land.heights[cell]).clamp(-pace, pace)
 }
 
-test "a step of Restore agrees with its rule, however little the barrow has" (seed: u32) {
+test "a tick of Restore agrees with its rule, however little the barrow has" (seed: u32) {
   var chance = random.new(seed)
   first: List<land.Height> = List.filled_by(cell_count, _ => level + chance.below(meter))
   heights: List<land.Height> = first.map(height => height + chance.below(meter) - meter * 3 / 4)
@@ -167,7 +167,7 @@ test "a step of Restore agrees with its rule, however little the barrow has" (se
   (x, y) = (F32(chance.below(4 * columns)) / 4, F32(chance.below(4 * rows)) / 4)
   radius = F32(2 + chance.below(8))
   var after = copy before
-  Stroke { spade: :restore, from: vec2(x, y), to: vec2(x, y), radius }.apply(edit after)
+  Sweep { spade: :restore, from: vec2(x, y), to: vec2(x, y), radius }.apply(edit after)
 
   moves = List.filled_by(cell_count, cell => restored_by(before, cell, F64(x), F64(y), F64(radius)))
   supply = F64(before.barrow) - moves.sum(move => min(move, 0.0))

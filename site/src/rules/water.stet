@@ -19,7 +19,7 @@ pub type Water {
 pub fn Water.new() -> Water { Water { depths: List.filled(cell_count, 0), rained: 0 } }
 
 // Water that was saved. The rain is whatever balances its books.
-pub fn Water.restore(take depths: List<Int>, evaporated: Size, drained: Size) -> Water {
+pub fn Water.resume(take depths: List<Int>, evaporated: Size, drained: Size) -> Water {
   proved require depths.size == cell_count and every depth in depths { depth >= 0 }
 
   rained = depths.sum() + evaporated + drained

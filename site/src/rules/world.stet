@@ -15,7 +15,7 @@ import ./seasons { year_steps }
 import ./shores
 import ./spills
 import ./survey { Survey }
-import ./tools { Stroke }
+import ./tools { Sweep }
 import ./trial { Trial }
 import ./water { Water }
 
@@ -136,17 +136,17 @@ pub fn World.settle(edit self) {
   if not is_met(@goal, @family) { @trial.start_over() }
 }
 
-pub fn World.sculpt(edit self, stroke: Stroke) {
+pub fn World.sculpt(edit self, sweep: Sweep) {
   // Water rides on the ground that's moved, so none is made or lost.
   claim identical(@water, old @water)
   claim @land.heights.sum() + @land.barrow == (old @land).heights.sum() + (old @land).barrow
 
   // A map's first heights never change, and Restore only brings what's under the brush nearer them.
   claim @land.first_heights == old @land.first_heights
-  claim if stroke.spade == :restore { tools.only_nears_first(@land, old @land) }
-  claim if stroke.spade == :restore and stroke.radius > 0 {
+  claim if sweep.spade == :restore { tools.only_nears_first(@land, old @land) }
+  claim if sweep.spade == :restore and sweep.radius > 0 {
     every cell in 0..cell_count {
-      @land.heights[cell] == old @land.heights[cell] or stroke.covers(cell)
+      @land.heights[cell] == old @land.heights[cell] or sweep.covers(cell)
     }
   }
 
@@ -157,7 +157,7 @@ pub fn World.sculpt(edit self, stroke: Stroke) {
   // That isn't a fall, and it clears no record.
   claim @fall == old @fall and @levels.carry_on(old @levels, @family)
 
-  stroke.apply(edit @land)
+  sweep.apply(edit @land)
   @trial.start_over()
   resurvey(edit @family, @land, @water, @time)
   keep_records(edit @lineage, edit @levels, @land, @water, @family, @time)

@@ -64,9 +64,9 @@ test "a lake under a cloud spills at its lowest gap, stays a lake, and stops whe
   run_until(edit world, seasons.season_steps)
 
   // The stream forks on its way down, so there can be more than one spill.
-  overflows = world.family.overflows.filter(overflow => overflow.from == lake)
-  expect overflows.all(overflow => grid.column_of(overflow.gap) > 70)
-  expect overflows.any(overflow => overflow.into.id == 0)
+  running = world.family.running_spills.filter(spill => spill.from == lake)
+  expect running.all(spill => grid.column_of(spill.gap) > 70)
+  expect running.any(spill => spill.into.id == 0)
   expect world.family.chronicle.events.count(
     event => event.sentence() == "{lake.name()} spilled into The Sea"
   ) == 1
@@ -74,7 +74,7 @@ test "a lake under a cloud spills at its lowest gap, stays a lake, and stops whe
 
   put_cloud(edit world, 0, 0, 0)
   run_until(edit world, seasons.season_steps + 600)
-  expect world.family.overflows.is_empty()
+  expect world.family.running_spills.is_empty()
 }
 
 test "the trial runs while the goal stands, and a spade starts it over" {
@@ -83,7 +83,7 @@ test "the trial runs while the goal stands, and a spade starts it over" {
   run_until(edit world, start_time + 10)
   expect world.trial.wet_steps == 10
 
-  world.sculpt(Stroke { spade: :dig, from: vec2(5, 5), to: vec2(5, 5), radius: 2 })
+  world.sculpt(Sweep { spade: :dig, from: vec2(5, 5), to: vec2(5, 5), radius: 2 })
   expect world.trial.wet_steps == 0
 
   world.goal = Arrangement { counts: [1, 1, 1] }
@@ -116,7 +116,7 @@ test "whatever is done to a world, its lineage has just those on the map, and ea
     match deed {
       :moor(x, y) => world.moor_cloud(0, place((x, y)))
       :sculpt(spade, from, to, steps) => for _ in 0..Int(steps) % 12 + 1 {
-        world.sculpt(Stroke { spade, from: place(from), to: place(to), radius: F32(2 + steps % 8) })
+        world.sculpt(Sweep { spade, from: place(from), to: place(to), radius: F32(2 + steps % 8) })
         world.glide_clouds()
         world.step()
       }

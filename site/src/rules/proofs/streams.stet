@@ -3,7 +3,7 @@
 part of spills
 
 // Whether `banks` are all fed by the region, and include all such cells before `until`.
-spec fn are_outlets(
+spec fn are_fed_banks(
   land: Land,
   water: Water,
   survey: Survey,
@@ -59,7 +59,7 @@ spec fn is_met(
 }
 
 proof fn streams_begin(land: Land, water: Water, survey: Survey, from: Int, banks: [Cell]) {
-  require are_outlets(land, water, survey, from, banks, cell_count)
+  require are_fed_banks(land, water, survey, from, banks, cell_count)
   claim every bank in banks { has_stream(land, water, survey, from, bank) }
 
   prove every bank in banks { has_stream(land, water, survey, from, bank) } by {
