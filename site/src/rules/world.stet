@@ -52,7 +52,11 @@ pub fn World.new(landscape: Landscape, cloud_count: Size, take goal: Arrangement
 
   (land, water) = landscape.build()
   var forming = World.resume(land, water, List.filled(cell_count, false), [], 0, none)
-  for _ in 0..start_time { forming.step() }
+  for _ in 0..start_time {
+    invariant forming.land.first_heights == forming.land.heights
+
+    forming.step()
+  }
 
   clouds = List.filled_by(cloud_count, k => {
     Cloud { at: vec2(12 + F32(k) * 41, if k % 2 == 0 { 19 } else { 70 }), seed: F32(k) }
@@ -71,6 +75,7 @@ pub fn World.resume(
   time: Size,
   take goal: Arrangement?,
 ) -> World {
+  claim identical(result.land, old land)
   claim result.levels.have_just_begun(result.family) and result.fall is none
 
   family = Family(Survey(shores.wet_cells(land, water, were_wet)))
